@@ -1,0 +1,67 @@
+// Listens to the player's beats and predicts her next one. Times are in milliseconds.
+
+// After a longer silence than this, she has stopped, and her next beat begins a new rhythm.
+pub const longest_gap = 2500
+
+const longest_cycle = 4
+const remembered_gaps = 16
+
+// How many of the latest gaps a guess is tried against.
+const trials = 4
+
+pub type Rhythm { last_beat: Int? = none, gaps: List<Int> = [] }
+
+// The next beat is expected `gap` after the one at `from`, but may be up to `doubt` early.
+pub data Forecast { from: Int, gap: Int, doubt: Size }
+
+pub fn Forecast.expected(self) -> Int { @from + @gap }
+
+pub fn Forecast.earliest(self) -> Int { @from + @gap - @doubt }
+
+pub fn Rhythm.new() -> Rhythm { Rhythm {} }
+
+pub fn Rhythm.hear(edit self, now: Int) {
+  if @last_beat is some(last) and now - last <= longest_gap {
+    @gaps.push(now - last)
+    if @gaps.size > remembered_gaps { _ = @gaps.remove(0) }
+  } else {
+    @gaps.clear()
+  }
+
+  @last_beat = now
+}
+
+// It takes three beats to make a rhythm. That may be a steady pulse, or a cycle of up to four
+// uneven gaps, such as long, short, short, which is recognized once it has been played twice.
+pub fn Rhythm.forecast(self) -> Forecast? {
+  from = try @last_beat
+  cycles = List.filled_by(min(@gaps.size / 2, longest_cycle), i => i + 1)
+
+  // A longer cycle has to fit clearly better, or it would be found in every wobble.
+  cycle = try cycles.min_by(length => mean(errors(@gaps, length).map(it => it.abs())) + 15 * length)
+
+  // Only an early beat can catch a hand, so a late one adds no doubt.
+  doubt = mean(errors(@gaps, cycle).map(error => max(error, 0)))
+  Forecast { from, gap: guess(@gaps, cycle), doubt }
+}
+
+// The middle one of the last three gaps at this point of the cycle, which ignores a single stumble.
+// Of two, it's the shorter, since that's the safer mistake.
+fn guess(gaps: [Int], cycle: Int) -> Int {
+  alike = [1, 2, 3].filter_map(back => gaps.get(gaps.size - back * cycle)).sorted()
+  alike[(alike.size - 1) / 2]
+}
+
+// How much too long this cycle's guess would have been, for each of the latest gaps.
+fn errors(gaps: [Int], cycle: Int) -> List<Int> {
+  first = max(gaps.size - trials, cycle)
+  List.filled_by(gaps.size - first, i => guess(gaps[..first + i], cycle) - gaps[first + i])
+}
+
+fn mean(numbers: [Int]) -> Int { numbers.sum() / numbers.size }
+
+pub fn Rhythm.beats_a_minute(self) -> Int? {
+  if @gaps.size < 2 { return none }
+  gap = max(mean(@gaps[max(@gaps.size - 6, 0)..]), 1)
+  (60_000 + gap / 2) / gap
+}

@@ -1,0 +1,56 @@
+type Gap = Int where 0 <= it <= longest_gap
+
+// The first beat is at 1000.
+fn after(gaps: [Int]) -> Rhythm {
+  var rhythm = Rhythm(), now = 1000
+  rhythm.hear(now)
+  for gap in gaps {
+    now += gap
+    rhythm.hear(now)
+  }
+
+  rhythm
+}
+
+test "it takes three beats to make a forecast" {
+  expect Rhythm().forecast() is none
+  expect after([600]).forecast() is none and after([600]).beats_a_minute() is none
+  expect after([600, 600]).forecast() == Forecast { from: 2200, gap: 600, doubt: 0 }
+  expect after([600, 600]).beats_a_minute() == 100
+}
+
+test "a steady pulse is predicted exactly" (gap: Gap) {
+  count = each(2, 3, 9, 40)
+  forecast = after(List.filled(count, Int(gap))).forecast()
+  expect forecast == Forecast { from: 1000 + count * gap, gap, doubt: 0 }
+}
+
+test "an uneven cycle is predicted once it has been played twice" {
+  patterns: List<List<Int>> = [[800, 400], [900, 300, 300], [600, 600, 300, 900]]
+  pattern = patterns[each(0..3)]
+  count = 2 * pattern.size + each(0..12)
+  forecast = after(List.filled_by(count, i => pattern[i % pattern.size])).forecast()
+  expect forecast?.gap == pattern[count % pattern.size] and forecast?.doubt == 0
+}
+
+test "a skipped beat changes nothing, and an early one adds doubt" {
+  expect after([600, 600, 600, 600, 1200]).forecast() == Forecast { from: 4600, gap: 600, doubt: 0 }
+  expect after([600, 600, 600, 600, 400]).forecast() == Forecast { from: 3800, gap: 600, doubt: 50 }
+}
+
+test "a new tempo is followed after two beats" {
+  expect after([800, 800, 800, 800, 500, 500]).forecast()?.gap == 500
+}
+
+test "a long silence ends the rhythm" {
+  expect after([600, 600, 2500]).forecast() is not none
+  expect after([600, 600, 2501]).forecast() is none
+  expect after([600, 600, 2501, 400, 400]).forecast()?.gap == 400
+}
+
+test "the predicted gap is always one that she has played" (gaps: List<Gap>) {
+  played = gaps.map(gap => Int(gap))
+  forecast = after(played).forecast()
+  expect (forecast is none) == (gaps.size < 2)
+  if forecast is some(it) { expect played.has(it.gap) }
+}
