@@ -1,0 +1,81 @@
+// How the partners plan their parts around the player's beat. Times are in milliseconds.
+import ./dough { Dough }
+import ./mortar { Move, Which }
+import ./point { Point }
+import ./rhythm { Forecast }
+
+pub type Act = blow(Which) | reach(Move) | tap
+
+// Something that a partner means to do. For a blow, `at` is when it should land.
+pub data Cue { at: Int, act: Act }
+
+// The hand has to be out this long before the earliest that the next blow is expected.
+pub const margin_ms = 40
+
+// The partners keep this pulse when they have nobody to follow.
+pub const easy_gap = 700
+
+// The move to make in a gap that has `room` left: the one that's wanted, or else a quick turn.
+pub fn move_that_fits(wanted: Move, room: Int) -> Move? {
+  claim if result is some(move) { move.length + margin_ms <= room }
+  claim if wanted.length + margin_ms <= room { result == wanted }
+  claim (result is none) == (every move: Move { move.length + margin_ms > room })
+
+  if wanted.length + margin_ms <= room { return wanted }
+  if Move.quick_turn.length + margin_ms <= room { return :quick_turn }
+  none
+}
+
+// The answer to the player's blow number `count`. Two people split the gap into halves, with a fill
+// in every fourth. Three split it into thirds.
+pub fn turning_plan(forecast: Forecast, count: Int, has_second: Bool) -> List<Cue> {
+  twelfths: List<(Int, Act)> = match (has_second, count % 8) {
+    (true, 7) => [(2, :tap), (4, :blow(:second)), (6, :tap), (8, :reach(:turn))]
+    (true, _) => [(4, :blow(:second)), (8, :reach(:turn))]
+    (false, 3) => [(6, :reach(:quick_turn)), (9, :reach(:quick_turn))]
+    (false, 7) => [(3, :tap), (6, :reach(:quick_turn)), (9, :tap)]
+    (false, _) => [(6, :reach(:turn))]
+  }
+
+  twelfths.map(((twelfth, act)) => Cue { at: forecast.from + forecast.gap * twelfth / 12, act })
+}
+
+// A pestle needs these to fall from the top, and to rise clear of a hand again.
+const fall_ms = 120
+const lift_ms = 100
+
+// If the player stops, the partners keep the beat this many times before they rest.
+const unanswered_beats = 3
+
+// The answer to a move that the player begins at `now`. A blow is left out if the pestle wouldn't
+// be clear again by the time that her hand is expected back.
+pub fn pounding_plan(now: Int, move: Move, forecast: Forecast?, has_second: Bool) -> List<Cue> {
+  gap = forecast?.gap else easy_gap
+  deadline = (forecast?.earliest() else now + gap) - lift_ms
+  var plan = blows(now, gap, move, has_second).filter(cue => cue.at <= deadline)
+
+  pulse = if plan.is_empty() { max(gap, easy_gap) } else { gap }
+  for beat in 0..unanswered_beats {
+    plan.append(blows(now + gap + beat * pulse, pulse, move, has_second))
+  }
+
+  plan
+}
+
+// The first pestle lands halfway through the gap, and the second halfway through what's left.
+fn blows(from: Int, gap: Int, move: Move, has_second: Bool) -> List<Cue> {
+  first = Cue { at: from + max(gap / 2, move.length + fall_ms), act: :blow(:first) }
+  if not has_second { return [first] }
+  [first, Cue { at: (first.at + from + gap) / 2, act: :blow(:second) }]
+}
+
+// Each pestle keeps to its own side of the middle, and goes for the most unfinished dough there.
+pub fn aim(dough: Dough, which: Which) -> Point {
+  side = if which == :first { -1 } else { 1 }
+  choices = [Point { x: 24 * side }, Point { x: 40 * side, y: -36 }, Point { x: 40 * side, y: 36 }]
+  choices.max_by(choice => work_under(dough, choice)) else panic("there are three choices")
+}
+
+fn work_under(dough: Dough, aim: Point) -> Int {
+  dough.portions.filter(it => it.is_hit(aim)).sum(it => it.lumps + 150 - it.stretch)
+}
