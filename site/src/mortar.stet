@@ -50,6 +50,9 @@ pub type Mortar {
 
 pub fn Mortar.new() -> Mortar { Mortar { dough: Dough() } }
 
+// A mortar that has this dough in it, with both pestles raised and the hand out.
+pub fn Mortar.around(take dough: Dough) -> Mortar { Mortar { dough } }
+
 pub fn Mortar.pestle(self, which: Which) -> Pestle {
   if which == :first { @first } else { @second }
 }

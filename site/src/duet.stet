@@ -1,0 +1,169 @@
+// The player and her partners at work round the mortar. Times are in milliseconds.
+import ./mortar { Blow, Mortar, Move, Which, tick_ms }
+import ./note { Note, Part }
+import ./partner { Cue, margin_ms }
+import ./point { Point }
+import ./rhythm { Rhythm }
+import ./portion
+
+// While the player listens, a stand-in pounds for her.
+pub type Role = pounder | turner | listener
+
+pub type Duet {
+  pub readonly now: Int = 0,
+  pub readonly role: Role = :pounder,
+  pub readonly has_second: Bool = false,
+  pub readonly mortar: Mortar,
+  pub readonly rhythm: Rhythm,
+  pub readonly plan: List<Cue> = [],
+
+  // A move that the player has asked for, which the hand makes as soon as it can.
+  pub readonly request: Move? = none,
+  is_lingering: Bool = false,
+  beat_count: Int = 0,
+}
+  // The partner's hand is only ever in the mortar if there's a forecast of the next blow, and the
+  // hand is due out a safe margin before the earliest that the forecast allows.
+  claim if @role != :turner and @mortar.hand is some(reach) {
+    @rhythm.forecast() is some(forecast) and reach.until + margin_ms <= forecast.earliest()
+  }
+
+pub fn Duet.new() -> Duet { Duet { mortar: Mortar(), rhythm: Rhythm() } }
+
+// Everyone stops and changes places, and the dough stays as it is.
+pub fn Duet.take_role(edit self, role: Role) {
+  claim @role == role and identical(@mortar.dough, old @mortar.dough)
+
+  if role == @role { return }
+  self = Duet {
+    now: @now,
+    role,
+    has_second: @has_second,
+    mortar: Mortar.around(@mortar.dough),
+    rhythm: Rhythm(),
+    plan: if role == :listener { [Cue { at: @now + 300, act: :blow(:first) }] } else { [] },
+  }
+}
+
+// The second pestle joins at the next beat, but leaves at once.
+pub fn Duet.set_second(edit self, has_second: Bool) {
+  @has_second = has_second
+  if not has_second { @plan.retain(cue => cue.act != :blow(:second)) }
+}
+
+// If the player's blow comes while the partner's hand is in, it waits for the hand to get out.
+pub fn Duet.pound(edit self, aim: Point) {
+  if @role != :pounder { return }
+  @mortar.swing(:first, aim, :instant)
+  @mortar.snatch(@now)
+}
+
+pub fn Duet.ask_for(edit self, move: Move) { @request = move }
+
+// A player who's turning keeps her hand in the mortar for as long as she lingers.
+pub fn Duet.set_lingering(edit self, is_lingering: Bool) { @is_lingering = is_lingering }
+
+pub fn Duet.players_part(self) -> Part? {
+  match @role {
+    :pounder => :pounder
+    :turner => :turner
+    :listener => none
+  }
+}
+
+// The rim is outside the mortar, so the player can tap it at any time.
+pub fn Duet.tap(self) -> Note {
+  Note { at: @now, part: @players_part() else :turner, sound: :tap }
+}
+
+// Moves on by one tick, and returns the notes that were played in it.
+pub fn Duet.tick(edit self) -> List<Note> {
+  // No blow is heard while a hand is in the mortar, and a hand that lingers stays in.
+  claim if @mortar.hand is not none {
+    every note in result { note.sound is not :blow(_) }
+  }
+
+  claim if @role == :turner and @is_lingering and old @mortar.hand is not none {
+    @mortar.hand is not none
+  }
+
+  // Each blow that's heard has the feel of the portions that were under its pestle.
+  claim every note in result {
+    if note.sound is :blow(blow) {
+      blow.feel == portion.feel_of((old @mortar.dough.portions).filter(it => it.is_hit(blow.aim)))
+    }
+  }
+
+  @now += tick_ms
+  if @role == :turner and @is_lingering { @mortar.linger(@now) }
+
+  var notes = List<Note>()
+  if @mortar.tick(@now).first() is some(blow) { notes.push(@hear_blow(blow)) }
+  if @make_players_move() is some(note) { notes.push(note) }
+  if @follow_plan() is some(note) { notes.push(note) }
+  notes
+}
+
+fn Duet.hear_blow(edit self, blow: Blow) -> Note {
+  proved require @mortar.hand is none
+
+  if blow.pestle == :second {
+    return Note { at: @now, part: :second_pounder, sound: :blow(blow) }
+  }
+
+  if @role != :turner {
+    @rhythm.hear(@now)
+    @plan = @rhythm.forecast().map(it => partner.turning_plan(it, @beat_count, @has_second)) else []
+    @beat_count += 1
+  }
+
+  if @role == :listener {
+    @plan.push(Cue { at: @now + partner.easy_gap, act: :blow(:first) })
+  }
+
+  Note { at: @now, part: :pounder, sound: :blow(blow) }
+}
+
+fn Duet.make_players_move(edit self) -> Note? {
+  if @role != :turner { return none }
+  move = try @request
+  if not @mortar.reach(move, @now) { return none }
+  @request = none
+  @rhythm.hear(@now)
+  @plan = partner.pounding_plan(@now, move, @rhythm.forecast(), @has_second)
+  @hand_note(move)
+}
+
+fn Duet.hand_note(self, move: Move) -> Note {
+  Note { at: @now, part: :turner, sound: :hand(move, @mortar.dough.feel()) }
+}
+
+fn Duet.follow_plan(edit self) -> Note? {
+  cue = @plan.remove(try @plan.find_where(cue => @is_due(cue)))
+  tap = Note { at: @now, part: :turner, sound: :tap }
+  match cue.act {
+    :blow(which) => {
+      @mortar.swing(which, partner.aim(@mortar.dough, which), :measured)
+      none
+    }
+    // With no time to reach in, she keeps her place in the rhythm on the rim.
+    :reach(move) => @make_partners_move(move) else tap
+    :tap => tap
+  }
+}
+
+fn Duet.is_due(self, cue: Cue) -> Bool {
+  lead = if cue.act is :blow(which) { @mortar.pestle(which).fall_ms() } else { 0 }
+  cue.at <= @now + lead
+}
+
+fn Duet.make_partners_move(edit self, planned: Move) -> Note? {
+  forecast = try @rhythm.forecast()
+  if @mortar.first.swing is not none or @mortar.second.swing is not none { return none }
+
+  wanted = @request else (if @mortar.dough.is_dry() { Move.splash } else { planned })
+  move = try partner.move_that_fits(wanted, forecast.earliest() - @now)
+  if not @mortar.reach(move, @now) { return none }
+  if @request == move { @request = none }
+  @hand_note(move)
+}

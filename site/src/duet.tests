@@ -1,0 +1,140 @@
+// Ticks for that long, and describes each note by its time and its kind.
+fn Duet.run(edit self, ms: Int) -> List<Text> {
+  var heard = List<Text>()
+  for _ in 0..ms / tick_ms {
+    for note in @tick() { heard.push("{note.at} {kind(note)}") }
+  }
+
+  heard
+}
+
+fn kind(note: Note) -> Text {
+  match note.sound {
+    :blow(blow) => blow.pestle.name
+    :hand(move, _) => move.name
+    :tap => "tap"
+  }
+}
+
+// Plays the player's main move before each gap, and returns what's heard in the last one.
+fn Duet.play(edit self, gaps: [Int]) -> List<Text> {
+  var heard = List<Text>()
+  for gap in gaps {
+    if @role == :turner { @ask_for(:turn) } else { @pound(point.middle) }
+    heard = @run(gap)
+  }
+
+  heard
+}
+
+fn as_role(role: Role) -> Duet {
+  var duet = Duet()
+  duet.take_role(role)
+  duet
+}
+
+test "the partner stays out until she has heard three blows, and then turns between them" {
+  var duet = Duet()
+  expect duet.play([800]) == ["5 first"]
+  expect duet.play([800]) == ["805 first"]
+  expect duet.play([800]) == ["1605 first", "2005 turn"]
+  expect duet.run(10_000) == []
+}
+
+test "as the blows get faster, she goes from turns to quick turns, and then to the rim" {
+  (gap, expected) =
+    each((480, "1205 turn"), (470, "1180 quick_turn"), (300, "755 quick_turn"), (290, "730 tap"))
+
+  var duet = Duet()
+  expect duet.play([gap, gap, gap])[1] == expected
+}
+
+test "she turns in the long gap of a limping rhythm, and taps in the short one" {
+  var duet = Duet()
+  expect duet.play([900, 250, 900, 250, 900]) == ["2305 first", "2755 turn"]
+  expect duet.play([250]) == ["3205 first", "3330 tap"]
+}
+
+test "she keeps out of a gap that would be long enough if the player were steadier" {
+  var duet = Duet()
+  expect duet.play([900, 900, 900, 200, 900, 400, 150, 400, 400]).last() == "4955 tap"
+}
+
+test "a blow that comes too soon waits for her to snatch her hand away" {
+  var duet = Duet()
+  expect duet.play([800, 800, 420]) == ["1605 first", "2005 turn"]
+  expect duet.play([100]) == ["2080 first"]
+}
+
+test "she splashes when she's asked to, in a gap that's long enough" {
+  var duet = Duet()
+  duet.ask_for(:splash)
+  expect duet.play([320, 320, 320]) == ["645 first", "805 quick_turn"]
+  _ = duet.run(3000)
+  expect duet.play([800, 800, 800]).last() == "5965 splash" and duet.request is none
+}
+
+test "the partner pounds between the player's turns, and rests if they stop" {
+  var duet = as_role(:turner)
+  expect duet.play([900]) == ["5 turn", "355 first"]
+  expect duet.play([900, 900]) == ["1805 turn", "2255 first"]
+  expect duet.run(10_000) == ["3155 first", "4055 first", "4955 first"]
+}
+
+test "the partners hold both pestles for as long as the player's hand stays in" {
+  var duet = as_role(:turner)
+  duet.set_second(true)
+  duet.set_lingering(true)
+  expect duet.play([60_000]) == ["5 turn"]
+  expect duet.mortar.is_holding(:first) and duet.mortar.is_holding(:second)
+  duet.set_lingering(false)
+  expect duet.run(5000) == ["60175 first", "60180 second"]
+}
+
+test "a hand that meets a pestle in the dough waits for it to be lifted" {
+  var duet = as_role(:turner)
+  expect duet.play([360]) == ["5 turn", "355 first"]
+  expect duet.play([200]) == ["455 turn"]
+}
+
+test "a second pestle joins and leaves" {
+  var duet = Duet()
+  duet.set_second(true)
+  expect duet.play([900, 900, 900]) == ["1805 first", "2105 second", "2405 turn"]
+  _ = duet.play([50])
+  duet.set_second(false)
+  expect duet.run(850) == ["3305 turn"]
+}
+
+test "left to themselves, the partners finish the fufu in about a minute" {
+  var duet = as_role(:listener)
+  duet.set_second(each(false, true))
+  heard = duet.run(70_000)
+  expect duet.mortar.dough.readiness() == 100
+  expect ["turn", "quick_turn", "splash", "tap"].all(it => heard.any(line => line.ends_with(it)))
+}
+
+type Step = pound | ask(Move) | linger(Bool) | second(Bool) | become(Role) | wait(u8)
+
+test "whatever the player does, a blow is never heard during a hand's move" (steps: List<Step>) {
+  var duet = Duet(), busy_until = 0
+  _ = duet.play([500, 500])
+  for step in steps {
+    match step {
+      :pound => duet.pound(point.middle)
+      :ask(move) => duet.ask_for(move)
+      :linger(is_on) => duet.set_lingering(is_on)
+      :second(is_on) => duet.set_second(is_on)
+      :become(role) => {
+        if role != duet.role { busy_until = 0 }
+        duet.take_role(role)
+      }
+      :wait(ticks) => for _ in 0..ticks {
+        for note in duet.tick() {
+          if note.sound is :blow(_) { expect duet.mortar.hand is none and note.at >= busy_until }
+          if note.sound is :hand(_, _) { busy_until = note.at + mortar.withdraw_ms }
+        }
+      }
+    }
+  }
+}
