@@ -41,15 +41,16 @@ fn Layer.end(self) -> Size {
 pub fn render(layers: [Layer]) -> List<F32> {
   var mix = List.filled(layers.map(layer => layer.end()).max() else 1, 0.0)
   for i, layer in layers {
-    if layer.gain > 0.0 { layer.add_to(edit mix, Noise { seed: 1 + 7919 * i }) }
+    if layer.gain > 0.0 { layer.add_to(edit mix, 1 + 7919 * i) }
   }
 
   // Loud peaks are rounded off, which sounds warm where clipping would crackle.
   mix.map(sample => F32(sample / (1.0 + sample * sample).sqrt()))
 }
 
-fn Layer.add_to(self, edit mix: List<F64>, take noise: Noise) {
+fn Layer.add_to(self, edit mix: List<F64>, seed: Int) {
   (decay, attack, glide) = (fading(@decay), fading(@attack), fading(@glide))
+  var noise = Noise { seed }
   var level = @gain, unopened = 1.0, bend = @bend - 1.0, phase = 0.0
   for i in samples_in(@delay)..@end() {
     step = tau * @hertz * (1.0 + bend) / sample_rate

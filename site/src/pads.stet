@@ -1,0 +1,81 @@
+// The pads that the player drums on, and their keys.
+import ./duet { Role }
+import ./session { Pad }
+
+pub const main_pad_id = "main-pad"
+
+pub view Pads() {
+  <div class="pads" role="group" aria-label="Pads">
+    <PadButton id={main_pad_id} class="main" pad={:main} label={main_label(session.role)} key_name="Space"/>
+    <PadButton pad={:fill(:quick_turn)} label="Quick turn" key_name="J"/>
+    <PadButton pad={:fill(:splash)} label="Splash" key_name="K"/>
+    <PadButton pad={:rim} label="Rim tap" key_name="L"/>
+  </div>
+}
+
+table main_label(role: Role) -> Str {
+  :pounder => "Pound"
+  :turner => "Turn"
+  :listener => "Take the pestle"
+}
+
+// A pad plays as it goes down, since a click would come too late for a rhythm. A click that no
+// pointer made comes from Enter or a screen reader, and plays a short press.
+view PadButton(pad: Pad, label: Str, key_name: Str, ...button) {
+  var is_pointer_down = false
+
+  // A pointer that's only passing over mustn't let go of a pad that a key is holding.
+  fn lift_pointer() {
+    if @is_pointer_down { session.release(pad) }
+    @is_pointer_down = false
+  }
+
+  <button
+    type="button"
+    class="pad plain"
+    class.down={session.pads_down.has(pad)}
+    aria-label={label}
+    aria-keyshortcuts={key_name}
+    on.pointerdown={if event.button == 0 {
+      @is_pointer_down = true
+      session.press(pad, event.time_stamp)
+    }}
+    on.pointerup={lift_pointer()}
+    on.pointercancel={lift_pointer()}
+    on.pointerleave={lift_pointer()}
+    on.contextmenu={event.prevent_default()}
+    on.click={if event.click_count == 0 {
+      session.press(pad, event.time_stamp)
+      session.release(pad)
+    }}
+    ...
+  >
+    <strong>{label}</strong>
+    <kbd>{key_name}</kbd>
+  </button>
+}
+
+fn pad_for(key: Str) -> Pad? {
+  match key {
+    " " => :main
+    "j" | "J" => :fill(:quick_turn)
+    "k" | "K" => :fill(:splash)
+    "l" | "L" => :rim
+    else => none
+  }
+}
+
+pub fn key_down(event: KeyEvent) {
+  if event.ctrl or event.meta or event.alt { return }
+  pad = pad_for(event.key) else return
+  event.prevent_default()
+  if not event.repeat { session.press(pad, event.time_stamp) }
+}
+
+pub fn key_up(event: KeyEvent) {
+  pad = pad_for(event.key) else return
+
+  // Some browsers click the focused button as Space comes up, which would play it a second time.
+  if session.pads_down.has(pad) { event.prevent_default() }
+  session.release(pad)
+}

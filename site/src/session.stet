@@ -1,0 +1,101 @@
+// The page's state, the clock that moves it on, and what the controls do to it.
+import ./duet { Duet, Role }
+import ./mortar { Move, tick_ms }
+import ./note { Note }
+import ./point { Point }
+import ./speaker { Speaker }
+
+pub var duet = Duet()
+pub var aim = point.middle
+pub var is_sound_on = true
+pub var pads_down: List<Pad> = []
+
+pub live role = @duet.role
+pub live dough = @duet.mortar.dough
+
+// The time on the browser's frame clock that the duet has reached.
+var clock = 0.0
+
+// A hidden tab gets no frames, so a long gap between two counts as a short one.
+const longest_frame_ms = 250.0
+
+// A partner's note is only noticed at the next frame. Sounding it this long after it was played, and
+// not at once, keeps her in time.
+const partner_delay_ms = 20.0
+
+task keep_time {
+  loop { catch_up(await Window.next_frame()) }
+}
+
+fn catch_up(time: F64) {
+  @clock = max(@clock, time - longest_frame_ms)
+  while @clock + F64(tick_ms) <= time { tick(time) }
+}
+
+fn tick(time: F64) {
+  @clock += F64(tick_ms)
+  for note in @duet.tick() {
+    is_players = note.part == @duet.players_part()
+    sound(note, if is_players { 0.0 } else { max(@clock + partner_delay_ms - time, 0.0) })
+  }
+}
+
+fn sound(note: Note, delay_ms: F64) {
+  if @is_sound_on { Speaker.play(note.sound, delay_ms) }
+}
+
+// The main pad pounds or turns, as the player's role has it.
+pub type Pad = main | fill(Move) | rim
+
+// `time` is when the player pressed it, on the frame clock.
+pub fn press(pad: Pad, time: F64) {
+  Speaker.wake()
+  catch_up(time)
+  if not @pads_down.has(pad) { @pads_down.push(pad) }
+  match pad {
+    :main if @role == :turner => {
+      @duet.ask_for(:turn)
+      @duet.set_lingering(true)
+    }
+    :main => {
+      @duet.take_role(:pounder)
+      @duet.pound(@aim)
+    }
+    :fill(move) => @duet.ask_for(move)
+    :rim => sound(@duet.tap(), 0.0)
+  }
+
+  // Her note shouldn't have to wait for a frame.
+  tick(time)
+}
+
+pub fn release(pad: Pad) {
+  @pads_down.retain(other => other != pad)
+
+  if pad == :main { @duet.set_lingering(false) }
+}
+
+// A key that's let go in another window is never reported.
+task release_on_blur {
+  loop {
+    await Window.wait_for(["blur"])
+    for pad in copy @pads_down { release(pad) }
+  }
+}
+
+pub fn aim_at(place: Point) {
+  @aim = place
+}
+
+pub fn take_role(chosen: Role) {
+  Speaker.wake()
+  @duet.take_role(chosen)
+}
+
+pub fn toggle_second() {
+  @duet.set_second(not @duet.has_second)
+}
+
+pub fn toggle_sound() {
+  @is_sound_on = not @is_sound_on
+}
