@@ -18,7 +18,7 @@
   --font-heading: "Iowan Old Style", "Palatino Linotype", Palatino, Georgia, serif;
 }
 
-body { background: var(--night); color: var(--cream) }
+:root, body, .page { background: var(--night) }
 
 .page {
   display: grid;
@@ -46,7 +46,7 @@ body { background: var(--night); color: var(--cream) }
   gap: 0.6rem 1rem;
 }
 
-h1 { font-size: clamp(1.35rem, 2.6vw, 1.9rem); font-weight: 600 }
+h1 { margin: 0; font-size: clamp(1.35rem, 2.6vw, 1.9rem); font-weight: 600 }
 h1 em { color: var(--you); font-weight: 400 }
 
 @media (max-width: 52rem) {

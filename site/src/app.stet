@@ -1,4 +1,5 @@
 // A page on which two or three people make fufu, and music.
+import ./bowl
 import ./pads
 import ./speaker { Speaker, WebSpeaker }
 import ./toolbar
@@ -12,5 +13,6 @@ view Page() {
       <toolbar.Toolbar/>
     </header>
     <pads.Pads/>
+    <bowl.Bowl/>
   </main>
 }

@@ -44,10 +44,7 @@ view PadButton(pad: Pad, label: Str, key_name: Str, ...button) {
     on.pointercancel={lift_pointer()}
     on.pointerleave={lift_pointer()}
     on.contextmenu={event.prevent_default()}
-    on.click={if event.click_count == 0 {
-      session.press(pad, event.time_stamp)
-      session.release(pad)
-    }}
+    on.click={if event.click_count == 0 { session.press_briefly(pad, event.time_stamp) }}
     ...
   >
     <strong>{label}</strong>
@@ -65,11 +62,26 @@ fn pad_for(key: Str) -> Pad? {
   }
 }
 
+// How far an arrow key moves the aim, in millimeters.
+fn shift_for(key: Str) -> (Int, Int)? {
+  match key {
+    "ArrowLeft" => (-30, 0)
+    "ArrowRight" => (30, 0)
+    "ArrowUp" => (0, -30)
+    "ArrowDown" => (0, 30)
+    else => none
+  }
+}
+
 pub fn key_down(event: KeyEvent) {
   if event.ctrl or event.meta or event.alt { return }
-  pad = pad_for(event.key) else return
-  event.prevent_default()
-  if not event.repeat { session.press(pad, event.time_stamp) }
+  if pad_for(event.key) is some(pad) {
+    event.prevent_default()
+    if not event.repeat { session.press(pad, event.time_stamp) }
+  } else if session.role == :pounder and shift_for(event.key) is some((right, down)) {
+    event.prevent_default()
+    session.shift_aim(right, down)
+  }
 }
 
 pub fn key_up(event: KeyEvent) {

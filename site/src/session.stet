@@ -1,12 +1,13 @@
 // The page's state, the clock that moves it on, and what the controls do to it.
 import ./duet { Duet, Role }
-import ./mortar { Move, tick_ms }
+import ./mortar { Blow, Move, tick_ms }
 import ./note { Note }
 import ./point { Point }
 import ./speaker { Speaker }
 
 pub var duet = Duet()
 pub var aim = point.middle
+pub var last_blow: Blow? = none
 pub var is_sound_on = true
 pub var pads_down: List<Pad> = []
 
@@ -35,6 +36,7 @@ fn catch_up(time: F64) {
 fn tick(time: F64) {
   @clock += F64(tick_ms)
   for note in @duet.tick() {
+    if note.sound is :blow(blow) { @last_blow = blow }
     is_players = note.part == @duet.players_part()
     sound(note, if is_players { 0.0 } else { max(@clock + partner_delay_ms - time, 0.0) })
   }
@@ -75,6 +77,11 @@ pub fn release(pad: Pad) {
   if pad == :main { @duet.set_lingering(false) }
 }
 
+pub fn press_briefly(pad: Pad, time: F64) {
+  press(pad, time)
+  release(pad)
+}
+
 // A key that's let go in another window is never reported.
 task release_on_blur {
   loop {
@@ -85,6 +92,11 @@ task release_on_blur {
 
 pub fn aim_at(place: Point) {
   @aim = place
+}
+
+// Moves the aim by that many millimeters, as far as the wall allows.
+pub fn shift_aim(right: Int, down: Int) {
+  @aim = point.inside(F64(@aim.x + right), F64(@aim.y + down))
 }
 
 pub fn take_role(chosen: Role) {

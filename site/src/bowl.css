@@ -1,0 +1,34 @@
+.bowl {
+  grid-area: side;
+  display: flex;
+  flex-direction: column;
+  gap: 1rem;
+  padding: 1.1rem;
+  border-radius: var(--radius);
+  background: var(--panel);
+  overflow-y: auto;
+}
+
+.top-view { flex: none; align-self: center; width: min(100%, 36dvh, 20rem); touch-action: manipulation }
+.aiming { cursor: crosshair }
+.rim { fill: #a9622f }
+.grain { fill: none; stroke: #3f2010; stroke-width: 2; stroke-dasharray: 150 14 60 9; opacity: 0.3 }
+.target { fill: none; stroke: #e2481f; stroke-width: 4; stroke-dasharray: 9.5 10; stroke-linecap: round }
+.dot { r: 2.5px; fill: #a87a2c; opacity: 0.4; transition: translate 150ms ease-out }
+.dot.under { r: 4.5px; fill: #e2481f; opacity: 1 }
+
+.readiness { display: grid; grid-template-columns: 1fr auto; align-items: baseline; gap: 0.4rem }
+.readiness h2 { font-size: 1.3rem }
+.readiness span, dd { color: var(--faded); font-variant-numeric: tabular-nums }
+progress { grid-column: 1 / -1; width: 100%; background: var(--line) }
+
+.last-blow { font-size: 0.85rem }
+.last-blow p { min-height: 2.9em; margin: 0 0 0.3rem; color: var(--faded) }
+.last-blow em { color: var(--cream); font-family: var(--font-heading); font-weight: 700 }
+
+dl { display: grid; gap: 0.3rem; margin: 0 }
+.gauge { display: grid; grid-template-columns: 5.2rem 1fr }
+dt { color: var(--cream) }
+dd { display: grid; grid-template-columns: 1fr 2.7rem; align-items: center; margin: 0; text-align: end }
+.track { height: 0.4rem; border-radius: 1rem; background: var(--line); overflow: hidden }
+.track span { display: block; height: 100%; transition: width 120ms ease-out }
