@@ -1,5 +1,6 @@
 // A page on which two or three people make fufu, and music.
 import ./bowl
+import ./lane
 import ./pads
 import ./speaker { Speaker, WebSpeaker }
 import ./toolbar
@@ -12,6 +13,7 @@ view Page() {
       <h1>"Mortar " <em>"and"</em> " Turning Hand"</h1>
       <toolbar.Toolbar/>
     </header>
+    <lane.Lane/>
     <pads.Pads/>
     <bowl.Bowl/>
   </main>

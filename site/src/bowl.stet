@@ -13,7 +13,7 @@ pub view Bowl() {
   <section class="bowl" aria-label="In the mortar">
     <TopView/>
     <Readiness percent={session.dough.readiness()}/>
-    <LastBlow blow={session.last_blow}/>
+    <LastBlow blow={session.score.last_blow}/>
   </section>
 }
 

@@ -1,4 +1,4 @@
-import test_tabs { BrowserTab, wait }
+import test_tabs { BrowserTab, css, wait }
 import ./note { Sound }
 import ./speaker { Speaker }
 import ./voice
@@ -17,4 +17,10 @@ pub fn keep_beat(tab: BrowserTab, count: Int, gap: Duration) {
     tab.press("space")
     wait(gap)
   }
+}
+
+// The number in an attribute of the one element that matches, without any percent sign.
+pub fn number(tab: BrowserTab, selector: Str, name: Str) -> F64 {
+  text = tab.attribute(css(selector), name) else panic("{selector} has no {name}")
+  text.replace("%", "").to_float() else panic("{text} isn't a number")
 }

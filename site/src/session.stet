@@ -1,13 +1,14 @@
 // The page's state, the clock that moves it on, and what the controls do to it.
 import ./duet { Duet, Role }
-import ./mortar { Blow, Move, tick_ms }
+import ./mortar { Move, tick_ms }
 import ./note { Note }
 import ./point { Point }
+import ./score { Score }
 import ./speaker { Speaker }
 
 pub var duet = Duet()
+pub var score = Score {}
 pub var aim = point.middle
-pub var last_blow: Blow? = none
 pub var is_sound_on = true
 pub var pads_down: List<Pad> = []
 
@@ -31,18 +32,22 @@ task keep_time {
 fn catch_up(time: F64) {
   @clock = max(@clock, time - longest_frame_ms)
   while @clock + F64(tick_ms) <= time { tick(time) }
+  @score.forget(@duet.now)
 }
 
 fn tick(time: F64) {
   @clock += F64(tick_ms)
   for note in @duet.tick() {
-    if note.sound is :blow(blow) { @last_blow = blow }
     is_players = note.part == @duet.players_part()
-    sound(note, if is_players { 0.0 } else { max(@clock + partner_delay_ms - time, 0.0) })
+    play(note, if is_players { 0.0 } else { max(@clock + partner_delay_ms - time, 0.0) })
   }
+
+  if @duet.mortar.hand is some(reach) { @score.watch(reach) }
 }
 
-fn sound(note: Note, delay_ms: F64) {
+fn play(note: Note, delay_ms: F64) {
+  @score.add(note)
+
   if @is_sound_on { Speaker.play(note.sound, delay_ms) }
 }
 
@@ -60,11 +65,11 @@ pub fn press(pad: Pad, time: F64) {
       @duet.set_lingering(true)
     }
     :main => {
-      @duet.take_role(:pounder)
+      take_role(:pounder)
       @duet.pound(@aim)
     }
     :fill(move) => @duet.ask_for(move)
-    :rim => sound(@duet.tap(), 0.0)
+    :rim => play(@duet.tap(), 0.0)
   }
 
   // Her note shouldn't have to wait for a frame.
@@ -101,7 +106,12 @@ pub fn shift_aim(right: Int, down: Int) {
 
 pub fn take_role(chosen: Role) {
   Speaker.wake()
+  if chosen == @role { return }
   @duet.take_role(chosen)
+
+  // The notes in the score were played by other people.
+  @score.entries.clear()
+  @score.stays.clear()
 }
 
 pub fn toggle_second() {
