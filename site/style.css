@@ -49,7 +49,18 @@
 h1 { margin: 0; font-size: clamp(1.35rem, 2.6vw, 1.9rem); font-weight: 600 }
 h1 em { color: var(--you); font-weight: 400 }
 
+.stage {
+  grid-area: stage;
+  display: grid;
+  grid-template: minmax(0, 1fr) auto / minmax(0, 1fr);
+  border-radius: var(--radius);
+  background: var(--panel);
+  overflow: hidden;
+}
+
 @media (max-width: 52rem) {
+  .stage { height: min(92vw, 46dvh); min-height: 15rem }
+
   .page {
     grid-template: "header" "stage" "lane" "pads" "side" / minmax(0, 1fr);
     height: auto;

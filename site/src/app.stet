@@ -2,6 +2,7 @@
 import ./bowl
 import ./lane
 import ./pads
+import ./scene
 import ./speaker { Speaker, WebSpeaker }
 import ./toolbar
 
@@ -13,6 +14,7 @@ view Page() {
       <h1>"Mortar " <em>"and"</em> " Turning Hand"</h1>
       <toolbar.Toolbar/>
     </header>
+    <div class="stage"><scene.Scene/></div>
     <lane.Lane/>
     <pads.Pads/>
     <bowl.Bowl/>

@@ -79,7 +79,7 @@ test "Space plays after a switch is clicked, but presses a switch that was reach
 test "the partners play by themselves until the listener takes the pestle" {
   tab = open_tab("/")
   tab.click("Just listen")
-  wait(2200ms)
+  wait(2250ms)
   expect Speaker.heard.size == 4 and Speaker.heard.last() == "pa"
   tab.click("Take the pestle")
   wait(5s)

@@ -11,7 +11,7 @@
 
 .top-view { flex: none; align-self: center; width: min(100%, 36dvh, 20rem); touch-action: manipulation }
 .aiming { cursor: crosshair }
-.rim { fill: #a9622f }
+.rim { fill: #cf9a5e }
 .grain { fill: none; stroke: #3f2010; stroke-width: 2; stroke-dasharray: 150 14 60 9; opacity: 0.3 }
 .target { fill: none; stroke: #e2481f; stroke-width: 4; stroke-dasharray: 9.5 10; stroke-linecap: round }
 .dot { r: 2.5px; fill: #a87a2c; opacity: 0.4; transition: translate 150ms ease-out }

@@ -42,8 +42,8 @@ view TopView() {
     <defs>
       <dough_picture.Filter stretch={session.dough.feel().stretch}/>
       <radialGradient id="hollow">
-        <stop offset="0.55" stop-color="#7a4423"/>
-        <stop offset="1" stop-color="#3f2010"/>
+        <stop offset="0.55" stop-color="#8d5c31"/>
+        <stop offset="1" stop-color="#583319"/>
       </radialGradient>
     </defs>
     <circle class="rim" r="186"/>

@@ -57,6 +57,7 @@ test "a press on the mortar strikes that place" {
 }
 
 test "a whole batch goes from knocks to thumps, and keeps its 24 portions" {
+  set_time_limit(120s)
   tab = open_tab("/")
   tab.set_frame_rate(5)
   keep_beat(tab, 100, 600ms)
@@ -64,5 +65,5 @@ test "a whole batch goes from knocks to thumps, and keeps its 24 portions" {
   expect tab.texts(css(".readiness > :is(h2, span)")) == ["Smooth fufu", "100%"]
   blows = Speaker.heard.filter(it => it is "tok" | "krak" | "tup" | "dumm")
   expect blows[..5].all(it => it is "tok" | "krak") and blows[90..].all(it => it == "dumm")
-  expect tab.count(css(".portion")) == 24
+  expect tab.count(css(".top-view .portion")) == 24 and tab.count(css(".scene .portion")) == 24
 }

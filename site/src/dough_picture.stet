@@ -5,7 +5,15 @@ import ./portion { Percent, Portion }
 // Melts neighboring portions into one mass, which is rounder the more elastic they are, and shades
 // it. The page draws this once, and every picture of the dough uses it.
 pub view Filter(stretch: Percent) {
-  <filter id="melt" filterUnits="userSpaceOnUse" x="-180" y="-180" width="360" height="360" color-interpolation-filters="sRGB">
+  <filter
+    id="melt"
+    filterUnits="userSpaceOnUse"
+    x="-180"
+    y="-180"
+    width="360"
+    height="360"
+    color-interpolation-filters="sRGB"
+  >
     <feGaussianBlur stdDeviation={8 + stretch / 9}/>
     <feColorMatrix values="1 0 0 0 0  0 1 0 0 0  0 0 1 0 0  0 0 0 30 -14" result="mass"/>
     <feGaussianBlur stdDeviation="9"/>
@@ -22,6 +30,7 @@ pub view DoughPicture(dough: Dough) {
   <g filter="url(#melt)">
     for i, portion in dough.portions key i { <Mash portion={portion}/> }
   </g>
+
   // Elastic dough shines, and so does wet dough.
   <path
     class="shine"

@@ -9,6 +9,9 @@ import ./portion
 // While the player listens, a stand-in pounds for her.
 pub type Role = pounder | turner | listener
 
+// A third of this is just long enough for a full turn.
+const stand_in_gap = 720
+
 pub type Duet {
   pub readonly now: Int = 0,
   pub readonly role: Role = :pounder,
@@ -118,7 +121,7 @@ fn Duet.hear_blow(edit self, blow: Blow) -> Note {
   }
 
   if @role == :listener {
-    @plan.push(Cue { at: @now + partner.easy_gap, act: :blow(:first) })
+    @plan.push(Cue { at: @now + stand_in_gap, act: :blow(:first) })
   }
 
   Note { at: @now, part: :pounder, sound: :blow(blow) }
@@ -143,7 +146,7 @@ fn Duet.follow_plan(edit self) -> Note? {
   tap = Note { at: @now, part: :turner, sound: :tap }
   match cue.act {
     :blow(which) => {
-      @mortar.swing(which, partner.aim(@mortar.dough, which), :measured)
+      @mortar.swing(which, partner.aim(@mortar.dough, which), @swing_of(which))
       none
     }
     // With no time to reach in, she keeps her place in the rhythm on the rim.
@@ -152,8 +155,13 @@ fn Duet.follow_plan(edit self) -> Note? {
   }
 }
 
+// The stand-in's swing fits in the turner's margin, so a hand that's on time never delays her beat.
+fn Duet.swing_of(self, which: Which) -> mortar.Swing {
+  if @role == :listener and which == :first { :brisk } else { :measured }
+}
+
 fn Duet.is_due(self, cue: Cue) -> Bool {
-  lead = if cue.act is :blow(which) { @mortar.pestle(which).fall_ms() } else { 0 }
+  lead = if cue.act is :blow(which) { @mortar.pestle(which).fall_ms(@swing_of(which)) } else { 0 }
   cue.at <= @now + lead
 }
 

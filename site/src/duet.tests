@@ -103,7 +103,7 @@ test "a second pestle joins and leaves" {
   expect duet.play([900, 900, 900]) == ["1805 first", "2105 second", "2405 turn"]
   _ = duet.play([50])
   duet.set_second(false)
-  expect duet.run(850) == ["3305 turn"]
+  expect duet.run(850) == ["3155 quick_turn", "3380 quick_turn"]
 }
 
 test "left to themselves, the partners finish the fufu in about a minute" {
@@ -112,6 +112,13 @@ test "left to themselves, the partners finish the fufu in about a minute" {
   heard = duet.run(70_000)
   expect duet.mortar.dough.readiness() == 100
   expect ["turn", "quick_turn", "splash", "tap"].all(it => heard.any(line => line.ends_with(it)))
+}
+
+test "the stand-in keeps strict time through every fill" {
+  var duet = as_role(:listener)
+  duet.set_second(each(false, true))
+  beats = duet.run(30_000).filter(line => line.ends_with("first"))
+  expect beats == List.filled_by(42, i => "{300 + 720 * i} first")
 }
 
 type Step = pound | ask(Move) | linger(Bool) | second(Bool) | become(Role) | wait(u8)

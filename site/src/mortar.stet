@@ -18,6 +18,7 @@ const lift_per_tick = 4
 // has to.
 pub table Swing | fall_per_tick: Height {
   measured      | 10
+  brisk         | 30
   instant       | top
 }
 
@@ -151,5 +152,5 @@ fn move_pestle(edit pestle: Pestle, may_fall: Bool) -> Bool {
   false
 }
 
-// How long a measured swing would take to land, if it began now.
-pub fn Pestle.fall_ms(self) -> Int { @height * tick_ms / Swing.measured.fall_per_tick }
+// How long that swing would take to land, if it began now.
+pub fn Pestle.fall_ms(self, swing: Swing) -> Int { @height * tick_ms / swing.fall_per_tick }

@@ -10,7 +10,7 @@ fn Mortar.landings(edit self, from: Int, to: Int) -> List<Int> {
 
 test "a measured swing lands when it says that it will, and an instant one in the next tick" {
   var mortar = Mortar()
-  expect mortar.first.fall_ms() == 120
+  expect mortar.first.fall_ms(:measured) == 120
   mortar.swing(:first, point.middle, :measured)
   expect mortar.landings(0, 500) == [120]
   mortar.swing(:first, point.middle, :instant)

@@ -6,7 +6,13 @@ pub const main_pad_id = "main-pad"
 
 pub view Pads() {
   <div class="pads" role="group" aria-label="Pads">
-    <PadButton id={main_pad_id} class="main" pad={:main} label={main_label(session.role)} key_name="Space"/>
+    <PadButton
+      id={main_pad_id}
+      class="main"
+      pad={:main}
+      label={main_label(session.role)}
+      key_name="Space"
+    />
     <PadButton pad={:fill(:quick_turn)} label="Quick turn" key_name="J"/>
     <PadButton pad={:fill(:splash)} label="Splash" key_name="K"/>
     <PadButton pad={:rim} label="Rim tap" key_name="L"/>
@@ -14,8 +20,8 @@ pub view Pads() {
 }
 
 table main_label(role: Role) -> Str {
-  :pounder => "Pound"
-  :turner => "Turn"
+  :pounder  => "Pound"
+  :turner   => "Turn"
   :listener => "Take the pestle"
 }
 
@@ -36,10 +42,12 @@ view PadButton(pad: Pad, label: Str, key_name: Str, ...button) {
     class.down={session.pads_down.has(pad)}
     aria-label={label}
     aria-keyshortcuts={key_name}
-    on.pointerdown={if event.button == 0 {
-      @is_pointer_down = true
-      session.press(pad, event.time_stamp)
-    }}
+    on.pointerdown={
+      if event.button == 0 {
+        @is_pointer_down = true
+        session.press(pad, event.time_stamp)
+      }
+    }
     on.pointerup={lift_pointer()}
     on.pointercancel={lift_pointer()}
     on.pointerleave={lift_pointer()}

@@ -26,10 +26,11 @@ pub fn move_that_fits(wanted: Move, room: Int) -> Move? {
   none
 }
 
-// The answer to the player's blow number `count`. Two people split the gap into halves, with a fill
-// in every fourth. Three split it into thirds.
+// The answer to the player's blow number `count`. Two people split the gap into halves, and three
+// into thirds. Every fourth gap has a fill.
 pub fn turning_plan(forecast: Forecast, count: Int, has_second: Bool) -> List<Cue> {
   twelfths: List<(Int, Act)> = match (has_second, count % 8) {
+    (true, 3) => [(4, :blow(:second)), (6, :reach(:quick_turn)), (9, :reach(:quick_turn))]
     (true, 7) => [(2, :tap), (4, :blow(:second)), (6, :tap), (8, :reach(:turn))]
     (true, _) => [(4, :blow(:second)), (8, :reach(:turn))]
     (false, 3) => [(6, :reach(:quick_turn)), (9, :reach(:quick_turn))]

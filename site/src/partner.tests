@@ -33,7 +33,7 @@ test "the pounder leaves out a blow that would be in the way of the next turn" {
 
 test "the plans allow as long as a pestle really takes to fall and to rise" {
   var bowl = mortar.Mortar()
-  expect bowl.first.fall_ms() == fall_ms
+  expect bowl.first.fall_ms(:measured) == fall_ms
   bowl.swing(:first, point.middle, :instant)
   for now in 0..=lift_ms by mortar.tick_ms { _ = bowl.tick(now) }
   expect bowl.is_open()

@@ -21,8 +21,8 @@ var clock = 0.0
 // A hidden tab gets no frames, so a long gap between two counts as a short one.
 const longest_frame_ms = 250.0
 
-// A partner's note is only noticed at the next frame. Sounding it this long after it was played, and
-// not at once, keeps her in time.
+// A partner's note is only noticed at the next frame. Sounding it this long after it was played,
+// and not at once, keeps her in time.
 const partner_delay_ms = 20.0
 
 task keep_time {
@@ -95,9 +95,7 @@ task release_on_blur {
   }
 }
 
-pub fn aim_at(place: Point) {
-  @aim = place
-}
+pub fn aim_at(place: Point) { @aim = place }
 
 // Moves the aim by that many millimeters, as far as the wall allows.
 pub fn shift_aim(right: Int, down: Int) {
@@ -114,10 +112,6 @@ pub fn take_role(chosen: Role) {
   @score.stays.clear()
 }
 
-pub fn toggle_second() {
-  @duet.set_second(not @duet.has_second)
-}
+pub fn toggle_second() { @duet.set_second(not @duet.has_second) }
 
-pub fn toggle_sound() {
-  @is_sound_on = not @is_sound_on
-}
+pub fn toggle_sound() { @is_sound_on = not @is_sound_on }

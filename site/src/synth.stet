@@ -24,18 +24,12 @@ pub data Layer {
 // After this many decays, a layer is too quiet to hear.
 const decays_to_silence = 6.5
 
-fn samples_in(ms: F64) -> Size {
-  (ms * sample_rate / 1000.0).to_int_clamped(0, 1_000_000)
-}
+fn samples_in(ms: F64) -> Size { (ms * sample_rate / 1000.0).to_int_clamped(0, 1_000_000) }
 
 // What to multiply by at each sample, so as to fall to about a third in that time.
-fn fading(ms: F64) -> F64 {
-  (-1000.0 / (ms * sample_rate)).exp()
-}
+fn fading(ms: F64) -> F64 { (-1000.0 / (ms * sample_rate)).exp() }
 
-fn Layer.end(self) -> Size {
-  samples_in(@delay + @decay * decays_to_silence)
-}
+fn Layer.end(self) -> Size { samples_in(@delay + @decay * decays_to_silence) }
 
 // The same layers always give the same samples, each between -1 and 1.
 pub fn render(layers: [Layer]) -> List<F32> {

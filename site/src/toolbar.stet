@@ -6,17 +6,32 @@ import ./session
 
 pub view Toolbar() {
   // Space presses whichever of these has the focus, so it mustn't reach the pads too.
-  <div class="toolbar" on.keydown={if event.key == " " { event.stop_propagation() }} on.click={return_focus(event)}>
+  <div
+    class="toolbar"
+    on.keydown={if event.key == " " { event.stop_propagation() }}
+    on.click={return_focus(event)}
+  >
     <div class="segmented" role="group" aria-label="Your role">
       <RoleButton role={:pounder} label="I pound"/>
       <RoleButton role={:turner} label="I turn"/>
       <RoleButton role={:listener} label="Just listen"/>
     </div>
-    <button type="button" class="second" aria-pressed={session.duet.has_second} on.click={session.toggle_second()}>
+    <button
+      type="button"
+      class="second"
+      aria-pressed={session.duet.has_second}
+      on.click={session.toggle_second()}
+    >
       <Icon name={icons.users}/>
       <span>"Second pestle"</span>
     </button>
-    <button type="button" class="icon" aria-label="Sound" aria-pressed={session.is_sound_on} on.click={session.toggle_sound()}>
+    <button
+      type="button"
+      class="icon"
+      aria-label="Sound"
+      aria-pressed={session.is_sound_on}
+      on.click={session.toggle_sound()}
+    >
       <Icon name={if session.is_sound_on { icons.volume_2 } else { icons.volume_x }}/>
     </button>
   </div>
@@ -28,8 +43,8 @@ view RoleButton(role: Role, label: Str) {
   </button>
 }
 
-// Someone who clicks a switch expects Space to go on playing. Someone who came to it by the keyboard
-// keeps their place.
+// Someone who clicks a switch expects Space to go on playing. Someone who came to it by the
+// keyboard keeps their place.
 fn return_focus(event: PointerEvent) {
   if event.click_count > 0 { Window.focus(pads.main_pad_id) }
 }

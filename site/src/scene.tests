@@ -1,0 +1,49 @@
+import test_tabs { BrowserTab, css, open_tab, wait }
+import ./helpers { FakeSpeaker }
+import ./speaker { Speaker }
+
+with test_tabs, Speaker = FakeSpeaker {}
+
+// The place in a transform that begins "translate(X Y)".
+fn place(tab: BrowserTab, selector: Str) -> Text {
+  transform = tab.attribute(css(selector), "transform") else panic("{selector} has no transform")
+  transform.cut(')').0.replace("translate(", "")
+}
+
+test "the people are named by their roles" {
+  tab = open_tab("/")
+  expect tab.texts(css(".name-tag")) == ["You", "Ama"]
+  tab.click("I turn")
+  expect tab.texts(css(".name-tag")) == ["Ama", "You"] and tab.count(css(".pestle")) == 1
+  tab.click("Just listen")
+  tab.click("Second pestle")
+  expect tab.texts(css(".name-tag")) == ["Esi", "Ama", "Kofi"] and tab.count(css(".pestle")) == 2
+}
+
+test "the pestle lands where it's aimed, its sound is written in the air, and it's lifted again" {
+  tab = open_tab("/")
+  expect place(tab, ".pestle") == "424.0 260.0"
+  for key in ["right", "down", "space"] { tab.press(key) }
+
+  // That's 30 mm across and 30 mm in from (450, 368).
+  expect place(tab, ".pestle") == "468.6 376.7"
+  expect tab.texts(css(".echo")) == Speaker.heard and Speaker.heard.size == 1
+  wait(1s)
+  expect place(tab, ".pestle") == "424.0 260.0" and tab.count(css(".echo")) == 0
+}
+
+test "the pestle stays up while the hand is drawn in the dough" {
+  tab = open_tab("/")
+  tab.click("I turn")
+  expect place(tab, ".palm") == "572.0 338.0"
+  tab.key_down("space")
+  for _ in 0..20 {
+    wait(100ms)
+    expect place(tab, ".palm").cut(' ').0.to_float() is some(x) and x <= 500.0
+    expect place(tab, ".pestle") == "424.0 260.0"
+  }
+
+  tab.key_up("space")
+  wait(100ms)
+  expect place(tab, ".palm") == "572.0 338.0" and place(tab, ".pestle") != "424.0 260.0"
+}
