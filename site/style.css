@@ -58,8 +58,20 @@ h1 em { color: var(--you); font-weight: 400 }
   overflow: hidden;
 }
 
+.advice {
+  display: grid;
+  place-items: center;
+  max-width: none;
+  min-height: 2.6rem;
+  margin: 0;
+  padding: 0.3rem 1rem;
+  font: italic 1.1rem / 1.25 var(--font-heading);
+  text-align: center;
+}
+
 @media (max-width: 52rem) {
-  .stage { height: min(92vw, 46dvh); min-height: 15rem }
+  .stage { height: min(96vw, 48dvh); min-height: 16rem }
+  .advice { min-height: 3.2rem; font-size: 1rem }
 
   .page {
     grid-template: "header" "stage" "lane" "pads" "side" / minmax(0, 1fr);

@@ -1,12 +1,16 @@
 // A page on which two or three people make fufu, and music.
 import ./bowl
+import ./coach
 import ./lane
 import ./pads
 import ./scene
+import ./session
 import ./speaker { Speaker, WebSpeaker }
 import ./toolbar
 
 with Speaker = WebSpeaker {}
+
+live advice = Text(coach.advice(session.duet, session.score))
 
 view Page() {
   <main class="page dark" on.keydown={pads.key_down(event)} on.keyup={pads.key_up(event)}>
@@ -14,7 +18,10 @@ view Page() {
       <h1>"Mortar " <em>"and"</em> " Turning Hand"</h1>
       <toolbar.Toolbar/>
     </header>
-    <div class="stage"><scene.Scene/></div>
+    <div class="stage">
+      <scene.Scene/>
+      <p class="advice" role="status">{@advice}</p>
+    </div>
     <lane.Lane/>
     <pads.Pads/>
     <bowl.Bowl/>

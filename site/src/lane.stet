@@ -13,10 +13,7 @@ const hand_row = 52
 
 live now = session.duet.now
 live rhythm = session.duet.rhythm
-live forecast = @rhythm.forecast()
-
-// A forecast is shown until the beat that it promised is well overdue.
-live is_expecting = @forecast is some(it) and @now < it.expected() + it.gap
+live forecast = @rhythm.current(@now)
 
 // Lengths are percentages of the lane's width, so that it keeps its height on a narrow screen.
 fn length(ms: Int) -> Text {
@@ -30,7 +27,7 @@ fn color(part: Part) -> Literal { cast.person(session.role, part).color }
 pub view Lane() {
   <section class="lane" aria-label="The rhythm">
     <p class="tempo">
-      if @is_expecting and @forecast is some(it) and @rhythm.beats_a_minute() is some(tempo) {
+      if @forecast is some(it) and @rhythm.beats_a_minute() is some(tempo) {
         <span>"{tempo} beats a minute"</span>
         <span>"Ama expects a gap of {(F64(it.gap) / 1000.0).to_fixed(2)} s"</span>
       } else {
@@ -43,7 +40,7 @@ pub view Lane() {
       aria-label="Blows and turns, from a few seconds ago to the next that's expected"
     >
       for row in [pestle_row, hand_row] { <line class="staff" x2="100%" y1={row} y2={row}/> }
-      if @is_expecting and @forecast is some(it) { <Expectation forecast={it}/> }
+      if @forecast is some(it) { <Expectation forecast={it}/> }
       for i, cue in session.duet.plan key i { <Planned cue={cue}/> }
       for reach in session.score.stays key reach.since { <Stay reach={reach}/> }
       for entry in session.score.entries { <Played note={entry.note}/> }

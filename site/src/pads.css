@@ -14,11 +14,11 @@
   touch-action: none;
   user-select: none;
   -webkit-user-select: none;
-  transition: translate 60ms, box-shadow 60ms, filter 60ms;
+  transition: box-shadow 60ms, filter 60ms;
 }
 
 .pad:hover { filter: brightness(1.1) }
-.pad.down { translate: 0 3px; box-shadow: 0 1px 0 #120906; filter: brightness(1.25) }
+.pad.down { box-shadow: inset 0 4px 0 rgb(18 9 6 / 0.4); filter: brightness(1.25) }
 .pad.main { background: var(--you); color: var(--night); font-size: 1.3rem }
 
 kbd { padding: 0 0.45rem; border: 0; background: rgb(0 0 0 / 0.16); box-shadow: none; color: inherit; font-size: 0.72rem }

@@ -45,6 +45,12 @@ pub fn Rhythm.forecast(self) -> Forecast? {
   Forecast { from, gap: guess(@gaps, cycle), doubt }
 }
 
+// The forecast, until the beat that it promised is a whole gap overdue.
+pub fn Rhythm.current(self, now: Int) -> Forecast? {
+  forecast = try @forecast()
+  if now < forecast.expected() + forecast.gap { forecast } else { none }
+}
+
 // The middle one of the last three gaps at this point of the cycle, which ignores a single stumble.
 // Of two, it's the shorter, since that's the safer mistake.
 fn guess(gaps: [Int], cycle: Int) -> Int {

@@ -1,5 +1,5 @@
 // A record of what has just been played. Times are in milliseconds.
-import ./mortar { Blow, Reach }
+import ./mortar { Blow, Mortar, Reach }
 import ./note { Note }
 
 pub const remembered_ms = 4500
@@ -12,6 +12,9 @@ pub data Score {
   // Each time that a hand was in the mortar.
   stays: List<Reach> = [],
   last_blow: Blow? = none,
+
+  // The last time that a pestle was kept waiting by a hand.
+  last_hold: Int? = none,
   next_id: Int = 0,
 }
 
@@ -22,7 +25,9 @@ pub fn Score.add(edit self, note: Note) {
 }
 
 // A stay is seen at every tick, since a hand may linger or be snatched away.
-pub fn Score.watch(edit self, reach: Reach) {
+pub fn Score.watch(edit self, mortar: Mortar, now: Int) {
+  reach = mortar.hand else return
+  if mortar.is_holding(:first) { @last_hold = now }
   if @stays.last()?.since == reach.since { _ = @stays.pop() }
   @stays.push(reach)
 }

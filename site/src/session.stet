@@ -42,7 +42,7 @@ fn tick(time: F64) {
     play(note, if is_players { 0.0 } else { max(@clock + partner_delay_ms - time, 0.0) })
   }
 
-  if @duet.mortar.hand is some(reach) { @score.watch(reach) }
+  @score.watch(@duet.mortar, @duet.now)
 }
 
 fn play(note: Note, delay_ms: F64) {
@@ -108,8 +108,7 @@ pub fn take_role(chosen: Role) {
   @duet.take_role(chosen)
 
   // The notes in the score were played by other people.
-  @score.entries.clear()
-  @score.stays.clear()
+  @score = Score { last_blow: @score.last_blow }
 }
 
 pub fn toggle_second() { @duet.set_second(not @duet.has_second) }

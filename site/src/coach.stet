@@ -1,0 +1,61 @@
+// Chooses the one sentence that would help the player most just now.
+import ./duet { Duet }
+import ./score { Score }
+import ./note { Part }
+
+// A held pestle is remarked on for this many milliseconds, which is long enough to read about it.
+const remark_ms = 1800
+
+// After this many beats in a row with no answer, it's plain that the partner has no room.
+const crowded_beats = 4
+
+pub fn advice(duet: Duet, score: Score) -> Str {
+  was_held = score.last_hold is some(time) and duet.now - time < remark_ms
+  match duet.role {
+    :turner if is_crowded(duet, score, :turner) => "There's no room for a blow. Slow down."
+    :turner if was_held => "Ama holds the pestle for as long as your hand is in the mortar."
+    :pounder if was_held => "Too soon! Your blow had to wait while Ama snatched her hand away."
+    :pounder | :listener if duet.request == :splash =>
+      "Ama will splash in the next gap that's long enough."
+    :pounder | :listener if duet.request == :quick_turn =>
+      "Ama will make a quick turn in the next gap that's long enough."
+    _ if duet.mortar.dough.readiness() == 100 => "The fufu is ready. Serve it, or play on."
+    :listener => "Esi pounds and Ama turns. Call for a fill, or take the pestle yourself."
+    :pounder => for_pounder(duet, score)
+    :turner => for_turner(duet, score)
+  }
+}
+
+fn for_pounder(duet: Duet, score: Score) -> Str {
+  if duet.rhythm.current(duet.now) is none {
+    return "Pound in a steady beat. After three blows, Ama will turn the dough between them."
+  }
+
+  if is_crowded(duet, score, :pounder) {
+    return "Ama won't risk her hand in those gaps. Slow down, or keep a steadier beat."
+  }
+
+  if score.last_blow?.feel.portions == 0 { return "That was bare wood. Aim where the dough is." }
+  "Ama has your beat. Try a new tempo, a long-short rhythm or a fill."
+}
+
+fn for_turner(duet: Duet, score: Score) -> Str {
+  if duet.rhythm.current(duet.now) is none {
+    return "Turn in a steady beat, and Ama will pound in the gaps that you leave."
+  }
+
+  if duet.mortar.dough.is_dry() {
+    return "The dough is dry, and slow to stretch. Give it a splash."
+  }
+
+  "Ama has your beat. Try a quick turn, or keep your hand in and watch her wait."
+}
+
+// Whether that part is keeping up a beat that the other of the two hasn't been able to get into.
+fn is_crowded(duet: Duet, score: Score, part: Part) -> Bool {
+  parts = score.entries.filter(it => it.note.sound != :tap).map(it => it.note.part)
+  beats = parts.filter(it => it != :second_pounder)
+  duet.rhythm.current(duet.now) is not none
+    and beats.size >= crowded_beats
+    and beats[beats.size - crowded_beats..].all(it => it == part)
+}

@@ -1,0 +1,64 @@
+import test_tabs { BrowserTab, css, open_tab, wait }
+import ./helpers { FakeSpeaker, keep_beat }
+import ./speaker { Speaker }
+
+with test_tabs, Speaker = FakeSpeaker {}
+
+fn says(tab: BrowserTab, words: Str) -> Bool { tab.has_text(css(".advice"), words) }
+
+test "a pounder is told how to begin, and when Ama has her beat or can't follow it" {
+  tab = open_tab("/")
+  keep_beat(tab, 2, 250ms)
+  expect says(tab, "Pound in a steady beat.")
+  keep_beat(tab, 3, 250ms)
+  expect says(tab, "Ama won't risk her hand") and Speaker.heard.last() == "tik"
+  keep_beat(tab, 5, 800ms)
+  expect says(tab, "Ama has your beat.")
+  wait(2s)
+  expect says(tab, "Pound in a steady beat.")
+}
+
+test "a blow that comes too soon is remarked on for a while" {
+  tab = open_tab("/")
+  keep_beat(tab, 2, 800ms)
+  keep_beat(tab, 1, 450ms)
+  tab.press("space")
+  expect says(tab, "Too soon!") and Speaker.heard.last() == "pa"
+  wait(100ms)
+  expect Speaker.heard.last() == "krak"
+  wait(2s)
+  expect not says(tab, "Too soon!")
+}
+
+test "Ama keeps her promise of a fill" {
+  (pad, promise, syllable) =
+    each(("Splash", "will splash", "plish"), ("Quick turn", "will make a quick turn", "pata"))
+  tab = open_tab("/")
+  tab.click(pad)
+  expect says(tab, promise) and Speaker.heard == []
+  keep_beat(tab, 3, 800ms)
+  expect not says(tab, promise) and Speaker.heard.last() == syllable
+}
+
+test "a turner is told when she's crowding the pestle, and when it's being held" {
+  tab = open_tab("/")
+  tab.click("I turn")
+  expect says(tab, "Turn in a steady beat")
+  keep_beat(tab, 5, 260ms)
+  expect says(tab, "There's no room") and Speaker.heard.all(it => it == "pa")
+  tab.key_down("space")
+  wait(3s)
+  expect says(tab, "Ama holds the pestle")
+}
+
+test "a turner is told when the dough needs water, until she gives it some" {
+  tab = open_tab("/")
+  tab.set_frame_rate(10)
+  tab.click("I turn")
+  keep_beat(tab, 3, 800ms)
+  expect says(tab, "Ama has your beat.")
+  keep_beat(tab, 9, 800ms)
+  expect says(tab, "The dough is dry")
+  tab.click("Splash")
+  expect says(tab, "Ama has your beat.")
+}
