@@ -51,6 +51,7 @@ h1 em { color: var(--you); font-weight: 400 }
 
 .stage {
   grid-area: stage;
+  position: relative;
   display: grid;
   grid-template: minmax(0, 1fr) auto / minmax(0, 1fr);
   border-radius: var(--radius);

@@ -4,6 +4,7 @@ import ./coach
 import ./lane
 import ./pads
 import ./scene
+import ./serving
 import ./session
 import ./speaker { Speaker, WebSpeaker }
 import ./toolbar
@@ -20,10 +21,12 @@ view Page() {
     </header>
     <div class="stage">
       <scene.Scene/>
+      <serving.ServeButton/>
       <p class="advice" role="status">{@advice}</p>
     </div>
     <lane.Lane/>
     <pads.Pads/>
     <bowl.Bowl/>
+    if session.is_serving { <serving.Serving/> }
   </main>
 }

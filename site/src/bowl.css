@@ -2,14 +2,14 @@
   grid-area: side;
   display: flex;
   flex-direction: column;
-  gap: 1rem;
+  gap: clamp(0.5rem, 1.7dvh, 1rem);
   padding: 1.1rem;
   border-radius: var(--radius);
   background: var(--panel);
   overflow-y: auto;
 }
 
-.top-view { flex: none; align-self: center; width: min(100%, 36dvh, 20rem); touch-action: manipulation }
+.top-view { flex: none; align-self: center; width: min(100%, max(100dvh - 28rem, 10rem), 20rem); touch-action: manipulation }
 .aiming { cursor: crosshair }
 .rim { fill: #cf9a5e }
 .grain { fill: none; stroke: #3f2010; stroke-width: 2; stroke-dasharray: 150 14 60 9; opacity: 0.3 }
@@ -18,12 +18,12 @@
 .dot.under { r: 4.5px; fill: #e2481f; opacity: 1 }
 
 .readiness { display: grid; grid-template-columns: 1fr auto; align-items: baseline; gap: 0.4rem }
-.readiness h2 { font-size: 1.3rem }
+.readiness h2 { margin: 0; font: 600 1.35rem var(--font-heading) }
 .readiness span, dd { color: var(--faded); font-variant-numeric: tabular-nums }
 progress { grid-column: 1 / -1; width: 100%; background: var(--line) }
 
-.last-blow { font-size: 0.85rem }
-.last-blow p { min-height: 2.9em; margin: 0 0 0.3rem; color: var(--faded) }
+.last-blow { display: grid; gap: 0.5rem; color: var(--you); font-size: 0.85rem; --wave-height: clamp(2rem, 8dvh, 5rem) }
+.last-blow p { min-height: 2.9em; margin: 0; color: var(--faded) }
 .last-blow em { color: var(--cream); font-family: var(--font-heading); font-weight: 700 }
 
 dl { display: grid; gap: 0.3rem; margin: 0 }
@@ -32,3 +32,6 @@ dt { color: var(--cream) }
 dd { display: grid; grid-template-columns: 1fr 2.7rem; align-items: center; margin: 0; text-align: end }
 .track { height: 0.4rem; border-radius: 1rem; background: var(--line); overflow: hidden }
 .track span { display: block; height: 100%; transition: width 120ms ease-out }
+
+.finish { margin-top: auto; text-align: center }
+.finish button { color: var(--faded) }

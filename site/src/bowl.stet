@@ -1,10 +1,12 @@
 // The mortar from above, where the player aims, and what the last blow met there.
 import ./dough_picture { DoughPicture }
 import ./mortar { Blow }
+import ./pads
 import ./point { Point }
 import ./portion { Percent }
 import ./session
 import ./voice
+import ./waveform { Waveform }
 
 // The picture reaches this many millimeters from the middle.
 const half_width = 190.0
@@ -14,6 +16,9 @@ pub view Bowl() {
     <TopView/>
     <Readiness percent={session.dough.readiness()}/>
     <LastBlow blow={session.score.last_blow}/>
+    <pads.Controls class="finish">
+      <button type="button" class="ghost" on.click={session.start_batch()}>"Start over"</button>
+    </pads.Controls>
   </section>
 }
 
@@ -96,6 +101,7 @@ view LastBlow(blow: Blow?) {
         "Each blow sounds whatever is inside the ring."
       }
     </p>
+    <Waveform blow={blow}/>
     <dl>
       <Gauge label="Bare wood" color="#c27b45" percent={@feel.wood}/>
       <Gauge label="Lumps" color="#fbf0d9" percent={@feel.lumps}/>

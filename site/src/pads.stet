@@ -2,7 +2,7 @@
 import ./duet { Role }
 import ./session { Pad }
 
-pub const main_pad_id = "main-pad"
+const main_pad_id = "main-pad"
 
 pub view Pads() {
   <div class="pads" role="group" aria-label="Pads">
@@ -58,6 +58,18 @@ view PadButton(pad: Pad, label: Str, key_name: Str, ...button) {
     <strong>{label}</strong>
     <kbd>{key_name}</kbd>
   </button>
+}
+
+// Holds buttons that aren't pads. Someone who clicks one expects Space to go on playing, but
+// someone who came to it by the keyboard keeps their place, and presses it with Space.
+pub view Controls(children: view(), ...div) {
+  <div
+    on.keydown={if event.key == " " { event.stop_propagation() }}
+    on.click={if event.click_count > 0 { Window.focus(main_pad_id) }}
+    ...
+  >
+    children()
+  </div>
 }
 
 fn pad_for(key: Str) -> Pad? {

@@ -1,6 +1,7 @@
 // The page's state, the clock that moves it on, and what the controls do to it.
+import ./batch { Batch }
 import ./duet { Duet, Role }
-import ./mortar { Move, tick_ms }
+import ./mortar { Blow, Move, tick_ms }
 import ./note { Note }
 import ./point { Point }
 import ./score { Score }
@@ -8,6 +9,8 @@ import ./speaker { Speaker }
 
 pub var duet = Duet()
 pub var score = Score {}
+pub var batch = Batch {}
+pub var is_serving = false
 pub var aim = point.middle
 pub var is_sound_on = true
 pub var pads_down: List<Pad> = []
@@ -26,6 +29,8 @@ const longest_frame_ms = 250.0
 const partner_delay_ms = 20.0
 
 task keep_time {
+  run while not @is_serving
+
   loop { catch_up(await Window.next_frame()) }
 }
 
@@ -47,6 +52,7 @@ fn tick(time: F64) {
 
 fn play(note: Note, delay_ms: F64) {
   @score.add(note)
+  @batch.add(note.sound, @dough.readiness())
 
   if @is_sound_on { Speaker.play(note.sound, delay_ms) }
 }
@@ -87,11 +93,15 @@ pub fn press_briefly(pad: Pad, time: F64) {
   release(pad)
 }
 
+fn release_all() {
+  for pad in copy @pads_down { release(pad) }
+}
+
 // A key that's let go in another window is never reported.
 task release_on_blur {
   loop {
     await Window.wait_for(["blur"])
-    for pad in copy @pads_down { release(pad) }
+    release_all()
   }
 }
 
@@ -114,3 +124,29 @@ pub fn take_role(chosen: Role) {
 pub fn toggle_second() { @duet.set_second(not @duet.has_second) }
 
 pub fn toggle_sound() { @is_sound_on = not @is_sound_on }
+
+// The work waits while the fufu is on the table.
+pub fn serve() {
+  release_all()
+  @is_serving = true
+}
+
+pub fn play_on() { @is_serving = false }
+
+// The same people begin again, with fresh chunks.
+pub fn start_batch() {
+  var fresh = Duet()
+  fresh.take_role(@role)
+  fresh.set_second(@duet.has_second)
+  @duet = fresh
+  @score = Score {}
+  @batch = Batch {}
+  @aim = point.middle
+}
+
+// Someone who asks to hear a blow again wants the sound on.
+pub fn replay(blow: Blow) {
+  @is_sound_on = true
+  Speaker.wake()
+  Speaker.play(:blow(blow), 0.0)
+}

@@ -5,12 +5,7 @@ import ./pads
 import ./session
 
 pub view Toolbar() {
-  // Space presses whichever of these has the focus, so it mustn't reach the pads too.
-  <div
-    class="toolbar"
-    on.keydown={if event.key == " " { event.stop_propagation() }}
-    on.click={return_focus(event)}
-  >
+  <pads.Controls class="toolbar">
     <div class="segmented" role="group" aria-label="Your role">
       <RoleButton role={:pounder} label="I pound"/>
       <RoleButton role={:turner} label="I turn"/>
@@ -34,17 +29,11 @@ pub view Toolbar() {
     >
       <Icon name={if session.is_sound_on { icons.volume_2 } else { icons.volume_x }}/>
     </button>
-  </div>
+  </pads.Controls>
 }
 
 view RoleButton(role: Role, label: Str) {
   <button type="button" aria-pressed={session.role == role} on.click={session.take_role(role)}>
     {label}
   </button>
-}
-
-// Someone who clicks a switch expects Space to go on playing. Someone who came to it by the
-// keyboard keeps their place.
-fn return_focus(event: PointerEvent) {
-  if event.click_count > 0 { Window.focus(pads.main_pad_id) }
 }

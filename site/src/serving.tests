@@ -1,0 +1,75 @@
+import test_tabs { BrowserTab, css, open_tab, wait }
+import ./helpers { FakeSpeaker }
+import ./speaker { Speaker }
+
+with test_tabs, Speaker = FakeSpeaker {}
+
+// The partners make a batch, and the player serves it.
+fn served() -> BrowserTab {
+  tab = open_tab("/")
+  tab.set_frame_rate(4)
+  expect not tab.is_visible("Serve it")
+  tab.press_in("Second pestle", "enter")
+  tab.press_in("Just listen", "enter")
+  wait(30s)
+  expect tab.has_text(css(".advice"), "The fufu is ready.") and tab.is_visible("Serve it")
+  tab.press_in("Serve it", "enter")
+  tab
+}
+
+fn is_blow(syllable: Str) -> Bool { syllable is "tok" | "krak" | "tup" | "dumm" | "shlup" }
+
+test "serving stops the work, counts what was heard, and plays it back from knock to thump" {
+  set_time_limit(120s)
+  tab = served()
+  heard = copy Speaker.heard
+  (blows, turns) = (heard.count(it => is_blow(it)), heard.count(it => it is "pa" | "pata"))
+  (splashes, taps) = (heard.count(it => it == "plish"), heard.count(it => it == "tik"))
+  expect tab.texts(css(".tally"))
+    == ["It took {blows} blows, {turns} turns, {splashes} splashes and {taps} rim taps."]
+
+  wait(3s)
+  expect Speaker.heard == heard
+
+  // A second press starts the replay again, and doesn't play two at once.
+  tab.press_in("Hear it come together", "enter")
+  tab.press_in("Hear it come together", "enter")
+  wait(5s)
+  replayed = Speaker.heard[heard.size + 1..]
+  expect replayed == tab.texts(css(".keepsakes em"))
+  expect replayed.size == 6 and replayed[0] == heard[0] and replayed[5] == "dumm"
+
+  // Escape cuts a replay short, and the work goes on with the same dough.
+  tab.press_in("Hear sound 1", "enter")
+  expect Speaker.heard.last() == heard[0]
+  tab.press_in("Hear it come together", "enter")
+  tab.press("escape")
+  before = Speaker.heard.size
+  wait(2s)
+  expect Speaker.heard[before..].has("dumm") and not Speaker.heard[before..].has("krak")
+  expect tab.count(css("dialog")) == 0 and tab.texts(css(".readiness span")) == ["100%"]
+}
+
+test "another batch begins with fresh chunks and the same people" {
+  set_time_limit(120s)
+  tab = served()
+  tab.press_in("Make another", "enter")
+  expect tab.texts(css(".readiness span")) == ["0%"] and not tab.is_visible("Serve it")
+  expect tab.texts(css(".name-tag")) == ["Esi", "Ama", "Kofi"] and tab.count(css(".blow")) == 0
+  before = Speaker.heard.size
+  wait(30s)
+  tab.press_in("Serve it", "enter")
+  blows = Speaker.heard[before..].count(it => is_blow(it))
+  expect tab.has_text(css(".tally"), "It took {blows} blows") and Speaker.heard[before] == "krak"
+}
+
+test "starting over in the middle of a turn leaves nothing of it" {
+  tab = open_tab("/")
+  tab.press("space")
+  tab.press_in("I turn", "enter")
+  tab.press("k")
+  tab.press_in("Start over", "enter")
+  wait(2s)
+  expect Speaker.heard == ["krak", "plish"] and tab.texts(css(".readiness span")) == ["0%"]
+  expect tab.is_visible("Each blow sounds whatever is inside the ring.")
+}
