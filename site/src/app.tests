@@ -95,3 +95,15 @@ test "nothing is heard while the sound is off" {
   tab.press("l")
   expect Speaker.heard == ["tik"]
 }
+
+test "a second pestle that's sent away while it's being held never lands" {
+  tab = open_tab("/")
+  tab.click("I turn")
+  tab.click("Second pestle")
+  tab.key_down("space")
+  wait(700ms)
+  tab.press_in("Second pestle", "enter")
+  tab.key_up("space")
+  wait(250ms)
+  expect Speaker.heard == ["pa", "krak"]
+}

@@ -51,7 +51,9 @@ pub fn Duet.take_role(edit self, role: Role) {
 // The second pestle joins at the next beat, but leaves at once.
 pub fn Duet.set_second(edit self, has_second: Bool) {
   @has_second = has_second
-  if not has_second { @plan.retain(cue => cue.act != :blow(:second)) }
+  if has_second { return }
+  @plan.retain(cue => cue.act != :blow(:second))
+  @mortar.rest_second()
 }
 
 // If the player's blow comes while the partner's hand is in, it waits for the hand to get out.

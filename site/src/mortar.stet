@@ -75,6 +75,9 @@ pub fn Mortar.swing(edit self, which: Which, aim: Point, swing: Swing) {
   }
 }
 
+// Calls off the second pestle's swing, if it has begun one.
+pub fn Mortar.rest_second(edit self) { @second.swing = none }
+
 // Puts the hand in and makes its move. Returns false if the way isn't open.
 pub fn Mortar.reach(edit self, move: Move, now: Int) -> Bool {
   claim result == old @is_open()
