@@ -65,7 +65,8 @@ pub fn Duet.pound(edit self, aim: Point) {
 
 pub fn Duet.ask_for(edit self, move: Move) { @request = move }
 
-// A player who's turning keeps her hand in the mortar for as long as she lingers.
+// A player who's turning keeps her hand in the mortar for as long as she lingers, though she may
+// make other moves meanwhile.
 pub fn Duet.set_lingering(edit self, is_lingering: Bool) { @is_lingering = is_lingering }
 
 pub fn Duet.players_part(self) -> Part? {
@@ -88,7 +89,10 @@ pub fn Duet.tick(edit self) -> List<Note> {
     every note in result { note.sound is not :blow(_) }
   }
 
-  claim if @role == :turner and @is_lingering and old @mortar.hand is not none {
+  claim if @role == :turner
+      and @is_lingering
+      and old @request is none
+      and old @mortar.hand is not none {
     @mortar.hand is not none
   }
 
@@ -100,7 +104,7 @@ pub fn Duet.tick(edit self) -> List<Note> {
   }
 
   @now += tick_ms
-  if @role == :turner and @is_lingering { @mortar.linger(@now) }
+  if @role == :turner and @is_lingering and @request is none { @mortar.linger(@now) }
 
   var notes = List<Note>()
   if @mortar.tick(@now).first() is some(blow) { notes.push(@hear_blow(blow)) }

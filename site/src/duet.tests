@@ -91,6 +91,14 @@ test "the partners hold both pestles for as long as the player's hand stays in" 
   expect duet.run(5000) == ["60175 first", "60180 second"]
 }
 
+test "a move that's asked for while the hand lingers is made without waiting for it to let go" {
+  var duet = as_role(:turner)
+  duet.set_lingering(true)
+  expect duet.play([1000]) == ["5 turn"]
+  duet.ask_for(:splash)
+  expect duet.run(5000) == ["1060 splash"] and duet.mortar.is_holding(:first)
+}
+
 test "a hand that meets a pestle in the dough waits for it to be lifted" {
   var duet = as_role(:turner)
   expect duet.play([360]) == ["5 turn", "355 first"]
