@@ -40,13 +40,14 @@
 .page > header {
   grid-area: header;
   display: flex;
-  flex-wrap: wrap;
   align-items: center;
   justify-content: space-between;
   gap: 0.6rem 1rem;
 }
 
-h1 { margin: 0; font-size: clamp(1.35rem, 2.6vw, 1.9rem); font-weight: 600 }
+hgroup { display: flex; flex-flow: row wrap; align-items: baseline; gap: 0 1rem; margin: 0 }
+hgroup p { margin: 0; color: var(--faded); font-size: 0.85rem }
+h1 { margin: 0; font-size: clamp(1.35rem, 2.4vw, 1.9rem); font-weight: 600 }
 h1 em { color: var(--you); font-weight: 400 }
 
 .stage {
@@ -71,7 +72,8 @@ h1 em { color: var(--you); font-weight: 400 }
 }
 
 @media (max-width: 52rem) {
-  .stage { height: min(96vw, 48dvh); min-height: 16rem }
+  .page > header { flex-wrap: wrap }
+  .stage { height: min(96vw, 100svh - 26.5rem); min-height: 15rem }
   .advice { min-height: 3.2rem; font-size: 1rem }
 
   .page {

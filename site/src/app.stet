@@ -14,9 +14,18 @@ with Speaker = WebSpeaker {}
 live advice = Text(coach.advice(session.duet, session.score))
 
 view Page() {
-  <main class="page dark" on.keydown={pads.key_down(event)} on.keyup={pads.key_up(event)}>
+  // A finger is only allowed to start the sound as it lifts.
+  <main
+    class="page dark"
+    on.keydown={pads.key_down(event)}
+    on.keyup={pads.key_up(event)}
+    on.pointerup={Speaker.wake()}
+  >
     <header>
-      <h1>"Mortar " <em>"and"</em> " Turning Hand"</h1>
+      <hgroup>
+        <h1>"Mortar " <em>"and"</em> " Turning Hand"</h1>
+        <p>"Make fufu by ear, from knock to thump."</p>
+      </hgroup>
       <toolbar.Toolbar/>
     </header>
     <div class="stage">

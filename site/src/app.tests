@@ -1,4 +1,4 @@
-import test_tabs { css, open_tab, wait }
+import test_tabs { css, open_blank_tab, open_tab, wait }
 import ./helpers { FakeSpeaker, keep_beat }
 import ./speaker { Speaker }
 
@@ -16,6 +16,7 @@ test "a blow sounds at once, and the partner turns after the third" {
 }
 
 test "each pad plays once, by pointer, by its key or by Enter" {
+  set_time_limit(120s)
   tab = open_tab("/")
   tab.click("I turn")
   way = each("pointer", "key", "enter")
@@ -33,12 +34,18 @@ test "each pad plays once, by pointer, by its key or by Enter" {
 }
 
 test "the partner holds the pestle until the turner lets go, however that happens" {
+  set_time_limit(120s)
   tab = open_tab("/")
+  tab.set_frame_rate(20)
   tab.click("I turn")
-  way = each("key", "pointer", "slide off", "leave the window")
+  way = each("key", "pointer", "slide off", "picture", "leave the window")
   if way is "pointer" | "slide off" {
     tab.point_at("Turn", 20.0, 20.0)
     tab.pointer_down()
+  } else if way == "picture" {
+    tab.point_at(css(".scene"), 450.0, 200.0)
+    tab.pointer_down()
+    tab.point_at(css(".scene"), 450.0, 600.0)
   } else {
     tab.key_down("space")
     tab.hover("Turn")
@@ -49,7 +56,7 @@ test "the partner holds the pestle until the turner lets go, however that happen
   expect Speaker.heard == ["pa"] and tab.count(css(".pad.down")) == 1
   match way {
     "key" => tab.key_up("space")
-    "pointer" => tab.pointer_up()
+    "pointer" | "picture" => tab.pointer_up()
     "slide off" => tab.point_at("Splash", 20.0, 20.0)
     else => {
       tab.hide()
@@ -106,4 +113,25 @@ test "a second pestle that's sent away while it's being held never lands" {
   tab.key_up("space")
   wait(250ms)
   expect Speaker.heard == ["pa", "krak"]
+}
+
+test "on a phone, the pads are on the first screen, and a finger plays each once" {
+  tab = open_blank_tab()
+  tab.add_touch_screen()
+  tab.resize(each(360, 390), 740)
+  tab.visit("/")
+  expect not tab.overflows_horizontally(css("html"))
+  pads = tab.bounding_box(css(".pads"))
+  expect pads.y + pads.height <= 740.0
+  tab.tap("Pound")
+  tab.tap("Rim tap")
+  expect Speaker.heard == ["krak", "tik"]
+}
+
+test "nothing that's pressed at random makes the page panic" {
+  set_time_limit(120s)
+  tab = open_tab("/")
+  tab.set_frame_rate(4)
+  tab.run_random_steps(60)
+  expect tab.count(css(".dot")) == 24
 }

@@ -22,7 +22,7 @@
 .readiness span, dd { color: var(--faded); font-variant-numeric: tabular-nums }
 progress { grid-column: 1 / -1; width: 100%; background: var(--line) }
 
-.last-blow { display: grid; gap: 0.5rem; color: var(--you); font-size: 0.85rem; --wave-height: clamp(2rem, 8dvh, 5rem) }
+.last-blow { display: grid; gap: 0.5rem; color: var(--you); font-size: 0.85rem; --wave-height: clamp(2.5rem, 100dvh - 44rem, 10rem) }
 .last-blow p { min-height: 2.9em; margin: 0; color: var(--faded) }
 .last-blow em { color: var(--cream); font-family: var(--font-heading); font-weight: 700 }
 
@@ -33,5 +33,6 @@ dd { display: grid; grid-template-columns: 1fr 2.7rem; align-items: center; marg
 .track { height: 0.4rem; border-radius: 1rem; background: var(--line); overflow: hidden }
 .track span { display: block; height: 100%; transition: width 120ms ease-out }
 
-.finish { margin-top: auto; text-align: center }
-.finish button { color: var(--faded) }
+.finish { display: flex; align-items: center; justify-content: end; gap: 0.75rem; margin-top: auto }
+.finish small { flex: 1; color: var(--faded); font-size: 0.75rem; line-height: 1.3 }
+.finish button { flex: none; background: var(--line) }

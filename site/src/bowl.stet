@@ -17,6 +17,9 @@ pub view Bowl() {
     <Readiness percent={session.dough.readiness()}/>
     <LastBlow blow={session.score.last_blow}/>
     <pads.Controls class="finish">
+      if session.role == :pounder {
+        <small>"Aim by pressing the dough, or with the arrow keys."</small>
+      }
       <button type="button" class="ghost" on.click={session.start_batch()}>"Start over"</button>
     </pads.Controls>
   </section>

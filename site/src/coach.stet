@@ -1,7 +1,7 @@
 // Chooses the one sentence that would help the player most just now.
 import ./duet { Duet }
-import ./score { Score }
 import ./note { Part }
+import ./score { Score }
 
 // A held pestle is remarked on for this many milliseconds, which is long enough to read about it.
 const remark_ms = 1800
@@ -22,7 +22,7 @@ pub fn advice(duet: Duet, score: Score) -> Str {
     _ if duet.mortar.dough.readiness() == 100 => "The fufu is ready. Serve it, or play on."
     :listener => "Esi pounds and Ama turns. Call for a fill, or take the pestle yourself."
     :pounder => for_pounder(duet, score)
-    :turner => for_turner(duet, score)
+    :turner => for_turner(duet)
   }
 }
 
@@ -39,7 +39,7 @@ fn for_pounder(duet: Duet, score: Score) -> Str {
   "Ama has your beat. Try a new tempo, a long-short rhythm or a fill."
 }
 
-fn for_turner(duet: Duet, score: Score) -> Str {
+fn for_turner(duet: Duet) -> Str {
   if duet.rhythm.current(duet.now) is none {
     return "Turn in a steady beat, and Ama will pound in the gaps that you leave."
   }

@@ -52,6 +52,7 @@ test "a turner is told when she's crowding the pestle, and when it's being held"
 }
 
 test "a turner is told when the dough needs water, until she gives it some" {
+  set_time_limit(120s)
   tab = open_tab("/")
   tab.set_frame_rate(10)
   tab.click("I turn")

@@ -18,6 +18,7 @@ svg { width: 100%; height: 72px; mask-image: linear-gradient(to right, transpare
 .now { stroke: var(--cream); stroke-width: 2 }
 .gap { fill: var(--ama); opacity: 0.14 }
 .expected { fill: none; stroke-width: 2; stroke-dasharray: 4 3.85 }
+.blow { stroke: var(--panel); stroke-width: 1.5 }
 .planned { opacity: 0.5 }
 .splash { fill: var(--water) }
 .tap { stroke-width: 3; stroke-linecap: round }

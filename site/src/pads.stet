@@ -64,6 +64,7 @@ view PadButton(pad: Pad, label: Str, key_name: Str, ...button) {
 // someone who came to it by the keyboard keeps their place, and presses it with Space.
 pub view Controls(children: view(), ...div) {
   <div
+    role="presentation"
     on.keydown={if event.key == " " { event.stop_propagation() }}
     on.click={if event.click_count > 0 { Window.focus(main_pad_id) }}
     ...

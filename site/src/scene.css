@@ -1,4 +1,4 @@
-.scene { display: block; width: 100%; height: 100%; min-height: 0; user-select: none; -webkit-user-select: none }
+.scene { display: block; width: 100%; height: 100%; min-height: 0; cursor: pointer; touch-action: manipulation; user-select: none; -webkit-user-select: none }
 
 .shadow { fill: #2a0f08; opacity: 0.3 }
 .body { fill: #7d5230 }

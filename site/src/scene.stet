@@ -25,6 +25,8 @@ const echo_ms = 650
 
 fn who(part: Part) -> Person { cast.person(session.role, part) }
 
+// The picture is one more main pad. Its empty on.pointermove makes it follow a pointer that slides
+// off it, so it always hears that pointer lift.
 pub view Scene() {
   <svg
     class="scene"
@@ -32,6 +34,12 @@ pub view Scene() {
     preserveAspectRatio="xMidYMax meet"
     role="img"
     aria-label="A courtyard at dusk, with a pounder and a turner at a wooden mortar"
+    on.pointerdown={
+      if event.button == 0 and session.role != :listener { session.press(:main, event.time_stamp) }
+    }
+    on.pointerup={session.release(:main)}
+    on.pointercancel={session.release(:main)}
+    on.pointermove={}
   >
     <defs><people.Print/></defs>
     <Courtyard/>
@@ -106,8 +114,8 @@ view Echo(note: Note, age: F64) {
       :hand(:splash, _) => for i, spread in [-1.0, -0.55, -0.1, 0.3, 0.7] key i {
         <circle
           class="drop"
-          cx={470.0 + 80.0 * spread * age}
-          cy={floor.y - 10.0 - (190.0 + 50.0 * spread) * age * (1.0 - age)}
+          cx={470.0 + 110.0 * spread * age.sqrt()}
+          cy={floor.y - 10.0 - (230.0 - 130.0 * spread.abs()) * age * (1.0 - age)}
           r="4"
         />
       }

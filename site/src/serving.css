@@ -28,5 +28,8 @@ footer button:not(.primary) { background: var(--line) }
 .steam { fill: none; stroke: var(--cream); stroke-width: 4; opacity: 0.25 }
 
 @media (max-width: 30rem) {
+  .serve { top: 0.5rem; right: 0.5rem }
+  .serve button { padding: 0.3rem 0.6rem; font-size: 0.9rem }
+  h2 { font-size: 1.45rem }
   .keepsakes { grid-template-columns: repeat(3, 1fr); --wave-height: 2.5rem }
 }

@@ -49,7 +49,7 @@ pub view Serving() {
 
   <dialog.Dialog class="serving dark" aria-label="Your fufu is ready" on.close={close()}>
     <SoupBowl/>
-    <h2>"Yɛn didi! " <span>"Let's eat."</span></h2>
+    <h2>"You're invited. " <span>"Let's eat."</span></h2>
     <p class="tally">{tally(session.batch)}</p>
     <div class="keepsakes" role="group" aria-label="Blows from the first to the last">
       for i, blow in session.batch.keepsakes key i {

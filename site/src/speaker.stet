@@ -28,6 +28,9 @@ fn wake_output() {
 
 fn send(sound: Sound, delay_ms: F64) {
   Output { context, input } = @output else return
+
+  // If the browser has interrupted the sound, notes would pile up and all be heard as it resumed.
+  if context.state != :running and context.current_time > 0.0 { return }
   start = context.current_time + delay_ms / 1000.0
   buffer = buffer_of(voice.samples(sound))
   source = AudioBufferSourceNode(context, buffer: buffer, playback_rate: rate(sound))

@@ -1,4 +1,4 @@
-.toolbar { display: flex; flex-wrap: wrap; align-items: center; gap: 0.5rem }
+.toolbar { display: flex; flex: none; align-items: center; gap: 0.5rem }
 
 .segmented, .toolbar > button { background: var(--panel); border-color: var(--line) }
 button { color: var(--faded) }
