@@ -68,6 +68,22 @@ test "the partner holds the pestle until the turner lets go, however that happen
   expect Speaker.heard == ["pa", "krak"] and tab.count(css(".pad.down")) == 0
 }
 
+test "the player's notes aren't put off, but a partner's are evened out between frames" {
+  tab = open_tab("/")
+  keep_beat(tab, 3, 800ms)
+  expect Speaker.delays[..3] == [0.0, 0.0, 0.0] and 3.0 < Speaker.delays[3] <= 20.0
+}
+
+test "a key that's held down pounds only once" {
+  tab = open_tab("/")
+  tab.key_down("space")
+  wait(500ms)
+  tab.key_repeat("space")
+  wait(500ms)
+  tab.key_up("space")
+  expect Speaker.heard == ["krak"]
+}
+
 test "a browser's shortcut isn't taken for a pad" {
   tab = open_tab("/")
   tab.press("ctrl+l")

@@ -22,6 +22,15 @@ test "the first blow is reported as hitting the six portions that were marked" {
   expect tab.texts(css(".readiness span")) == ["2%"]
 }
 
+test "a portion's mash, chunk and dot are all drawn where it lies" {
+  tab = open_tab("/")
+  for part in [
+    ".portion:nth-child(2)", ".chunk.plantain:nth-of-type(3)", "circle.dot:nth-of-type(9)",
+  ] {
+    expect tab.attribute(css(".top-view {part}"), "style") is some(it) and it.contains("-23px 21px")
+  }
+}
+
 test "with nobody turning, the pestle soon meets bare wood" {
   tab = open_tab("/")
   keep_beat(tab, 5, 200ms)

@@ -3,12 +3,15 @@ import ./note { Sound }
 import ./speaker { Speaker }
 import ./voice
 
-// Keeps the syllable of each sound that the page plays.
-pub data FakeSpeaker { heard: List<Text> = [] }
+// Keeps the syllable of each sound that the page plays, and how long it was put off for.
+pub data FakeSpeaker { heard: List<Text> = [], delays: List<F64> = [] }
 
 pub FakeSpeaker is Speaker {
   fn wake(self) {}
-  fn play(edit self, sound: Sound, _delay_ms: F64) { @heard.push(voice.syllable(sound)) }
+  fn play(edit self, sound: Sound, delay_ms: F64) {
+    @heard.push(voice.syllable(sound))
+    @delays.push(delay_ms)
+  }
 }
 
 // Presses Space that many times, and waits for `gap` after each.

@@ -25,6 +25,15 @@ test "the lane shows the tempo, the predicted gap, and the turn that's planned i
   expect tab.count(css(".lane :is(.blow, .stay, .gap)")) == 0
 }
 
+// One gap in the last four came 600 ms early, so Ama trusts 150 ms less of the next.
+test "the band is shorter than the predicted gap after an early blow" {
+  tab = open_tab("/")
+  keep_beat(tab, 4, 1s)
+  keep_beat(tab, 1, 400ms)
+  keep_beat(tab, 1, 60ms)
+  expect is_at(number(tab, ".gap", "width"), 14.17) and is_at(number(tab, ".expected", "cx"), 90.67)
+}
+
 test "a hand that lingers is one long bar, and a tap is a tick" {
   tab = open_tab("/")
   tab.click("I turn")

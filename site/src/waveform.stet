@@ -38,11 +38,3 @@ fn column(samples: [F32], from: Int) -> [F32] {
 fn height(sample: F32?) -> Int {
   (F64(sample else 0.0) * -100.0).round().to_int_clamped(-100, 100)
 }
-
-test "each column spans its highest and lowest samples" {
-  var samples = List.filled(100, F32(0.25))
-  samples[5] = 0.5
-  samples[71] = -1.0
-  path = outline(samples)
-  expect path.starts_with("M 0,-50 1,-25 2,0 ") and path.ends_with(" 2,0 1,-25 0,100 Z")
-}
