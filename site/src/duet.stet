@@ -31,6 +31,9 @@ pub type Duet {
     @rhythm.forecast() is some(forecast) and reach.until + margin_ms <= forecast.earliest()
   }
 
+  // No hand is still in the mortar when it's due out.
+  claim if @mortar.hand is some(reach) { @now < reach.until }
+
 pub fn Duet.new() -> Duet { Duet { mortar: Mortar(), rhythm: Rhythm() } }
 
 // Everyone stops and changes places, and the dough stays as it is.
