@@ -91,6 +91,16 @@ test "the partners hold both pestles for as long as the player's hand stays in" 
   expect duet.run(5000) == ["60175 first", "60180 second"]
 }
 
+test "a partner leaves out a blow that would come just after a held one, and keeps the next" {
+  var duet = as_role(:turner)
+  duet.set_second(true)
+  _ = duet.play([800, 800, 800, 800])
+  duet.set_lingering(true)
+  expect duet.play([1000]) == ["3205 turn"]
+  duet.set_lingering(false)
+  expect duet.run(1300) == ["4375 first", "4380 second", "5205 first", "5405 second"]
+}
+
 test "a move that's asked for while the hand lingers is made without waiting for it to let go" {
   var duet = as_role(:turner)
   duet.set_lingering(true)

@@ -14,6 +14,8 @@ pub FakeSpeaker is Speaker {
   }
 }
 
+pub fn is_blow(syllable: Str) -> Bool { syllable is "tok" | "krak" | "tup" | "dumm" | "shlup" }
+
 // Presses Space that many times, and waits for `gap` after each.
 pub fn keep_beat(tab: BrowserTab, count: Int, gap: Duration) {
   for _ in 0..count {

@@ -1,5 +1,5 @@
 import test_tabs { BrowserTab, css, open_tab, wait }
-import ./helpers { FakeSpeaker }
+import ./helpers { FakeSpeaker, is_blow }
 import ./speaker { Speaker }
 
 with test_tabs, Speaker = FakeSpeaker {}
@@ -16,8 +16,6 @@ fn served() -> BrowserTab {
   tab.press_in("Serve it", "enter")
   tab
 }
-
-fn is_blow(syllable: Str) -> Bool { syllable is "tok" | "krak" | "tup" | "dumm" | "shlup" }
 
 test "serving stops the work, counts what was heard, and plays it back from knock to thump" {
   set_time_limit(120s)
