@@ -24,6 +24,8 @@ pub type Duet {
   pub readonly request: Move? = none,
   is_lingering: Bool = false,
   beat_count: Int = 0,
+  first_landed: Int? = none,
+  second_landed: Int? = none,
 }
   // The partner's hand is only ever in the mortar if there's a forecast of the next blow, and the
   // hand is due out a safe margin before the earliest that the forecast allows.
@@ -39,6 +41,7 @@ pub fn Duet.new() -> Duet { Duet { mortar: Mortar(), rhythm: Rhythm() } }
 // Everyone stops and changes places, and the dough stays as it is.
 pub fn Duet.take_role(edit self, role: Role) {
   claim @role == role and identical(@mortar.dough, old @mortar.dough)
+  claim every which: Which { @landed(which) == old @landed(which) }
 
   if role == @role { return }
   self = Duet {
@@ -48,6 +51,8 @@ pub fn Duet.take_role(edit self, role: Role) {
     mortar: Mortar.around(@mortar.dough),
     rhythm: Rhythm(),
     plan: if role == :listener { [Cue { at: @now + 300, act: :blow(:first) }] } else { [] },
+    first_landed: @first_landed,
+    second_landed: @second_landed,
   }
 }
 
@@ -80,6 +85,13 @@ pub fn Duet.players_part(self) -> Part? {
   }
 }
 
+spec fn Duet.is_partners(self, which: Which) -> Bool { @role != :pounder or which == :second }
+
+// When that pestle last landed.
+fn Duet.landed(self, which: Which) -> Int? {
+  if which == :first { @first_landed } else { @second_landed }
+}
+
 // The rim is outside the mortar, so the player can tap it at any time.
 pub fn Duet.tap(self) -> Note {
   Note { at: @now, part: @players_part() else :turner, sound: :tap }
@@ -106,6 +118,24 @@ pub fn Duet.tick(edit self) -> List<Note> {
     }
   }
 
+  // No partner's pestle lands within a quarter of a second of the last time that it did.
+  claim every note in result {
+    if note.sound is :blow(blow)
+        and @is_partners(blow.pestle)
+        and old @landed(blow.pestle) is some(last) {
+      note.at - last >= 250
+    }
+  }
+
+  // Each blow is remembered as its pestle's last landing, until there's a later one.
+  claim every note in result {
+    if note.sound is :blow(blow) { @landed(blow.pestle) == note.at }
+  }
+
+  claim every which: Which {
+    @landed(which) == old @landed(which) or @landed(which) == @now
+  }
+
   @now += tick_ms
   if @role == :turner and @is_lingering and @request is none { @mortar.linger(@now) }
 
@@ -120,9 +150,11 @@ fn Duet.hear_blow(edit self, blow: Blow) -> Note {
   proved require @mortar.hand is none
 
   if blow.pestle == :second {
+    @second_landed = @now
     return Note { at: @now, part: :second_pounder, sound: :blow(blow) }
   }
 
+  @first_landed = @now
   if @role != :turner {
     @rhythm.hear(@now)
     @plan = @rhythm.forecast().map(it => partner.turning_plan(it, @beat_count, @has_second)) else []
