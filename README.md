@@ -35,6 +35,11 @@ in, both pestles are at least 80 mm above the dough and no blow is played (morta
 duet.stet). That goes for your pestle too: if you strike too soon, your blow waits
 while Ama snatches her hand away. That a held pestle does land afterward is only tested.
 
+**A partner's pestle never lands twice within a quarter of a second.** That's proved, for Ama, Kofi
+and Esi, within a batch (duet.stet). If her next blow would come too soon, as it may after one that
+was held, she leaves it out. That she keeps the beat after it is only tested. Two different pestles
+may land close together, and you can pound as fast as you like.
+
 **The partner reaches in only when the predicted gap is long enough.** It's proved that her hand is
 only ever in when there's a forecast of the next blow, and is due out at least 40 ms before the
 earliest time that the forecast allows (duet.stet). It's also proved that a hand is out by the time

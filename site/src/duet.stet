@@ -12,6 +12,9 @@ pub type Role = pounder | turner | listener
 // A third of this is just long enough for a full turn.
 const stand_in_gap = 720
 
+// A partner needs this long between two blows of her pestle.
+const recovery_ms = 250
+
 pub type Duet {
   pub readonly now: Int = 0,
   pub readonly role: Role = :pounder,
@@ -35,6 +38,15 @@ pub type Duet {
 
   // No hand is still in the mortar when it's due out.
   claim if @mortar.hand is some(reach) { @now < reach.until }
+
+  // A partner's swing that's under way can't land too soon. A hand can only make it later.
+  claim every which: Which {
+    if @is_partners(which)
+        and @mortar.pestle(which).swing is some(swing)
+        and @landed(which) is some(last) {
+      @now + @mortar.pestle(which).fall_ms(swing) >= last + recovery_ms
+    }
+  }
 
 pub fn Duet.new() -> Duet { Duet { mortar: Mortar(), rhythm: Rhythm() } }
 
@@ -147,7 +159,7 @@ pub fn Duet.tick(edit self) -> List<Note> {
 }
 
 fn Duet.hear_blow(edit self, blow: Blow) -> Note {
-  proved require @mortar.hand is none
+  proved require @mortar.hand is none and @mortar.pestle(blow.pestle).swing is none
 
   if blow.pestle == :second {
     @second_landed = @now
@@ -187,6 +199,9 @@ fn Duet.follow_plan(edit self) -> Note? {
   tap = Note { at: @now, part: :turner, sound: :tap }
   match cue.act {
     :blow(which) => {
+      // She leaves out a blow that would follow her last too soon, as it may if that one was held.
+      lands_at = @now + @mortar.pestle(which).fall_ms(@swing_of(which))
+      if @landed(which) is some(last) and lands_at < last + recovery_ms { return none }
       @mortar.swing(which, partner.aim(@mortar.dough, which), @swing_of(which))
       none
     }

@@ -115,6 +115,15 @@ test "a hand that meets a pestle in the dough waits for it to be lifted" {
   expect duet.play([200]) == ["455 turn"]
 }
 
+test "the player pounds as fast as she likes, and the second pestle leaves out what it must" {
+  var duet = Duet(), heard = List<Text>()
+  duet.set_second(true)
+  for _ in 0..12 { heard.append(duet.play([150])) }
+  expect heard.filter(it => it.ends_with("first")).size == 12
+  expect heard.filter(it => it.ends_with("second"))
+    == ["425 second", "875 second", "1325 second", "1775 second"]
+}
+
 test "a second pestle joins and leaves" {
   var duet = Duet()
   duet.set_second(true)
