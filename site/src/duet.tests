@@ -124,6 +124,39 @@ test "the player pounds as fast as she likes, and the second pestle leaves out w
     == ["425 second", "875 second", "1325 second", "1775 second"]
 }
 
+// Plays a turn, and a fill that long after it, and returns what's heard in the whole gap.
+fn Duet.play_with_fill(edit self, gap: Int, fill: Move, after: Int) -> List<Text> {
+  heard = @play([after])
+  @ask_for(fill)
+  heard + @run(gap - after)
+}
+
+test "both pestles keep their places in the gaps round a fill" {
+  (fill, after) = each((Move.quick_turn, 200), (Move.quick_turn, 600), (Move.splash, 600))
+  var duet = as_role(:turner)
+  duet.set_second(true)
+  _ = duet.play([800, 800])
+  for turns in 3..=16 {
+    beat = duet.now + tick_ms
+    if turns % 4 == 0 {
+      expect duet.play_with_fill(800, fill, after).count(it => it.ends_with(fill.name)) == 1
+    } else {
+      expect duet.play([800])[1..] == ["{beat + 400} first", "{beat + 600} second"]
+    }
+  }
+}
+
+test "Ama lands halfway through a gap that has a late fill, and through those after it" {
+  fill = each(Move.quick_turn, Move.splash)
+  var duet = as_role(:turner)
+  _ = duet.play([800, 800])
+  for turns in 3..=16 {
+    beat = duet.now + tick_ms
+    heard = if turns % 4 == 0 { duet.play_with_fill(800, fill, 600) } else { duet.play([800]) }
+    expect heard.filter(it => it.ends_with("first")) == ["{beat + 400} first"]
+  }
+}
+
 test "a second pestle joins and leaves" {
   var duet = Duet()
   duet.set_second(true)
