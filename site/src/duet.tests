@@ -205,3 +205,42 @@ test "whatever the player does, a blow is never heard during a hand's move" (ste
     }
   }
 }
+
+// A gap of 0.2 to 2.5 s, and a place anywhere inside one.
+type GapTicks = Int where 40 <= it <= 500
+type Hundredths = Int where 1 <= it <= 99
+data Fill { is_splash: Bool, place: Hundredths }
+type Fills = List<Fill> where it.size <= 3
+
+// Asks for whatever falls on that tick of a gap, which begins with a turn.
+fn Duet.play_tick(edit self, tick: Int, gap: GapTicks, fills: [Fill]) -> List<Note> {
+  if tick == 0 { @ask_for(:turn) }
+  for fill in fills {
+    if tick == (gap * fill.place).ceil_div(100) {
+      @ask_for(if fill.is_splash { :splash } else { :quick_turn })
+    }
+  }
+
+  @tick()
+}
+
+test "wherever fills come between steady turns, Ama follows the beat that she would without them" (
+  gap: GapTicks,
+  gaps: [Fills; 6],
+  has_second: Bool,
+) {
+  var plain = as_role(:turner)
+  plain.set_second(has_second)
+  var filled = copy plain
+  for earlier_turns, fills in gaps {
+    for tick in 0..gap {
+      _ = plain.play_tick(tick, gap, [])
+      _ = filled.play_tick(tick, gap, fills)
+      if tick == 0 { expect filled.rhythm == plain.rhythm }
+      if earlier_turns >= 2 {
+        expect filled.rhythm.forecast()?.gap == plain.rhythm.forecast()?.gap
+        expect filled.rhythm.beats_a_minute() == plain.rhythm.beats_a_minute()
+      }
+    }
+  }
+}
