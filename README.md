@@ -24,6 +24,10 @@ It's written in Stet, whose pages are experimental. It has only been tried in Ch
 - When she turns, she makes a full turn in a long gap and a quick one in a shorter gap, and otherwise
   taps the rim. She allows less time after you've come in early. She adds fills and water herself.
 - When she pounds, she keeps the beat three more times after you stop, and then rests.
+- **A fill or a beat?** For 2.5 s after a full turn, your quick turn or splash is a fill, unless it's
+  within a sixth of a gap of the beat that Ama expects. Then it's that beat, unless a full turn
+  follows within half a gap and takes its place. After 2.5 s with no full turn, every move is a beat.
+- Your beat is when you press, even if your hand has to wait.
 - Without turning, the pestle soon reaches bare wood. Without water, the dough is slow to stretch.
 - **Second pestle** brings in Kofi. **Just listen** has Esi pound in your place.
 - Nothing is saved, so a reload begins a new batch.
@@ -39,6 +43,11 @@ while Ama snatches her hand away. That a held pestle does land afterward is only
 and Esi, within a batch (duet.stet). If her next blow would come too soon, as it may after one that
 was held, she leaves it out. That she keeps the beat after it is only tested. Two different pestles
 may land close together, and you can pound as fast as you like.
+
+**A fill between your steady turns never changes the beat that Ama follows.** That's tested, with
+fills drawn at any place and tempo. It's proved that a full turn is always heard as a beat, that so is
+any move once you've stopped turning, and that a move that's heard as a fill leaves no trace
+(ear.stet). Which other moves are on the beat is only tested.
 
 **The partner reaches in only when the predicted gap is long enough.** It's proved that her hand is
 only ever in when there's a forecast of the next blow, and is due out at least 40 ms before the
@@ -71,7 +80,7 @@ It's all in site/src.
 | | |
 |-|-|
 | The dough | point, portion, dough |
-| The people | mortar (the hand and pestles), rhythm (the forecast), partner (her plans), duet (all of them together) |
+| The people | mortar (the hand and pestles), rhythm (the forecast), ear (fills and beats), partner (her plans), duet (all of them together) |
 | The sound | note, voice (what each sound is made of), synth (samples), speaker (Web Audio) |
 | The state | session, which has the clock, with score, batch, cast and coach |
 | The views | app, toolbar, pads, lane, bowl, waveform, serving, and the scene with its courtyard, people, pose and dough_picture |

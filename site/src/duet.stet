@@ -1,4 +1,5 @@
 // The player and her partners at work round the mortar. Times are in milliseconds.
+import ./ear { Ear }
 import ./mortar { Blow, Mortar, Move, Which, tick_ms }
 import ./note { Note, Part }
 import ./partner { Cue, margin_ms }
@@ -25,6 +26,7 @@ pub type Duet {
 
   // A move that the player has asked for, which the hand makes as soon as it can.
   pub readonly request: Move? = none,
+  ear: Ear = Ear(),
   is_lingering: Bool = false,
   beat_count: Int = 0,
   first_landed: Int? = none,
@@ -83,7 +85,15 @@ pub fn Duet.pound(edit self, aim: Point) {
   @mortar.snatch(@now)
 }
 
-pub fn Duet.ask_for(edit self, move: Move) { @request = move }
+// A turner's beat is timed from the tick in which she asks, since a fill may keep her hand waiting.
+pub fn Duet.ask_for(edit self, move: Move) {
+  @request = move
+  if @role != :turner { return }
+  now = @now + tick_ms
+  @rhythm = @ear.hear(move, now) else return
+  forecast = @rhythm.forecast()
+  @plan = partner.pounding_plan(forecast?.from else now, move, forecast, @has_second)
+}
 
 // A player who's turning keeps her hand in the mortar for as long as she lingers, though she may
 // make other moves meanwhile.
@@ -185,8 +195,6 @@ fn Duet.make_players_move(edit self) -> Note? {
   move = try @request
   if not @mortar.reach(move, @now) { return none }
   @request = none
-  @rhythm.hear(@now)
-  @plan = partner.pounding_plan(@now, move, @rhythm.forecast(), @has_second)
   @hand_note(move)
 }
 

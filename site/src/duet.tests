@@ -238,7 +238,7 @@ test "wherever fills come between steady turns, Ama follows the beat that she wo
       _ = filled.play_tick(tick, gap, fills)
       if tick == 0 { expect filled.rhythm == plain.rhythm }
       if earlier_turns >= 2 {
-        expect filled.rhythm.forecast()?.gap == plain.rhythm.forecast()?.gap
+        expect filled.rhythm.forecast()?.gap == gap * tick_ms
         expect filled.rhythm.beats_a_minute() == plain.rhythm.beats_a_minute()
       }
     }

@@ -48,7 +48,7 @@ const lift_ms = 100
 // If the player stops, the partners keep the beat this many times before they rest.
 const unanswered_beats = 3
 
-// The answer to a move that the player begins at `now`. A blow is left out if the pestle wouldn't
+// The answer to a beat that the player plays at `now`. A blow is left out if the pestle wouldn't
 // be clear again by the time that her hand is expected back.
 pub fn pounding_plan(now: Int, move: Move, forecast: Forecast?, has_second: Bool) -> List<Cue> {
   gap = forecast?.gap else easy_gap

@@ -51,6 +51,19 @@ pub fn Rhythm.current(self, now: Int) -> Forecast? {
   if now < forecast.expected() + forecast.gap { forecast } else { none }
 }
 
+// The beat that's due within a sixth of a gap of `now`. Two beats are enough to go by.
+pub fn Rhythm.beat_near(self, now: Int) -> Int? {
+  forecast = @forecast()
+  gap = forecast?.gap else try @gaps.last()
+  slack = gap / 6
+  var beat = (try @last_beat) + gap
+
+  // A beat that's in little doubt goes on through a rest.
+  is_steady = forecast is some(it) and it.doubt < slack
+  while is_steady and beat + slack < now { beat += gap }
+  if (now - beat).abs() <= slack { beat } else { none }
+}
+
 // The middle one of the last three gaps at this point of the cycle, which ignores a single stumble.
 // Of two, it's the shorter, since that's the safer mistake.
 fn guess(gaps: [Int], cycle: Int) -> Int {

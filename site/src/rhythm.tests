@@ -48,6 +48,18 @@ test "a long silence ends the rhythm" {
   expect after([600, 600, 2501, 400, 400]).forecast()?.gap == 400
 }
 
+test "a time is near a beat if it's within a sixth of a gap of the next" {
+  expect after([]).beat_near(1700) is none and after([0, 0]).beat_near(1100) is none
+  expect [1600, 2099, 2100, 2300, 2301].map(now => after([600]).beat_near(now))
+    == [none, none, 2200, 2200, none]
+  expect after([900, 300, 900, 300]).beat_near(3700) is none
+}
+
+test "only a steady beat goes on through a rest" {
+  expect after([600, 600]).beat_near(3450) == 3400
+  expect after([600]).beat_near(2800) is none and after([900, 300]).beat_near(2800) is none
+}
+
 test "the predicted gap is always one that she has played" (gaps: List<Gap>) {
   played = gaps.map(gap => Int(gap))
   forecast = after(played).forecast()

@@ -1,0 +1,41 @@
+// Tells which moves of a player who's turning are beats, and which are fills. Times are in
+// milliseconds.
+import ./mortar { Move }
+import ./rhythm { Rhythm, longest_gap }
+
+// A quick turn or a splash that came on the beat. It's that beat unless a full turn comes by
+// `until`, which shows that it was only a fill.
+data StandIn { at: Int, until: Int }
+
+pub type Ear { sure_beats: Rhythm, stand_in: StandIn? = none, last_turn: Int? = none }
+
+pub fn Ear.new() -> Ear { Ear { sure_beats: Rhythm() } }
+
+// Returns the rhythm to follow from now on, or none if the move is a fill.
+pub fn Ear.hear(edit self, move: Move, now: Int) -> Rhythm? {
+  // A full turn is always a beat, and so is any move when there has been no turn for 2.5 s.
+  claim if move == :turn or old @last_turn is none { result is not none }
+  claim if old @last_turn is some(last) and now - last > 2500 { result is not none }
+
+  // A fill leaves no trace.
+  claim if result is none { identical(self, old self) }
+
+  if move == :turn { @last_turn = now }
+  is_turning = @last_turn is some(last) and now - last <= longest_gap
+  var beats = copy @sure_beats
+  if @stand_in is some(it) and (now > it.until or not is_turning) { beats.hear(it.at) }
+
+  if move == :turn or not is_turning {
+    beats.hear(now)
+    @sure_beats = beats
+    @stand_in = none
+    return beats
+  }
+
+  // Until it's sure, it counts as right on the beat, so a fill just before a turn changes no tempo.
+  beat = try beats.beat_near(now)
+  @sure_beats = beats
+  beats.hear(beat)
+  @stand_in = StandIn { at: now, until: beat + (beats.forecast()?.gap else 0) / 2 }
+  beats
+}
