@@ -157,6 +157,24 @@ test "Ama lands halfway through a gap that has a late fill, and through those af
   }
 }
 
+test "a fill and a turn that wait together are both played" {
+  var duet = as_role(:turner)
+  duet.set_second(true)
+  _ = duet.play([600, 600, 600])
+
+  // The second pestle is down as she asks for the splash, and her next turn is a little early.
+  expect duet.play_with_fill(550, :splash, 500) == ["1805 turn", "2125 first", "2265 second"]
+  expect duet.play([200]) == ["2365 splash", "2515 turn"]
+}
+
+test "a turn that a fill has kept waiting doesn't make the next blow late" {
+  var duet = as_role(:turner)
+  duet.set_second(true)
+  _ = duet.play([600, 600, 600])
+  _ = duet.play_with_fill(600, :quick_turn, 300)
+  expect duet.play([600]) == ["2415 second", "2515 turn", "2725 first", "2865 second"]
+}
+
 test "a second pestle joins and leaves" {
   var duet = Duet()
   duet.set_second(true)
