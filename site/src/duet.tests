@@ -1,3 +1,5 @@
+import ./note { part_with }
+
 // Ticks for that long, and describes each note by its time and its kind.
 fn Duet.run(edit self, ms: Int) -> List<Text> {
   var heard = List<Text>()
@@ -234,7 +236,7 @@ type Fills = List<Fill> where it.size <= 3
 fn Duet.play_tick(edit self, tick: Int, gap: GapTicks, fills: [Fill]) -> List<Note> {
   if tick == 0 { @ask_for(:turn) }
   for fill in fills {
-    if tick == (gap * fill.place).ceil_div(100) {
+    if tick == max(gap * fill.place / 100, 1) {
       @ask_for(if fill.is_splash { :splash } else { :quick_turn })
     }
   }
@@ -260,5 +262,66 @@ test "wherever fills come between steady turns, Ama follows the beat that she wo
         expect filled.rhythm.beats_a_minute() == plain.rhythm.beats_a_minute()
       }
     }
+  }
+}
+
+// A gap that has room for a turn and a blow.
+type RoomyTicks = GapTicks where it >= 84
+type OneFillOrNone = Fills where it.size <= 1
+
+test "every turn and every fill is played, in the order that they were asked for" (
+  gap: RoomyTicks,
+  gaps: [OneFillOrNone; 6],
+  has_second: Bool,
+) {
+  var duet = as_role(:turner), asked = List<Text>(), heard = List<Text>()
+  duet.set_second(has_second)
+  for fills in gaps {
+    asked.push("turn")
+    for fill in fills {
+      asked.push(if fill.is_splash { "splash" } else { "quick_turn" })
+    }
+
+    for tick in 0..gap { heard.append(duet.play_tick(tick, gap, fills).map(kind)) }
+  }
+
+  heard.append(duet.run(500).map(line => Text(line.cut(' ').1 else "")))
+  expect heard.filter(it => it != "first" and it != "second") == asked
+}
+
+test "wherever a fill comes, each blow of the next gap lands within two ticks of its time" (
+  gap: RoomyTicks,
+  fill: Fill,
+  has_second: Bool,
+) {
+  var duet = as_role(:turner), blows = List<Note>(), is_carried_over = false, hand_in = 0
+  duet.set_second(has_second)
+  _ = duet.play(List.filled(4, gap * tick_ms))
+  for tick in 0..gap { _ = duet.play_tick(tick, gap, [fill]) }
+
+  steady = rhythm.Forecast { from: duet.now + tick_ms, gap: gap * tick_ms, doubt: 0 }
+  for tick in 0..gap {
+    for note in duet.play_tick(tick, gap, []) {
+      if note.sound is :blow(_) { blows.push(note) }
+      if note.sound is :hand(:turn, _) {
+        blows.clear()
+        hand_in = note.at
+        is_carried_over = duet.mortar.is_holding(:second)
+      }
+    }
+  }
+
+  plan = partner.pounding_plan(steady.from, :turn, steady, has_second)
+  cues = plan.filter(cue => cue.at < steady.expected())
+  expect blows.size == cues.size
+
+  // However hurried the turn is, the hand has to get out and the pestle has to fall.
+  soonest = max(steady.from + Move.turn.length, hand_in + mortar.withdraw_ms) + 115
+  for cue in cues {
+    :blow(which) = cue.act else panic("a pounder only plans blows")
+
+    // A blow that's still held lands as soon as the hand is out, in place of the next.
+    due = if which == :second and is_carried_over { soonest } else { max(cue.at, soonest) }
+    expect blows.any(it => it.part == part_with(which) and (it.at - due).abs() <= 2 * tick_ms)
   }
 }
