@@ -24,8 +24,12 @@ pub type Duet {
   pub readonly rhythm: Rhythm,
   pub readonly plan: List<Cue> = [],
 
-  // A move that the player has asked for, which the hand makes as soon as it can.
+  // A move that the player has asked her partner for, which the hand makes as soon as it can.
   pub readonly request: Move? = none,
+
+  // The moves that a player who's turning has yet to get in.
+  waiting: List<Move> = [],
+  last_move: Move = :turn,
   ear: Ear = Ear(),
   is_lingering: Bool = false,
   beat_count: Int = 0,
@@ -87,8 +91,15 @@ pub fn Duet.pound(edit self, aim: Point) {
 
 // A turner's beat is timed from the tick in which she asks, since a fill may keep her hand waiting.
 pub fn Duet.ask_for(edit self, move: Move) {
-  @request = move
-  if @role != :turner { return }
+  if @role != :turner {
+    @request = move
+    return
+  }
+
+  // Pressing again adds nothing while that move is waiting, so her hand never falls far behind.
+  last_gap = @waiting[(@waiting.find(:turn) else 0)..]
+  if not last_gap.has(move) { @waiting.push(move) }
+
   now = @now + tick_ms
   @rhythm = @ear.hear(move, now) else return
   forecast = @rhythm.forecast()
@@ -128,7 +139,7 @@ pub fn Duet.tick(edit self) -> List<Note> {
 
   claim if @role == :turner
       and @is_lingering
-      and old @request is none
+      and old @waiting.is_empty()
       and old @mortar.hand is not none {
     @mortar.hand is not none
   }
@@ -159,7 +170,7 @@ pub fn Duet.tick(edit self) -> List<Note> {
   }
 
   @now += tick_ms
-  if @role == :turner and @is_lingering and @request is none { @mortar.linger(@now) }
+  if @role == :turner and @is_lingering and @waiting.is_empty() { @mortar.linger(@now) }
 
   var notes = List<Note>()
   if @mortar.tick(@now).first() is some(blow) { notes.push(@hear_blow(blow)) }
@@ -192,9 +203,16 @@ fn Duet.hear_blow(edit self, blow: Blow) -> Note {
 
 fn Duet.make_players_move(edit self) -> Note? {
   if @role != :turner { return none }
-  move = try @request
+  move = try @waiting.first()
   if not @mortar.reach(move, @now) { return none }
-  @request = none
+  _ = @waiting.remove(0)
+
+  // A turn that a fill has kept waiting is hurried, so that the next blow can still be on time.
+  if move == :turn and @last_move != :turn and @ear.last_turn is some(asked) {
+    @mortar.snatch(max(@now, asked + move.length - mortar.withdraw_ms))
+  }
+
+  @last_move = move
   @hand_note(move)
 }
 

@@ -177,6 +177,17 @@ test "a turn that a fill has kept waiting doesn't make the next blow late" {
   expect duet.play([600]) == ["2415 second", "2515 turn", "2725 first", "2865 second"]
 }
 
+test "a turner who presses faster than her hand can go isn't left with a backlog" {
+  var duet = as_role(:turner)
+  for i in 0..600 {
+    duet.ask_for(Move.all[i % 3])
+    _ = duet.run(20)
+  }
+
+  _ = duet.run(800)
+  expect duet.run(5000).all(it => it.ends_with("first"))
+}
+
 test "a second pestle joins and leaves" {
   var duet = Duet()
   duet.set_second(true)

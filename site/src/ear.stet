@@ -7,7 +7,7 @@ import ./rhythm { Rhythm, longest_gap }
 // `until`, which shows that it was only a fill.
 data StandIn { at: Int, until: Int }
 
-pub type Ear { sure_beats: Rhythm, stand_in: StandIn? = none, last_turn: Int? = none }
+pub type Ear { sure_beats: Rhythm, stand_in: StandIn? = none, pub readonly last_turn: Int? = none }
 
 pub fn Ear.new() -> Ear { Ear { sure_beats: Rhythm() } }
 
