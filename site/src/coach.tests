@@ -63,3 +63,21 @@ test "a turner is told when the dough needs water, until she gives it some" {
   tab.click("Splash")
   expect says(tab, "Ama has your beat.")
 }
+
+test "a run of fills isn't taken for a beat that leaves no room" {
+  tab = open_tab("/")
+  tab.set_frame_rate(20)
+  tab.press_in("I turn", "enter")
+  tab.focus("Turn")
+  keep_beat(tab, 2, 1400ms)
+  keep_beat(tab, 1, 810ms)
+  for _ in 0..3 {
+    tab.press("j")
+    wait(110ms)
+  }
+
+  wait(260ms)
+  keep_beat(tab, 1, 100ms)
+  expect Speaker.heard[Speaker.heard.size - 4..] == ["pata", "pata", "pata", "pa"]
+  expect says(tab, "Ama has your beat.")
+}
