@@ -81,3 +81,26 @@ test "a run of fills isn't taken for a beat that leaves no room" {
   expect Speaker.heard[Speaker.heard.size - 4..] == ["pata", "pata", "pata", "pa"]
   expect says(tab, "Ama has your beat.")
 }
+
+// A gap of 1.2 s, in ticks, has room for a blow however three fills are placed.
+type Place = Int where 0 < it < 240
+
+test "a steady turner whose every gap has room is never told to slow down" (
+  gaps: [[(Place, Bool); 3]; 5],
+) {
+  var players = Duet(), played = Score {}
+  players.take_role(:turner)
+  for fills in gaps {
+    for tick in 0..240 {
+      if tick == 0 { players.ask_for(:turn) }
+      for (place, is_splash) in fills {
+        if place == tick {
+          players.ask_for(if is_splash { :splash } else { :quick_turn })
+        }
+      }
+
+      for note in players.tick() { played.add(note) }
+      expect not advice(players, played).contains("no room")
+    }
+  }
+}
