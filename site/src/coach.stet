@@ -1,7 +1,7 @@
 // Chooses the one sentence that would help the player most just now.
 import ./duet { Duet }
 import ./note { Part }
-import ./score { Score }
+import ./score { Score, remembered_ms }
 
 // A held pestle is remarked on for this many milliseconds, which is long enough to read about it.
 const remark_ms = 1800
@@ -53,9 +53,9 @@ fn for_turner(duet: Duet) -> Str {
 
 // Whether that part is keeping up a beat that the other of the two hasn't been able to get into.
 fn is_crowded(duet: Duet, score: Score, part: Part) -> Bool {
-  parts = score.entries.filter(it => it.note.sound != :tap).map(it => it.note.part)
-  beats = parts.filter(it => it != :second_pounder)
+  since = duet.rhythm.start_of_last(crowded_beats) else return false
+  others = score.entries.filter(it => it.note.part != part and it.note.part != :second_pounder)
   duet.rhythm.current(duet.now) is not none
-    and beats.size >= crowded_beats
-    and beats[beats.size - crowded_beats..].all(it => it == part)
+    and since >= duet.now - remembered_ms
+    and others.all(it => it.note.at < since or it.note.sound == :tap)
 }

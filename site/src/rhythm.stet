@@ -64,6 +64,12 @@ pub fn Rhythm.beat_near(self, now: Int) -> Int? {
   if (now - beat).abs() <= slack { beat } else { none }
 }
 
+// When the first of her last `count` beats was, if this rhythm has that many.
+pub fn Rhythm.start_of_last(self, count: Int) -> Int? {
+  if count > @gaps.size + 1 { return none }
+  (try @last_beat) - @gaps[@gaps.size + 1 - count..].sum()
+}
+
 // The middle one of the last three gaps at this point of the cycle, which ignores a single stumble.
 // Of two, it's the shorter, since that's the safer mistake.
 fn guess(gaps: [Int], cycle: Int) -> Int {

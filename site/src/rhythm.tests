@@ -60,6 +60,8 @@ test "only a steady beat goes on through a rest" {
   expect after([600]).beat_near(2800) is none and after([900, 300]).beat_near(2800) is none
 }
 
+expect [1, 2, 3, 4].map(count => after([500, 700]).start_of_last(count)) == [2200, 1500, 1000, none]
+
 test "the predicted gap is always one that she has played" (gaps: List<Gap>) {
   played = gaps.map(gap => Int(gap))
   forecast = after(played).forecast()
