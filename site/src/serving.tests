@@ -4,17 +4,28 @@ import ./speaker { Speaker }
 
 with test_tabs, Speaker = FakeSpeaker {}
 
-// The partners make a batch, and the player serves it.
-fn served() -> BrowserTab {
-  tab = open_tab("/")
+// The partners make a batch.
+fn finish_batch(tab: BrowserTab) {
   tab.set_frame_rate(4)
   expect not tab.is_visible("Serve it")
   tab.press_in("Second pestle", "enter")
   tab.press_in("Just listen", "enter")
   wait(30s)
   expect tab.has_text(css(".advice"), "The fufu is ready.") and tab.is_visible("Serve it")
+}
+
+fn served() -> BrowserTab {
+  tab = open_tab("/")
+  finish_batch(tab)
   tab.press_in("Serve it", "enter")
   tab
+}
+
+// Presses Space, and says whether that played one blow and left the dialog shut.
+fn does_space_pound(tab: BrowserTab) -> Bool {
+  before = Speaker.heard.size
+  tab.press("space")
+  Speaker.heard[before..].map(it => is_blow(it)) == [true] and tab.count(css("dialog")) == 0
 }
 
 test "serving stops the work, counts what was heard, and plays it back from knock to thump" {
@@ -70,4 +81,17 @@ test "starting over in the middle of a turn leaves nothing of it" {
   wait(2s)
   expect Speaker.heard == ["krak", "plish"] and tab.texts(css(".readiness span")) == ["0%"]
   expect tab.is_visible("Each blow sounds whatever is inside the ring.")
+}
+
+test "Space pounds after the fufu is served by a click, and the dialog is left" {
+  set_time_limit(120s)
+  tab = open_tab("/")
+  finish_batch(tab)
+  tab.click("I pound")
+  tab.click("Serve it")
+  tab.click("Play on")
+  expect does_space_pound(tab)
+  tab.click("Serve it")
+  tab.press("escape")
+  expect does_space_pound(tab)
 }
