@@ -1,4 +1,4 @@
-import test_tabs { BrowserTab, css, open_tab, wait }
+import test_tabs { BrowserTab, css, open_blank_tab, open_tab, wait }
 import ./helpers { FakeSpeaker, is_blow }
 import ./speaker { Speaker }
 
@@ -93,5 +93,57 @@ test "Space pounds after the fufu is served by a click, and the dialog is left" 
   expect does_space_pound(tab)
   tab.click("Serve it")
   tab.press("escape")
+  expect does_space_pound(tab)
+}
+
+type Way = click | tap | enter | space
+
+fn press_by(tab: BrowserTab, label: Str, way: Way) {
+  match way {
+    :click => tab.click(label)
+    :tap => tab.tap(label)
+    :enter | :space => tab.press_in(label, way.name)
+  }
+}
+
+test "however the dialog is opened and left, Space plays, unless a keyboard user backs out" {
+  set_time_limit(180s)
+  tab = open_blank_tab()
+  tab.add_touch_screen()
+  tab.visit("/")
+  finish_batch(tab)
+  tab.click("I pound")
+  for opening in Way.all {
+    for leaving in Way.all {
+      before = Speaker.heard.size
+      press_by(tab, "Serve it", opening)
+      press_by(tab, "Play on", leaving)
+      expect Speaker.heard.size == before and does_space_pound(tab)
+      wait(3s)
+    }
+
+    for is_escape in [true, false] {
+      press_by(tab, "Serve it", opening)
+      if is_escape {
+        tab.press("escape")
+      } else {
+        tab.point_at(css("dialog"), -10.0, 10.0)
+        tab.pointer_down()
+        tab.pointer_up()
+      }
+
+      expect tab.count(css("dialog")) == 0
+      expect if opening is :click | :tap {
+        does_space_pound(tab)
+      } else {
+        tab.is_focused("Serve it")
+      }
+
+      wait(3s)
+    }
+  }
+
+  tab.click("Serve it")
+  tab.click("Make another")
   expect does_space_pound(tab)
 }
