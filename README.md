@@ -33,6 +33,8 @@ It's written in Stet, whose pages are experimental. It has only been tried in Ch
   blow that's still being held by then lands as soon as your hand is out, in place of the next.
 - Without turning, the pestle soon reaches bare wood. Without water, the dough is slow to stretch.
 - **Second pestle** brings in Kofi. **Just listen** has Esi pound in your place.
+- After **Play on**, Space plays the main pad. So it does after Escape or a click outside the dialog,
+  unless you pressed **Serve it** by keyboard, in which case you keep your place.
 - Nothing is saved, so a reload begins a new batch.
 
 ## The rules

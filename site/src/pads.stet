@@ -66,12 +66,14 @@ pub view Controls(children: view(), ...div) {
   <div
     role="presentation"
     on.keydown={if event.key == " " { event.stop_propagation() }}
-    on.click={if event.click_count > 0 { Window.focus(main_pad_id) }}
+    on.click={if event.click_count > 0 { focus_main_pad() }}
     ...
   >
     children()
   </div>
 }
+
+pub fn focus_main_pad() { Window.focus(main_pad_id) }
 
 fn pad_for(key: Str) -> Pad? {
   match key {

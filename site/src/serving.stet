@@ -7,11 +7,20 @@ import ./voice
 import ./waveform { Waveform }
 import ./batch
 
+var was_served_by_pointer = false
+
 // It's over the picture, where it can be seen on a phone without scrolling.
 pub view ServeButton() {
   if session.dough.readiness() == 100 {
     <pads.Controls class="serve">
-      <button type="button" class="primary" on.click={session.serve()}>
+      <button
+        type="button"
+        class="primary"
+        on.click={
+          @was_served_by_pointer = event.click_count > 0
+          session.serve()
+        }
+      >
         <Icon name={icons.soup}/>
         "Serve it"
       </button>
@@ -42,12 +51,23 @@ pub view Serving() {
     session.play_on()
   }
 
+  // A dialog that closes gives the focus back to "Serve it", where Space would open it again.
+  fn play_on() {
+    close()
+    pads.focus_main_pad()
+  }
+
+  // Someone who came by the keyboard and backs out keeps their place.
+  fn back_out() {
+    if @was_served_by_pointer { play_on() } else { close() }
+  }
+
   fn make_another() {
     close()
     session.start_batch()
   }
 
-  <dialog.Dialog class="serving dark" aria-label="Your fufu is ready" on.close={close()}>
+  <dialog.Dialog class="serving dark" aria-label="Your fufu is ready" on.close={back_out()}>
     <SoupBowl/>
     <h2>"You're invited. " <span>"Let's eat."</span></h2>
     <p class="tally">{tally(session.batch)}</p>
@@ -76,7 +96,7 @@ pub view Serving() {
         "Hear it come together"
       </button>
       <button type="button" on.click={make_another()}>"Make another"</button>
-      <button type="button" on.click={close()}>"Play on"</button>
+      <button type="button" on.click={play_on()}>"Play on"</button>
     </footer>
   </dialog.Dialog>
 }
