@@ -49,10 +49,11 @@ and Esi, within a batch (duet.stet). If her next blow would come too soon, as it
 was held, she leaves it out. That she keeps the beat after it is only tested. Two different pestles
 may land close together, and you can pound as fast as you like.
 
-**A fill between your steady turns never changes the beat that Ama follows.** That's tested, with
-fills drawn at any place and tempo. It's proved that a full turn is always heard as a beat, that so is
-any move once you've stopped turning, and that a move that's heard as a fill leaves no trace
-(ear.stet). Which other moves are on the beat is only tested.
+**A fill between your steady turns never changes the beat that Ama follows.** That's only tested,
+with fills drawn at any place in gaps of 0.2 to 2.5 s. So is that each fill is played, and that the
+blows of the next gap are on time. It's proved that a full turn is always heard as a beat, as is any
+move over 2.5 s after the last turn, and that a move that's heard as a fill isn't remembered
+(ear.stet).
 
 **The partner reaches in only when the predicted gap is long enough.** It's proved that her hand is
 only ever in when there's a forecast of the next blow, and is due out at least 40 ms before the

@@ -27,9 +27,10 @@ pub type Duet {
   // A move that the player has asked her partner for, which the hand makes as soon as it can.
   pub readonly request: Move? = none,
 
-  // The moves that a player who's turning has yet to get in.
+  // The moves that a player who's turning has yet to get in, and the last that she made.
   waiting: List<Move> = [],
   last_move: Move = :turn,
+
   ear: Ear = Ear(),
   is_lingering: Bool = false,
   beat_count: Int = 0,
@@ -97,8 +98,8 @@ pub fn Duet.ask_for(edit self, move: Move) {
   }
 
   // Pressing again adds nothing while that move is waiting, so her hand never falls far behind.
-  last_gap = @waiting[(@waiting.find(:turn) else 0)..]
-  if not last_gap.has(move) { @waiting.push(move) }
+  since_turn = @waiting[(@waiting.find(:turn) else 0)..]
+  if not since_turn.has(move) { @waiting.push(move) }
 
   now = @now + tick_ms
   @rhythm = @ear.hear(move, now) else return

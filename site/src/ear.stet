@@ -5,9 +5,13 @@ import ./rhythm { Rhythm, longest_gap }
 
 // A quick turn or a splash that came on the beat. It's that beat unless a full turn comes by
 // `until`, which shows that it was only a fill.
-data StandIn { at: Int, until: Int }
+data Substitute { at: Int, until: Int }
 
-pub type Ear { sure_beats: Rhythm, stand_in: StandIn? = none, pub readonly last_turn: Int? = none }
+pub type Ear {
+  sure_beats: Rhythm,
+  substitute: Substitute? = none,
+  pub readonly last_turn: Int? = none,
+}
 
 pub fn Ear.new() -> Ear { Ear { sure_beats: Rhythm() } }
 
@@ -23,12 +27,12 @@ pub fn Ear.hear(edit self, move: Move, now: Int) -> Rhythm? {
   if move == :turn { @last_turn = now }
   is_turning = @last_turn is some(last) and now - last <= longest_gap
   var beats = copy @sure_beats
-  if @stand_in is some(it) and (now > it.until or not is_turning) { beats.hear(it.at) }
+  if @substitute is some(it) and (now > it.until or not is_turning) { beats.hear(it.at) }
 
   if move == :turn or not is_turning {
     beats.hear(now)
     @sure_beats = beats
-    @stand_in = none
+    @substitute = none
     return beats
   }
 
@@ -36,6 +40,6 @@ pub fn Ear.hear(edit self, move: Move, now: Int) -> Rhythm? {
   beat = try beats.beat_near(now)
   @sure_beats = beats
   beats.hear(beat)
-  @stand_in = StandIn { at: now, until: beat + (beats.forecast()?.gap else 0) / 2 }
+  @substitute = Substitute { at: now, until: beat + (beats.forecast()?.gap else 0) / 2 }
   beats
 }

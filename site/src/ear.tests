@@ -34,7 +34,7 @@ test "a new tempo is followed, even with a fill in every gap where the old beat 
     == "? ? 800 800 800 800 1000 - 1000"
 }
 
-test "a stand-in's own time counts once it's sure, so the tempo can drift" {
+test "a substitute's own time counts once it's sure, so the tempo can drift" {
   expect gaps_after("T0 T800 T1600 K2360 T3120 K3880 T4640") == "? ? 800 800 760 760 760"
 }
 

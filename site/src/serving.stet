@@ -7,6 +7,7 @@ import ./voice
 import ./waveform { Waveform }
 import ./batch
 
+// Whether "Serve it" was last clicked or tapped, and not pressed by a key or a screen reader.
 var was_served_by_pointer = false
 
 // It's over the picture, where it can be seen on a phone without scrolling.
