@@ -67,9 +67,9 @@ away stretch or changes an ingredient (dough.stet). That the dough does get fini
 
 **Each strike's sound comes from the portions it hits.** It's proved that each blow that's played
 carries the feel of just the portions under its pestle, as they were when it landed, and that it
-leaves the others alone (dough.stet, duet.stet). The claims share with the code the two functions
-that say which portions are under a pestle and what they average to, and those figures are only
-tested. So is the step from that feel to sound: tests measure that the samples get deeper and longer,
+leaves the others alone (dough.stet, duet.stet). Those are the portions within 62 mm of its aim, and
+their feel is their average, with an eighth less bare wood for each (portion.stet). The step from
+that feel to sound is only tested: tests measure that the samples get deeper and longer,
 and that wood, lumps and water each change them. On its way out a blow is panned to where it landed,
 and Kofi's lighter pestle is pitched a fourth higher.
 

@@ -6,7 +6,7 @@ pub const portion_count = 24
 
 // Other files can't write `portions`, so nothing can add a portion or take one away.
 pub type Dough { pub readonly portions: List<Portion> }
-  claim @portions.size == portion_count
+  claim @portions.size == 24
 
 // Seeds that are this angle apart fill a circle evenly, as they do in a sunflower.
 const golden_angle = 2.39996

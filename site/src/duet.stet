@@ -2,7 +2,7 @@
 import ./ear { Ear }
 import ./mortar { Blow, Mortar, Move, Which, tick_ms }
 import ./note { Note, Part }
-import ./partner { Cue, margin_ms }
+import ./partner { Cue }
 import ./point { Point }
 import ./rhythm { Rhythm }
 import ./portion
@@ -40,7 +40,8 @@ pub type Duet {
   // The partner's hand is only ever in the mortar if there's a forecast of the next blow, and the
   // hand is due out a safe margin before the earliest that the forecast allows.
   claim if @role != :turner and @mortar.hand is some(reach) {
-    @rhythm.forecast() is some(forecast) and reach.until + margin_ms <= forecast.earliest()
+    @rhythm.forecast() is some(forecast)
+      and reach.until + 40 <= forecast.from + forecast.gap - forecast.doubt
   }
 
   // No hand is still in the mortar when it's due out.

@@ -46,8 +46,9 @@ pub type Mortar {
   pub readonly second: Pestle = Pestle {},
   pub readonly hand: Reach? = none,
 }
-  // While a hand is in the mortar, both pestles are well above it.
-  claim @hand is none or (@first.height >= clearance and @second.height >= clearance)
+  // While a hand is in the mortar, both pestles are well above it. Claims spell out README.md's
+  // figures, so that they don't follow a slip in a constant.
+  claim @hand is none or (@first.height >= 80 and @second.height >= 80)
 
 pub fn Mortar.new() -> Mortar { Mortar { dough: Dough() } }
 
@@ -80,7 +81,7 @@ pub fn Mortar.rest_second(edit self) { @second.swing = none }
 
 // Puts the hand in and makes its move. Returns false if the way isn't open.
 pub fn Mortar.reach(edit self, move: Move, now: Int) -> Bool {
-  claim result == old @is_open()
+  claim result == old (@hand is none and @first.height >= 80 and @second.height >= 80)
   claim if result {
     @hand == Reach { move, since: now, until: now + move.length }
   }

@@ -10,16 +10,16 @@ pub type Act = blow(Which) | reach(Move) | tap
 pub data Cue { at: Int, act: Act }
 
 // The hand has to be out this long before the earliest that the next blow is expected.
-pub const margin_ms = 40
+const margin_ms = 40
 
 // The partners keep this pulse when they have nobody to follow.
 pub const easy_gap = 700
 
 // The move to make in a gap that has `room` left: the one that's wanted, or else a quick turn.
 pub fn move_that_fits(wanted: Move, room: Int) -> Move? {
-  claim if result is some(move) { move.length + margin_ms <= room }
-  claim if wanted.length + margin_ms <= room { result == wanted }
-  claim (result is none) == (every move: Move { move.length + margin_ms > room })
+  claim if result is some(move) { move.length + 40 <= room }
+  claim if wanted.length + 40 <= room { result == wanted }
+  claim (result is none) == (every move: Move { move.length + 40 > room })
 
   if wanted.length + margin_ms <= room { return wanted }
   if Move.quick_turn.length + margin_ms <= room { return :quick_turn }

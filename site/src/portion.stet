@@ -19,7 +19,13 @@ pub const dry_below = 15
 // A pestle's head is 92 mm across, and also catches the portions that overlap its edge.
 pub const hit_radius = 62
 
-pub fn Portion.is_hit(self, aim: Point) -> Bool { @place.is_within(hit_radius, aim) }
+pub fn Portion.is_hit(self, aim: Point) -> Bool {
+  spec across = @place.x - aim.x
+  spec along = @place.y - aim.y
+  claim result == (across * across + along * along <= 62 * 62)
+
+  @place.is_within(hit_radius, aim)
+}
 
 // What one blow makes of a portion. Its lumps have to break before it can begin to stretch.
 pub fn Portion.pounded(self, aim: Point) -> Portion {
@@ -51,6 +57,19 @@ pub fn feel_of(portions: [Portion]) -> Feel {
     result.lumps == 0 and result.water == 0 and result.stretch == 0
   }
 
+  // Each portion cushions an eighth of the head.
+  claim if portions.size >= 8 {
+    result.wood == 0
+  } else {
+    is_rounded_share(100 - result.wood, 100 * portions.size, 8)
+  }
+
+  claim if not portions.is_empty() {
+    is_rounded_share(result.lumps, portions.sum(it => it.lumps), portions.size)
+      and is_rounded_share(result.water, portions.sum(it => it.water), portions.size)
+      and is_rounded_share(result.stretch, portions.sum(it => it.stretch), portions.size)
+  }
+
   count = max(portions.size, 1)
   Feel {
     portions: portions.size,
@@ -59,4 +78,9 @@ pub fn feel_of(portions: [Portion]) -> Feel {
     water: portions.sum(portion => portion.water) / count,
     stretch: portions.sum(portion => portion.stretch) / count,
   }
+}
+
+// Whether `share` is one of that many equal parts of `total`, rounded down.
+spec fn is_rounded_share(share: Int, total: Int, parts: Int) -> Bool {
+  share * parts <= total < (share + 1) * parts
 }
