@@ -58,8 +58,12 @@ move over 2.5 s after the last turn, and that a move that's heard as a fill isn'
 **The partner reaches in only when the predicted gap is long enough.** It's proved that her hand is
 only ever in when there's a forecast of the next blow, and is due out at least 40 ms before the
 earliest time that the forecast allows (duet.stet). It's also proved that a hand is out by the time
-that it's due. The forecast itself, and that she does reach in when there's room, are only tested.
-The proofs in duet.stet assume that working out a forecast doesn't panic.
+that it's due. That she does reach in when there's room is only tested.
+
+**The forecast comes from what you played.** It's proved that working it out never panics or hangs,
+that there's one from your third beat on, that it counts from your last beat, and that its gap is one
+of your last 16. If those are all alike, it's exact (rhythm.stet). Which gap it picks from an uneven
+rhythm, and how much it allows for your coming early, are only tested.
 
 **Pounding and turning never change the number of portions.** It's proved that there are always 24,
 that a turn only moves them, that a splash only wets them, and that a blow never adds lumps, takes

@@ -44,6 +44,9 @@ pub type Duet {
       and reach.until + 40 <= forecast.from + forecast.gap - forecast.doubt
   }
 
+  // Beats are heard in order. A turner's are timed from the coming tick.
+  claim if @role == :turner { @ear.is_before(@now + tick_ms) } else { @rhythm.is_before(@now) }
+
   // No hand is still in the mortar when it's due out.
   claim if @mortar.hand is some(reach) { @now < reach.until }
 

@@ -12,11 +12,20 @@ pub type Ear {
   substitute: Substitute? = none,
   pub readonly last_turn: Int? = none,
 }
+  claim if @substitute is some(it) { @sure_beats.is_before(it.at) }
+
+// Whether no beat has been heard after that time.
+pub spec fn Ear.is_before(self, time: Int) -> Bool {
+  @sure_beats.is_before(time) and (@substitute?.at else time) <= time
+}
 
 pub fn Ear.new() -> Ear { Ear { sure_beats: Rhythm() } }
 
 // Returns the rhythm to follow from now on, or none if the move is a fill.
 pub fn Ear.hear(edit self, move: Move, now: Int) -> Rhythm? {
+  proved require @is_before(now)
+  claim @is_before(now)
+
   // A full turn is always a beat, and so is any move when there has been no turn for 2.5 s.
   claim if move == :turn or old @last_turn is none { result is not none }
   claim if old @last_turn is some(last) and now - last > 2500 { result is not none }

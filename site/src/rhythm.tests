@@ -1,5 +1,3 @@
-type Gap = Int where 0 <= it <= longest_gap
-
 // The first beat is at 1000.
 fn after(gaps: [Int]) -> Rhythm {
   var rhythm = Rhythm(), now = 1000
