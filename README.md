@@ -49,11 +49,13 @@ and Esi, within a batch (duet.stet). If her next blow would come too soon, as it
 was held, she leaves it out. That she keeps the beat after it is only tested. Two different pestles
 may land close together, and you can pound as fast as you like.
 
-**A fill between your steady turns never changes the beat that Ama follows.** That's only tested,
-with fills drawn at any place in gaps of 0.2 to 2.5 s. So is that each fill is played, and that the
-blows of the next gap are on time. It's proved that a full turn is always heard as a beat, as is any
-move over 2.5 s after the last turn, and that a move that's heard as a fill isn't remembered
-(ear.stet).
+**A fill between your steady turns never changes the beat that Ama follows.** It's proved that from
+the third of your evenly spaced turns, up to 2.5 s apart, her forecast is exactly your beat, whatever
+fills you add. In any rhythm, fills leave no trace if your next turn comes within 2.5 s and no more
+than half of your shortest recent gap after she expects it (promises/ear.stet). It's also proved that
+a full turn is always heard as a beat, as is any move over 2.5 s after the last turn, and that Ama
+follows just what's heard (ear.stet, duet.stet). That each fill is played, and that the blows of the
+next gap are on time, are only tested, as is how a beat goes on through a rest or a substitute.
 
 **The partner reaches in only when the predicted gap is long enough.** It's proved that her hand is
 only ever in when there's a forecast of the next blow, and is due out at least 40 ms before the

@@ -96,6 +96,13 @@ pub fn Duet.pound(edit self, aim: Point) {
 
 // A turner's beat is timed from the tick in which she asks, since a fill may keep her hand waiting.
 pub fn Duet.ask_for(edit self, move: Move) {
+  // A turner's partners follow the rhythm that the ear hears, and a fill leaves their plan alone.
+  claim if @role == :turner and (old @ear).hearing(move, @now + tick_ms) returns (ear, heard) {
+    identical(@ear, ear)
+      and identical(@rhythm, heard else old @rhythm)
+      and (heard is not none or identical(@plan, old @plan))
+  }
+
   if @role != :turner {
     @request = move
     return
@@ -172,6 +179,11 @@ pub fn Duet.tick(edit self) -> List<Note> {
 
   claim every which: Which {
     @landed(which) == old @landed(which) or @landed(which) == @now
+  }
+
+  // Only a turner's presses change the beat that's followed, however long her moves have to wait.
+  claim if @role == :turner {
+    identical(@ear, old @ear) and identical(@rhythm, old @rhythm)
   }
 
   @now += tick_ms

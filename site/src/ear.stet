@@ -3,6 +3,8 @@
 import ./mortar { Move }
 import ./rhythm { Rhythm, longest_gap }
 
+part promises/ear
+
 // A quick turn or a splash that came on the beat. It's that beat unless a full turn comes by
 // `until`, which shows that it was only a fill.
 data Substitute { at: Int, until: Int }
@@ -30,6 +32,17 @@ pub fn Ear.hear(edit self, move: Move, now: Int) -> Rhythm? {
   claim if move == :turn or old @last_turn is none { result is not none }
   claim if old @last_turn is some(last) and now - last > 2500 { result is not none }
 
+  // In the first gap after a full turn, any other move is a fill, unless it's within a sixth of a
+  // gap of the next beat.
+  claim if move != :turn
+      and old @last_turn is some(last)
+      and old @sure_beats.last_beat == last
+      and old @substitute is none
+      and now <= last + (old @sure_beats.next_gap() else 2500) {
+    (result is not none)
+      == (old @sure_beats.next_gap() is some(gap) and last + gap - now <= gap / 6)
+  }
+
   // A fill leaves no trace.
   claim if result is none { identical(self, old self) }
 
@@ -51,4 +64,13 @@ pub fn Ear.hear(edit self, move: Move, now: Int) -> Rhythm? {
   beats.hear(beat)
   @substitute = Substitute { at: now, until: beat + (beats.forecast()?.gap else 0) / 2 }
   beats
+}
+
+// The ear after `hear`, and what that returns, for claims, which can't make a call that edits.
+pub fn Ear.hearing(self, move: Move, now: Int) -> (Ear, Rhythm?) {
+  proved require @is_before(now)
+
+  var ear = copy self
+  rhythm = ear.hear(move, now)
+  (ear, rhythm)
 }

@@ -86,8 +86,23 @@ pub fn Rhythm.current(self, now: Int) -> Forecast? {
   if now < forecast.expected() + forecast.gap { forecast } else { none }
 }
 
+// The gap to expect next, which is the last one again until there's a forecast.
+pub spec fn Rhythm.next_gap(self) -> Int? {
+  if @forecast() is some(it) { return it.gap }
+  Int(try @gaps.last())
+}
+
 // The beat that's due within a sixth of a gap of `now`. Two beats are enough to go by.
 pub fn Rhythm.beat_near(self, now: Int) -> Int? {
+  claim terminates
+  claim if @gaps.is_empty() { result is none }
+  claim if result is some(beat) { @is_before(beat) }
+
+  // Up to half a gap after the next beat, no other beat is near.
+  claim if @next_gap() is some(gap) and @last_beat is some(last) and now <= last + gap + gap / 2 {
+    result == if (now - last - gap).abs() <= gap / 6 { some(last + gap) } else { none }
+  }
+
   forecast = @forecast()
   gap = forecast?.gap else try @gaps.last()
   slack = gap / 6
