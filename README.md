@@ -42,7 +42,9 @@ It's written in Stet, whose pages are experimental. It has only been tried in Ch
 **The partner holds the pestle whenever a hand is in the mortar.** It's proved that while a hand is
 in, both pestles are at least 80 mm above the dough and no blow is played (mortar.stet,
 duet.stet). That goes for your pestle too: if you strike too soon, your blow waits
-while Ama snatches her hand away. That a held pestle does land afterward is only tested.
+while Ama snatches her hand away. It's also proved that your blow then lands where you aimed, within
+65 ms of your press, and that any held pestle lands within 125 ms of when the hand is due out, unless
+you play again meanwhile (promises/duet.stet).
 
 **A partner's pestle never lands twice within a quarter of a second.** That's proved, for Ama, Kofi
 and Esi, within a batch (duet.stet). If her next blow would come too soon, as it may after one that

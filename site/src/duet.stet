@@ -7,6 +7,8 @@ import ./point { Point }
 import ./rhythm { Rhythm }
 import ./portion
 
+part promises/duet
+
 // While the player listens, a stand-in pounds for her.
 pub type Role = pounder | turner | listener
 
@@ -46,6 +48,11 @@ pub type Duet {
 
   // Beats are heard in order. A turner's are timed from the coming tick.
   claim if @role == :turner { @ear.is_before(@now + tick_ms) } else { @rhythm.is_before(@now) }
+
+  // Nobody else swings a pounder's pestle.
+  claim if @role == :pounder {
+    every cue in @plan { cue.act != :blow(:first) }
+  }
 
   // No hand is still in the mortar when it's due out.
   claim if @mortar.hand is some(reach) { @now < reach.until }
