@@ -48,8 +48,13 @@ you play again meanwhile (promises/duet.stet).
 
 **A partner's pestle never lands twice within a quarter of a second.** That's proved, for Ama, Kofi
 and Esi, within a batch (duet.stet). If her next blow would come too soon, as it may after one that
-was held, she leaves it out. That she keeps the beat after it is only tested. Two different pestles
-may land close together, and you can pound as fast as you like.
+was held, she leaves it out, and it's proved that she leaves out no cued blow whose turn has come for
+any other reason. Two different pestles may land close together, and you can pound as fast as you like.
+
+**Ama does answer your turn.** If the pestles are at rest as you turn, and you then wait, it's proved
+that her blow lands within 5 ms of halfway through the gap that she predicts, or 320 ms into a short
+one, provided that leaves 100 ms to lift it (promises/duet.stet). The timing of Kofi's and Esi's
+blows, and of the three with which she keeps the beat after you stop, is only tested.
 
 **A fill between your steady turns never changes the beat that Ama follows.** It's proved that from
 the third of your evenly spaced turns, up to 2.5 s apart, her forecast is exactly your beat, whatever
@@ -62,7 +67,7 @@ next gap are on time, are only tested, as is how a beat goes on through a rest o
 **The partner reaches in only when the predicted gap is long enough.** It's proved that her hand is
 only ever in when there's a forecast of the next blow, and is due out at least 40 ms before the
 earliest time that the forecast allows (duet.stet). It's also proved that a hand is out by the time
-that it's due. That she does reach in when there's room is only tested.
+that it's due, and that she does reach in on her cue if the way is clear and there's room.
 
 **The forecast comes from what you played.** It's proved that working it out never panics or hangs,
 that there's one from your third beat on, that it counts from your last beat, and that its gap is one

@@ -54,6 +54,8 @@ pub type Duet {
     every cue in @plan { cue.act != :blow(:first) }
   }
 
+  claim every which: Which { (@landed(which) else @now) <= @now }
+
   // No hand is still in the mortar when it's due out.
   claim if @mortar.hand is some(reach) { @now < reach.until }
 
@@ -151,6 +153,9 @@ pub fn Duet.tap(self) -> Note {
 
 // Moves on by one tick, and returns the notes that were played in it.
 pub fn Duet.tick(edit self) -> List<Note> {
+  claim terminates
+  claim @now == old @now + 5 and @role == old @role and @is_lingering == old @is_lingering
+
   // No blow is heard while a hand is in the mortar, and a hand that lingers stays in.
   claim if @mortar.hand is not none {
     every note in result { note.sound is not :blow(_) }
@@ -245,6 +250,26 @@ fn Duet.hand_note(self, move: Move) -> Note {
 }
 
 fn Duet.follow_plan(edit self) -> Note? {
+  // A cue is kept until it's due, and then the first is taken first.
+  claim if old @plan.first() is some(cue) {
+    if old @is_due(cue) { @plan == old @plan[1..] } else { @plan.first() == cue }
+  }
+
+  // A partner leaves out her next blow only if her last was under a quarter of a second ago.
+  claim if old @plan.first() is some(cue) and cue.act is :blow(which) and cue.at <= @now {
+    @mortar.pestle(which).swing is not none or (@landed(which) is some(last) and @now - last < 250)
+  }
+
+  // Ama reaches in on her cue if the way is clear, and there's room for a quick turn.
+  claim if old @plan.first() is some(cue)
+      and cue.act is :reach(_)
+      and cue.at <= @now
+      and old @mortar.is_at_rest()
+      and @rhythm.forecast() is some(it)
+      and @now + 150 <= it.from + it.gap - it.doubt {
+    @mortar.hand is some(reach) and result?.sound is some(:hand(move, _)) and move == reach.move
+  }
+
   cue = @plan.remove(try @plan.find_where(cue => @is_due(cue)))
   tap = Note { at: @now, part: :turner, sound: :tap }
   match cue.act {

@@ -68,6 +68,12 @@ pub fn Mortar.is_open(self) -> Bool {
   @hand is none and @first.height >= clearance and @second.height >= clearance
 }
 
+// Whether the hand is out, and both pestles are clear of it and not on their way down.
+pub spec fn Mortar.is_at_rest(self) -> Bool {
+  @hand is none
+    and every which: Which { @pestle(which).height >= 80 and @pestle(which).swing is none }
+}
+
 // Begins a swing. It lands in a later tick, once there's no hand in the way.
 pub fn Mortar.swing(edit self, which: Which, aim: Point, swing: Swing) {
   match which {

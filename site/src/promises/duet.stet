@@ -71,3 +71,75 @@ pub fn lands_players_blow(start: Duet, aim: Point) -> Bool {
 
   false
 }
+
+// Ama answers a turn with a blow halfway through the gap, or 320 ms into a short one, if that
+// leaves 100 ms to lift the pestle. Until she has a forecast, she takes the gap to be 700 ms.
+pub fn answers_turn(start: Duet) -> Bool {
+  proved require start.role == :turner and start.is_player_still() and start.mortar.is_at_rest()
+  claim result
+
+  var duet = copy start
+  duet.ask_for(:turn)
+  beat = start.now + tick_ms
+  forecast = duet.rhythm.forecast() else rhythm.Forecast { from: beat, gap: 700, doubt: 0 }
+  due = beat + max(forecast.gap / 2, 320)
+  if due + 100 > beat + forecast.gap - forecast.doubt { return true }
+
+  prove forecast.from == beat
+  duet.begin_turn(beat, due)
+  for ticks in 0..(due - beat).ceil_div(tick_ms) {
+    invariant duet.now == beat + 5 * ticks and duet.is_about_to_pound(beat, due)
+
+    if duet.tick_toward_blow(beat, due) { return due <= duet.now < due + tick_ms }
+  }
+
+  false
+}
+
+spec fn opens_with_blow(plan: [Cue], due: Int) -> Bool {
+  plan.first() == Cue { at: due, act: :blow(:first) } and every cue in plan {
+    cue.act == :blow(:second) or (cue.act == :blow(:first) and cue.at >= due)
+  }
+}
+
+// The turn that began at `beat` ends on time, and Ama's pestle is either rising while her cue
+// waits, or falling so as to land when it's due.
+spec fn Duet.is_about_to_pound(self, beat: Int, due: Int) -> Bool {
+  height = @mortar.first.height
+  is_rising = @mortar.first.swing is none
+    and opens_with_blow(@plan, due)
+    and @now + 120 < due
+    and 5 * height >= min(400 + 4 * (@now - beat), 1200)
+  is_falling = @mortar.first.swing == :measured
+    and @mortar.hand is none
+    and height % 10 == 0
+    and due <= @now + height / 2 < due + 5
+
+  @role == :turner
+    and @is_player_still()
+    and beat <= @now < due
+    and beat + 320 <= due
+    and (@first_landed else beat) <= beat
+    and (@mortar.hand?.until else beat) <= beat + 200
+    and (is_rising or is_falling)
+}
+
+fn Duet.begin_turn(edit self, beat: Int, due: Int) {
+  proved require @role == :turner
+    and not @is_lingering
+    and @waiting == [:turn]
+    and @mortar.is_at_rest()
+  proved require beat == @now + 5 and beat + 320 <= due
+  proved require opens_with_blow(@plan, due)
+  claim @is_about_to_pound(beat, due)
+
+  _ = @tick()
+}
+
+fn Duet.tick_toward_blow(edit self, beat: Int, due: Int) -> Bool {
+  proved require @is_about_to_pound(beat, due)
+  claim @now == old @now + 5
+  claim if result { due <= @now < due + 5 } else { @is_about_to_pound(beat, due) }
+
+  has_blow(@tick(), :first)
+}
