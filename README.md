@@ -69,6 +69,10 @@ only ever in when there's a forecast of the next blow, and is due out at least 4
 earliest time that the forecast allows (duet.stet). It's also proved that a hand is out by the time
 that it's due, and that she does reach in on her cue if the way is clear and there's room.
 
+**Ama does answer your blow.** If Kofi is away and the pestles are at rest as you pound, and you then
+wait, it's proved that her hand goes in within 5 ms of halfway through the gap that she predicts,
+provided that leaves 155 ms (promises/duet.stet). With Kofi or Esi, her timing is only tested.
+
 **The forecast comes from what you played.** It's proved that working it out never panics or hangs,
 that there's one from your third beat on, that it counts from your last beat, and that its gap is one
 of your last 16. If those are all alike, it's exact (rhythm.stet). Which gap it picks from an uneven

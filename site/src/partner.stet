@@ -29,6 +29,10 @@ pub fn move_that_fits(wanted: Move, room: Int) -> Move? {
 // The answer to the player's blow number `count`. Two people split the gap into halves, and three
 // into thirds. Every fourth gap has a fill.
 pub fn turning_plan(forecast: Forecast, count: Int, has_second: Bool) -> List<Cue> {
+  // Every gap has a cue for the hand, and one for the second pestle if he's there.
+  claim result.any(cue => cue.act is :reach(_))
+  claim result.any(cue => cue.act == :blow(:second)) == has_second
+
   twelfths: List<(Int, Act)> = match (has_second, count % 8) {
     (true, 3) => [(4, :blow(:second)), (6, :reach(:quick_turn)), (9, :reach(:quick_turn))]
     (true, 7) => [(2, :tap), (4, :blow(:second)), (6, :tap), (8, :reach(:turn))]

@@ -143,3 +143,71 @@ fn Duet.tick_toward_blow(edit self, beat: Int, due: Int) -> Bool {
 
   has_blow(@tick(), :first)
 }
+
+// Without a second pestle, Ama answers a blow with a move halfway through the gap, if that leaves
+// her a tick to begin it, 110 ms for a quick turn, and 40 ms to spare.
+pub fn answers_blow(start: Duet, aim: Point) -> Bool {
+  proved require start.role == :pounder and not start.has_second and start.mortar.is_at_rest()
+  claim result
+
+  var duet = copy start
+  duet.pound(aim)
+  duet.land_blow()
+  beat = duet.now
+  forecast = duet.rhythm.forecast() else return true
+  due = beat + forecast.gap / 2
+  if due + 155 > beat + forecast.gap - forecast.doubt { return true }
+
+  for ticks in 0..(due - beat).ceil_div(tick_ms) {
+    invariant duet.now == beat + 5 * ticks and duet.is_about_to_reach(beat, due)
+
+    if duet.tick_toward_reach(beat, due) { return due <= duet.now < due + tick_ms }
+  }
+
+  false
+}
+
+// The plan has no blows, and at most a tap before the hand goes in.
+spec fn leads_to_reach(plan: [Cue], now: Int, due: Int) -> Bool {
+  first = plan.first() else return false
+  at = if first.act == :tap { 1 } else { 0 }
+  at < plan.size
+    and (at == 0 or now < first.at <= due - 10)
+    and plan[at].act is :reach(_)
+    and plan[at].at == due
+    and every i in at..plan.size { plan[i].at >= due and plan[i].act is not :blow(_) }
+}
+
+// The pestle that landed at `beat` is rising while Ama's cue waits, and there will be room for her.
+spec fn Duet.is_about_to_reach(self, beat: Int, due: Int) -> Bool {
+  forecast = @rhythm.forecast() else return false
+  @role == :pounder
+    and beat <= @now < due
+    and beat + 150 <= due
+    and due + 155 <= forecast.from + forecast.gap - forecast.doubt
+    and @mortar.hand is none
+    and @mortar.first.swing is none
+    and @mortar.second.swing is none
+    and 5 * @mortar.first.height >= min(4 * (@now - beat), 400)
+    and @mortar.second.height >= 80
+    and leads_to_reach(@plan, @now, due)
+}
+
+fn Duet.land_blow(edit self) {
+  proved require @role == :pounder and not @has_second and @mortar.hand is none
+  proved require @mortar.first.swing == :instant and @mortar.second.swing is none
+  proved require @mortar.second.height >= 80
+  claim if @rhythm.forecast() is some(it) and it.gap / 2 + 155 <= it.gap - it.doubt {
+    @is_about_to_reach(@now, @now + it.gap / 2)
+  }
+
+  _ = @tick()
+}
+
+fn Duet.tick_toward_reach(edit self, beat: Int, due: Int) -> Bool {
+  proved require @is_about_to_reach(beat, due)
+  claim @now == old @now + 5
+  claim if result { due <= @now < due + 5 } else { @is_about_to_reach(beat, due) }
+
+  @tick().any(note => note.sound is :hand(_, _))
+}
