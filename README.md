@@ -80,7 +80,8 @@ rhythm, and how much it allows for your coming early, are only tested.
 
 **Pounding and turning never change the number of portions.** It's proved that there are always 24,
 that a turn only moves them, that a splash only wets them, and that a blow never adds lumps, takes
-away stretch or changes an ingredient (dough.stet). That the dough does get finished is only tested.
+away stretch or changes an ingredient, and does some work on each unfinished portion that it hits
+(dough.stet). Where a turn puts them, and that the dough does get finished, are only tested.
 
 **Each strike's sound comes from the portions it hits.** It's proved that each blow that's played
 carries the feel of just the portions under its pestle, as they were when it landed, and that it

@@ -35,6 +35,13 @@ pub fn Dough.strike(edit self, aim: Point) -> Feel {
       and @portions[i].ingredient == before.ingredient
   }
 
+  // Each portion that's hit is the better for it, until it's finished.
+  claim every i, before in old @portions {
+    if before.is_hit(aim) and (before.lumps > 0 or before.stretch < 100) {
+      @portions[i].lumps < before.lumps or @portions[i].stretch > before.stretch
+    }
+  }
+
   feel = feel_of(@portions.filter(portion => portion.is_hit(aim)))
   @portions = @portions.map(it => if it.is_hit(aim) { it.pounded(aim) } else { it })
   feel
@@ -77,10 +84,10 @@ fn make_room(edit places: List<Point>, spacing: F64) {
 }
 
 pub fn Dough.splash(edit self) {
-  // A splash only wets portions.
+  // A splash wets every portion that isn't soaked, and does nothing else.
   claim every i, before in old @portions {
     @portions[i] == Portion { ..before, water: @portions[i].water }
-      and @portions[i].water >= before.water
+      and @portions[i].water >= min(before.water + 1, 100)
   }
 
   @portions = @portions.map(portion => Portion { ..portion, water: min(portion.water + 35, 100) })

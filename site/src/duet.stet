@@ -54,7 +54,13 @@ pub type Duet {
     every cue in @plan { cue.act != :blow(:first) }
   }
 
+  // A landing is in the past, and nothing but a later one makes it forgotten.
   claim every which: Which { (@landed(which) else @now) <= @now }
+  claim every method {
+    every which: Which {
+      @landed(which) == old @landed(which) or @landed(which) == @now
+    }
+  }
 
   // No hand is still in the mortar when it's due out.
   claim if @mortar.hand is some(reach) { @now < reach.until }

@@ -336,3 +336,20 @@ test "wherever a fill comes, each blow of the next gap lands within two ticks of
     expect blows.any(it => it.part == part_with(which) and (it.at - due).abs() <= 2 * tick_ms)
   }
 }
+
+// A proof says nothing of a run that panics, or of a start that real play never reaches.
+test "each promise's run comes to its end, from a start that's reached by playing" {
+  var pounder = Duet(), turner = as_role(:turner)
+  turner.set_second(each(false, true))
+  _ = pounder.play([800, 800, 800])
+  _ = turner.play([800, 800, 800])
+  expect pounder.mortar.is_open() and answers_blow(pounder, point.middle)
+  expect turner.mortar.is_open() and answers_turn(turner)
+
+  _ = pounder.play([420])
+  expect pounder.mortar.hand is not none and lands_players_blow(pounder, point.middle)
+  turner.set_lingering(true)
+  _ = turner.play([1000])
+  turner.set_lingering(false)
+  expect turner.mortar.is_holding(:first) and lands_after_hold(turner, :first)
+}

@@ -48,3 +48,18 @@ test "an uneven cycle is learned through its fills, and a splash can stand in fo
   expect gaps_after("T0 J600 T900 T1200 J1800 T2100 T2400 J3000 K3300 T3600")
     == "? - ? 300 - 900 900 - 300 900"
 }
+
+// A proof says nothing of a run that panics.
+test "each promise's run comes to its end" {
+  var ear = Ear()
+  for now in [0, 800] { _ = ear.hear(:turn, now) }
+  fills = [Fill { move: :quick_turn, at: 2000 }, Fill { move: :splash, at: 2350 }]
+  expect forgets_fills(ear, 1600, fills, 2800) and keeps_beat_through_fills(ear, 1600, fills, 2400)
+
+  // A turn that's any later leaves the splash standing as the beat.
+  expect not forgets_fills(ear, 1600, fills, 2801)
+  expect follows_steady_turns(800, List.filled_by(60, i => Press {
+    move: Move.all[i % 3],
+    wait: 375,
+  }))
+}
