@@ -1,6 +1,10 @@
 import test_tabs { css, open_blank_tab, open_tab, wait }
 import ./helpers { FakeSpeaker, keep_beat }
 import ./speaker { Speaker }
+import ./dough { Dough }
+import ./mortar { Blow }
+import ./note { Sound }
+import ./point { Point }
 
 with test_tabs, Speaker = FakeSpeaker {}
 
@@ -13,6 +17,25 @@ test "a blow sounds at once, and the partner turns after the third" {
   wait(800ms)
   keep_beat(tab, 3, 800ms)
   expect Speaker.heard == ["krak", "tok", "tok", "pa", "krak", "pata", "pata"]
+}
+
+test "the speaker is given each blow's pestle and place, and the feel of the dough there" {
+  tab = open_tab("/")
+  tab.click("Second pestle")
+  for key in ["right", "right", "up"] { tab.press(key) }
+  keep_beat(tab, 3, 900ms)
+
+  var dough = Dough(), expected = List<Sound>()
+  aim = Point { x: 60, y: -30 }
+  for _ in 0..3 {
+    expected.push(:blow(Blow { pestle: :first, aim, feel: dough.strike(aim) }))
+  }
+
+  // Kofi goes for the dough on his side that the player hasn't touched.
+  beside = Point { x: 40, y: 36 }
+  expected.push(:blow(Blow { pestle: :second, aim: beside, feel: dough.strike(beside) }))
+  dough.turn(6)
+  expect Speaker.sounds == expected + [:hand(:turn, dough.feel())]
 }
 
 test "each pad plays once, by pointer, by its key or by Enter" {

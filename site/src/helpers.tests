@@ -3,12 +3,13 @@ import ./note { Sound }
 import ./speaker { Speaker }
 import ./voice
 
-// Keeps the syllable of each sound that the page plays, and how long it was put off for.
-pub data FakeSpeaker { heard: List<Text> = [], delays: List<F64> = [] }
+// Keeps each sound that the page plays, its syllable, and how long it was put off for.
+pub data FakeSpeaker { sounds: List<Sound> = [], heard: List<Text> = [], delays: List<F64> = [] }
 
 pub FakeSpeaker is Speaker {
   fn wake(self) {}
   fn play(edit self, sound: Sound, delay_ms: F64) {
+    @sounds.push(sound)
     @heard.push(voice.syllable(sound))
     @delays.push(delay_ms)
   }

@@ -47,6 +47,7 @@ test "serving stops the work, counts what was heard, and plays it back from knoc
   replayed = Speaker.heard[heard.size + 1..]
   expect replayed == tab.texts(css(".keepsakes em"))
   expect replayed.size == 6 and replayed[0] == heard[0] and replayed[5] == "dumm"
+  expect Speaker.sounds[heard.size..].all(it => Speaker.sounds[..heard.size].has(it))
 
   // Escape cuts a replay short, and the work goes on with the same dough.
   tab.press_in("Hear sound 1", "enter")

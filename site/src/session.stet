@@ -51,6 +51,10 @@ fn tick(time: F64) {
 }
 
 fn play(note: Note, delay_ms: F64) {
+  // A note is sounded once, as it was played, unless the sound is off.
+  claim Speaker.play.calls.size == if old @is_sound_on { 1 } else { 0 }
+  claim before Speaker.play(sound, _) { sound == note.sound }
+
   @score.add(note)
   @batch.add(note.sound, @dough.readiness())
 

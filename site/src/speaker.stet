@@ -27,6 +27,8 @@ fn wake_output() {
 }
 
 fn send(sound: Sound, delay_ms: F64) {
+  claim before buffer_of(samples) { identical(samples, voice.samples(sound)) }
+
   Output { context, input } = @output else return
 
   // If the browser has interrupted the sound, notes would pile up and all be heard as it resumed.

@@ -1,11 +1,17 @@
 // What each sound is made of. A blow's sound is worked out from the feel of the portions that it
 // hit, and from nothing else.
-import ./mortar { Move }
+import ./mortar { Blow, Move }
 import ./note { Sound }
 import ./portion { Feel, Percent }
 import ./synth { Layer }
 
 pub fn samples(sound: Sound) -> List<F32> { synth.render(layers(sound)) }
+
+// Blows that feel the same have the same samples, wherever they land and whoever strikes.
+pub proof fn only_feel_is_heard(one: Blow, other: Blow) {
+  require one.feel == other.feel
+  claim identical(samples(:blow(one)), samples(:blow(other)))
+}
 
 fn layers(sound: Sound) -> List<Layer> {
   match sound {
