@@ -261,15 +261,14 @@ fn Duet.follow_plan(edit self) -> Note? {
     if old @is_due(cue) { @plan == old @plan[1..] } else { @plan.first() == cue }
   }
 
-  // A partner leaves out her next blow only if her last was under a quarter of a second ago.
-  claim if old @plan.first() is some(cue) and cue.act is :blow(which) and cue.at <= @now {
+  // A partner leaves out a blow only if her last was under a quarter of a second ago.
+  spec act = old (@plan.first_where(cue => @is_due(cue))?.act)
+  claim if act is some(:blow(which)) {
     @mortar.pestle(which).swing is not none or (@landed(which) is some(last) and @now - last < 250)
   }
 
   // Ama reaches in on her cue if the way is clear, and there's room for a quick turn.
-  claim if old @plan.first() is some(cue)
-      and cue.act is :reach(_)
-      and cue.at <= @now
+  claim if act is some(:reach(_))
       and old @mortar.is_at_rest()
       and @rhythm.forecast() is some(it)
       and @now + 150 <= it.from + it.gap - it.doubt {
@@ -298,6 +297,9 @@ fn Duet.swing_of(self, which: Which) -> mortar.Swing {
 }
 
 fn Duet.is_due(self, cue: Cue) -> Bool {
+  // A swing begins up to 120 ms before its blow is to land.
+  claim if result { cue.at <= @now + 120 } else { cue.at > @now }
+
   lead = if cue.act is :blow(which) { @mortar.pestle(which).fall_ms(@swing_of(which)) } else { 0 }
   cue.at <= @now + lead
 }
