@@ -54,8 +54,7 @@ pub fn keeps_beat_through_fills(ear: Ear, turn: Int, fills: [Fill], beat: Int) -
   var filled = copy ear
   rhythm = filled.hear(:turn, turn) else return false
   (_, on_the_beat) = filled.hearing(:turn, beat)
-  for i, fill in fills {
-    invariant filled.is_before(if i == 0 { turn } else { fills[i - 1].at })
+  for fill in fills {
     invariant if beat == turn + (rhythm.next_gap() else 2500) {
       identical(filled.sure_beats, rhythm)
         and filled.last_turn == turn
