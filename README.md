@@ -40,43 +40,48 @@ It's written in Stet, whose pages are experimental. It has only been tried in Ch
 ## The rules
 
 **The partner holds the pestle whenever a hand is in the mortar.** It's proved that while a hand is
-in, both pestles are at least 80 mm above the dough and no blow is played (mortar.stet,
-duet.stet). That goes for your pestle too: if you strike too soon, your blow waits
-while Ama snatches her hand away. It's also proved that your blow then lands where you aimed, within
-65 ms of your press, and that any held pestle lands within 125 ms of when the hand is due out, unless
-you play again meanwhile (promises/duet.stet).
+in, both pestles are at least 80 mm above the dough and no blow is played (mortar.stet, duet.stet).
+That goes for your pestle too: if you strike too soon, your blow waits while Ama snatches her hand
+away.
 
-**A partner's pestle never lands twice within a quarter of a second.** That's proved, for Ama, Kofi
-and Esi, within a batch (duet.stet). If her next blow would come too soon, as it may after one that
-was held, she leaves it out, and it's proved that she leaves out no cued blow whose turn has come for
-any other reason. Two different pestles may land close together, and you can pound as fast as you like.
-
-**Ama does answer your turn.** If the pestles are at rest as you turn, and you then wait, it's proved
-that her blow lands within 5 ms of halfway through the gap that she predicts, or 320 ms into a short
-one, provided that leaves 100 ms to lift it (promises/duet.stet). The timing of Kofi's and Esi's
-blows, and of the three with which she keeps the beat after you stop, is only tested.
-
-**A fill between your steady turns never changes the beat that Ama follows.** It's proved that from
-the third of your evenly spaced turns, up to 2.5 s apart, her forecast is exactly your beat, whatever
-fills you add. In any rhythm, fills leave no trace if your next turn comes within 2.5 s and no more
-than half of your shortest recent gap after she expects it (promises/ear.stet). It's also proved that
-a full turn is always heard as a beat, as is any move over 2.5 s after the last turn, and that Ama
-follows just what's heard (ear.stet, duet.stet). That each fill is played, and that the blows of the
-next gap are on time, are only tested, as is how a beat goes on through a rest or a substitute.
+**A held pestle does land.** It's proved that, unless you play again meanwhile, your blow lands where
+you aimed within 65 ms of your press, and any pestle that has been swung lands within 125 ms of when
+the hand is due out, once you've let go and have no move waiting (promises/duet.stet).
 
 **The partner reaches in only when the predicted gap is long enough.** It's proved that her hand is
 only ever in when there's a forecast of the next blow, and is due out at least 40 ms before the
-earliest time that the forecast allows (duet.stet). It's also proved that a hand is out by the time
-that it's due, and that she does reach in on her cue if the way is clear and there's room.
+earliest time that the forecast allows. It's also proved that a hand is out by the time that it's
+due, and that she does reach in on her cue if the pestles are at rest and there's room (duet.stet).
 
-**Ama does answer your blow.** If Kofi is away and the pestles are at rest as you pound, and you then
-wait, it's proved that her hand goes in within 5 ms of halfway through the gap that she predicts,
-provided that leaves 155 ms (promises/duet.stet). With Kofi or Esi, her timing is only tested.
+**Ama does answer you.** Two things are proved, if the hand is out and the pestles are at rest as you
+play, and you then wait (promises/duet.stet). Each is true to within 5 ms.
+
+- After your blow, her hand goes in halfway through the gap that she predicts, if Kofi is away and
+  that leaves 155 ms.
+- After your full turn, her blow lands halfway through that gap, or 320 ms into a short one, if that
+  leaves 100 ms to lift the pestle.
+
+The rest of the partners' timing is only tested: Kofi's, Esi's, that of Ama's hand beside either of
+them, her fills, and the three blows with which she keeps the beat after you stop.
+
+**A partner's pestle never lands twice within a quarter of a second.** That's proved, for Ama, Kofi
+and Esi, within a batch. If her next blow would come too soon, as it may after one that was held, she
+leaves it out. It's proved that she begins the swing for every other blow that comes due in her plan
+(duet.stet). Two different pestles may land close together, and you can pound as fast as you like.
 
 **The forecast comes from what you played.** It's proved that working it out never panics or hangs,
-that there's one from your third beat on, that it counts from your last beat, and that its gap is one
-of your last 16. If those are all alike, it's exact (rhythm.stet). Which gap it picks from an uneven
-rhythm, and how much it allows for your coming early, are only tested.
+that there's one from the third beat of a rhythm on, that it counts from your last beat, and that its
+gap is one of your last 16. If those are all alike, it's exact (rhythm.stet). Which gap it picks from
+an uneven rhythm, and how much it allows for your coming early, are only tested.
+
+**A fill between your steady turns never changes the beat that Ama follows.** It's proved that if you
+begin with evenly spaced turns, up to 2.5 s apart, her forecast from the third on is exactly your
+beat, whatever fills you add. In any rhythm, fills leave no trace if your next turn comes within
+2.5 s of the last, and is late by at most half of your shortest recent gap (promises/ear.stet). It's
+also proved that a full turn is always heard as a beat, as is any move over 2.5 s after the last
+turn, and that Ama follows just what's heard (ear.stet, duet.stet). That each fill is played, that
+the blows of the next gap are on time, and how the beat goes on through a rest or after a move that
+stands in for a turn, are only tested.
 
 **Pounding and turning never change the number of portions.** It's proved that there are always 24,
 that a turn only moves them, that a splash only wets them, and that a blow never adds lumps, takes
@@ -84,27 +89,39 @@ away stretch or changes an ingredient, and does some work on each unfinished por
 (dough.stet). Where a turn puts them, and that the dough does get finished, are only tested.
 
 **Each strike's sound comes from the portions it hits.** It's proved that each blow that's played
-carries the feel of just the portions under its pestle, as they were when it landed, and that it
-leaves the others alone (dough.stet, duet.stet). Those are the portions within 62 mm of its aim, and
-their feel is their average, with an eighth less bare wood for each (portion.stet). The step from
-that feel to sound is only tested: tests measure that the samples get deeper and longer,
-and that wood, lumps and water each change them. On its way out a blow is panned to where it landed,
-and Kofi's lighter pestle is pitched a fourth higher.
+carries the feel of just the portions under its pestle, as they were when it landed, and that
+striking them leaves the others alone (dough.stet, duet.stet). Those are the portions within 62 mm of
+its aim, and their feel is their average, with an eighth less bare wood for each (portion.stet). It's
+proved that a blow's samples depend on that feel alone (voice.stet). What they sound like is only
+tested: tests measure that they get deeper and longer, and that wood, lumps and water each change
+them.
 
-The controls, the drawings and the figures on the page are only tested. Most page tests use a fake
-speaker, and one checks that Chromium's real audio accepts each kind of sound. No test says whether
-it sounds good.
+**Each note is heard.** That's only tested. On its way out a blow is panned to where it landed, and
+Kofi's lighter pestle is pitched a fourth higher. Two links of the chain are proved: that a note
+which the session plays goes to the speaker once unless the sound is off, and that the speaker makes
+its buffer from that sound's samples (session.stet, speaker.stet). The page tests check which sounds
+a fake speaker is given. Two scripts, which need Python 3 and Chromium, listen to the built page:
+
+- test/audible.py meters the real audio, before and after the browser interrupts it.
+- test/recording.py renders it offline, and checks the samples, pan, pitch and start of twelve notes.
+
+**Where the proofs stop.** They're about calls that return, and apart from the forecast it's only
+tested that nothing panics. Their times are on the duet's own clock, which moves in ticks of 5 ms.
+That it keeps up with the real one is only tested, as are the controls, the drawings and the figures
+on the page. The claims in session.stet and speaker.stet rest on Stet's experimental model of a page.
+No test says whether it sounds good.
 
     stet prove --thorough && stet test --thorough --scripts
 
 ## The code
 
-It's all in site/src.
+It's all in site/src, apart from the scripts in test.
 
 | | |
 |-|-|
 | The dough | point, portion, dough |
 | The people | mortar (the hand and pestles), rhythm (the forecast), ear (fills and beats), partner (her plans), duet (all of them together) |
+| The proofs over a run of moves | promises/duet, promises/ear, which the page never calls |
 | The sound | note, voice (what each sound is made of), synth (samples), speaker (Web Audio) |
 | The state | session, which has the clock, with score, batch, cast and coach |
 | The views | app, toolbar, pads, lane, bowl, waveform, serving, and the scene with its courtyard, people, pose and dough_picture |
