@@ -132,6 +132,18 @@ test "the partners play by themselves until the listener takes the pestle" {
   expect Speaker.heard.size == 5 and tab.attribute("I pound", "aria-pressed") == "true"
 }
 
+test "a blow waits for Ama's hand, even as the player takes the pestle or starts over" {
+  tab = open_tab("/")
+  tab.press_in("Just listen", "enter")
+  wait(2150ms)
+  if each(false, true) { tab.press_in("Start over", "enter") }
+  tab.press_in("Take the pestle", "space")
+  wait(30ms)
+  expect Speaker.heard[3..] == ["pa"]
+  wait(70ms)
+  expect Speaker.heard[3..] == ["pa", "krak"]
+}
+
 test "nothing is heard while the sound is off" {
   tab = open_tab("/")
   tab.click("Sound")

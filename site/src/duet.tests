@@ -68,6 +68,13 @@ test "a blow that comes too soon waits for her to snatch her hand away" {
   expect duet.play([100]) == ["2080 first"]
 }
 
+test "a listener who takes the pestle has to wait for Ama's hand too" {
+  var duet = as_role(:listener)
+  expect duet.run(2110).last() == "2100 turn"
+  duet.take_role(:pounder)
+  expect duet.play([200]) == ["2170 first"]
+}
+
 test "she splashes when she's asked to, in a gap that's long enough" {
   var duet = Duet()
   duet.ask_for(:splash)
