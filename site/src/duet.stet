@@ -65,6 +65,14 @@ pub type Duet {
   // No hand is still in the mortar when it's due out.
   claim if @mortar.hand is some(reach) { @now < reach.until }
 
+  // Nor does a hand vanish. Whatever happens, it stays until it's due out, or for the 60 ms that it
+  // takes to snatch it away.
+  claim every method {
+    if old @mortar.hand is some(reach) {
+      (@mortar.hand?.until else @now) >= min(reach.until, old @now + 60)
+    }
+  }
+
   // A partner's swing that's under way can't land too soon. A hand can only make it later.
   claim every which: Which {
     if @is_partners(which)

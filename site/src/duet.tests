@@ -230,10 +230,7 @@ test "whatever the player does, a blow is never heard during a hand's move" (ste
       :ask(move) => duet.ask_for(move)
       :linger(is_on) => duet.set_lingering(is_on)
       :second(is_on) => duet.set_second(is_on)
-      :become(role) => {
-        if role != duet.role { busy_until = 0 }
-        duet.take_role(role)
-      }
+      :become(role) => duet.take_role(role)
       :wait(ticks) => for _ in 0..ticks {
         for note in duet.tick() {
           if note.sound is :blow(_) { expect duet.mortar.hand is none and note.at >= busy_until }
