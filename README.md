@@ -42,7 +42,8 @@ It's written in Stet, whose pages are experimental. It has only been tried in Ch
 **The partner holds the pestle whenever a hand is in the mortar.** It's proved that while a hand is
 in, both pestles are at least 80 mm above the dough and no blow is played (mortar.stet, duet.stet).
 That goes for your pestle too: if you strike too soon, your blow waits while Ama snatches her hand
-away.
+away. It's also proved that a hand never vanishes, but stays until it's due out or has had 60 ms to be
+snatched away, even if you change your role or start over.
 
 **A held pestle does land.** It's proved that, unless you play again meanwhile, your blow lands where
 you aimed within 65 ms of your press, and any pestle that has been swung lands within 125 ms of when
@@ -50,7 +51,8 @@ the hand is due out, once you've let go and have no move waiting (promises/duet.
 
 **The partner reaches in only when the predicted gap is long enough.** It's proved that her hand is
 only ever in when there's a forecast of the next blow, and is due out at least 40 ms before the
-earliest time that the forecast allows. It's also proved that a hand is out by the time that it's
+earliest time that the forecast allows. The one exception is the 60 ms in which a hand is snatched
+away after you change your role or start over. It's also proved that a hand is out by the time that it's
 due, and that she does reach in on her cue if the pestles are at rest and there's room (duet.stet).
 
 **Ama does answer you.** Two things are proved, if the hand is out and the pestles are at rest as you
@@ -65,7 +67,7 @@ The rest of the partners' timing is only tested: Kofi's, Esi's, that of Ama's ha
 them, her fills, and the three blows with which she keeps the beat after you stop.
 
 **A partner's pestle never lands twice within a quarter of a second.** That's proved, for Ama, Kofi
-and Esi, within a batch. If her next blow would come too soon, as it may after one that was held, she
+and Esi. If her next blow would come too soon, as it may after one that was held, she
 leaves it out. It's proved that she begins the swing for every other blow that comes due in her plan
 (duet.stet). Two different pestles may land close together, and you can pound as fast as you like.
 

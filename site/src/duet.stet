@@ -40,10 +40,15 @@ pub type Duet {
   second_landed: Int? = none,
 }
   // The partner's hand is only ever in the mortar if there's a forecast of the next blow, and the
-  // hand is due out a safe margin before the earliest that the forecast allows.
+  // hand is due out a safe margin before the earliest that the forecast allows. Before the first
+  // beat, there can only be a hand that's being snatched away because everyone has just stopped.
   claim if @role != :turner and @mortar.hand is some(reach) {
-    @rhythm.forecast() is some(forecast)
-      and reach.until + 40 <= forecast.from + forecast.gap - forecast.doubt
+    if @rhythm.last_beat is none {
+      reach.until <= @now + 60
+    } else {
+      @rhythm.forecast() is some(forecast)
+        and reach.until + 40 <= forecast.from + forecast.gap - forecast.doubt
+    }
   }
 
   // Beats are heard in order. A turner's are timed from the coming tick.
@@ -89,12 +94,23 @@ pub fn Duet.take_role(edit self, role: Role) {
   claim @role == role and identical(@mortar.dough, old @mortar.dough)
   claim every which: Which { @landed(which) == old @landed(which) }
 
-  if role == @role { return }
+  if role != @role { @begin_again(role) }
+}
+
+// The same people begin again, with fresh chunks.
+pub fn Duet.start_batch(edit self) {
+  @begin_again(@role)
+  @mortar.refill()
+}
+
+// The beat is forgotten, but a hand that's in the mortar still has to get out.
+fn Duet.begin_again(edit self, role: Role) {
+  @mortar.break_off(@now)
   self = Duet {
     now: @now,
     role,
     has_second: @has_second,
-    mortar: Mortar.around(@mortar.dough),
+    mortar: @mortar,
     rhythm: Rhythm(),
     plan: if role == :listener { [Cue { at: @now + 300, act: :blow(:first) }] } else { [] },
     first_landed: @first_landed,

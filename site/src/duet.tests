@@ -219,7 +219,7 @@ test "the stand-in keeps strict time through every fill" {
   expect beats == List.filled_by(42, i => "{300 + 720 * i} first")
 }
 
-type Step = pound | ask(Move) | linger(Bool) | second(Bool) | become(Role) | wait(u8)
+type Step = pound | ask(Move) | linger(Bool) | second(Bool) | become(Role) | start_over | wait(u8)
 
 test "whatever the player does, a blow is never heard during a hand's move" (steps: List<Step>) {
   var duet = Duet(), busy_until = 0
@@ -231,6 +231,7 @@ test "whatever the player does, a blow is never heard during a hand's move" (ste
       :linger(is_on) => duet.set_lingering(is_on)
       :second(is_on) => duet.set_second(is_on)
       :become(role) => duet.take_role(role)
+      :start_over => duet.start_batch()
       :wait(ticks) => for _ in 0..ticks {
         for note in duet.tick() {
           if note.sound is :blow(_) { expect duet.mortar.hand is none and note.at >= busy_until }

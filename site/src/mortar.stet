@@ -52,8 +52,8 @@ pub type Mortar {
 
 pub fn Mortar.new() -> Mortar { Mortar { dough: Dough() } }
 
-// A mortar that has this dough in it, with both pestles raised and the hand out.
-pub fn Mortar.around(take dough: Dough) -> Mortar { Mortar { dough } }
+// Puts fresh chunks in place of the dough.
+pub fn Mortar.refill(edit self) { @dough = Dough() }
 
 pub fn Mortar.pestle(self, which: Which) -> Pestle {
   if which == :first { @first } else { @second }
@@ -113,6 +113,13 @@ pub fn Mortar.linger(edit self, now: Int) {
 // Takes the hand out as fast as it can go.
 pub fn Mortar.snatch(edit self, now: Int) {
   if edit @hand is some(reach) { reach.until = min(reach.until, now + withdraw_ms) }
+}
+
+// Calls off both swings, and snatches the hand away.
+pub fn Mortar.break_off(edit self, now: Int) {
+  @first.swing = none
+  @second.swing = none
+  @snatch(now)
 }
 
 // Moves on by one tick, which ends at `now`, and returns the blows that landed.

@@ -76,6 +76,7 @@ test "another batch begins with fresh chunks and the same people" {
 test "starting over in the middle of a turn leaves nothing of it" {
   tab = open_tab("/")
   tab.press("space")
+  wait(150ms)
   tab.press_in("I turn", "enter")
   tab.press("k")
   tab.press_in("Start over", "enter")

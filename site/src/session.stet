@@ -137,12 +137,8 @@ pub fn serve() {
 
 pub fn play_on() { @is_serving = false }
 
-// The same people begin again, with fresh chunks.
 pub fn start_batch() {
-  var fresh = Duet()
-  fresh.take_role(@role)
-  fresh.set_second(@duet.has_second)
-  @duet = fresh
+  @duet.start_batch()
   @score = Score {}
   @batch = Batch {}
   @aim = point.middle
