@@ -68,6 +68,17 @@ test "a blow that comes too soon waits for her to snatch her hand away" {
   expect duet.play([100]) == ["2080 first"]
 }
 
+test "a blow that had to wait is still a beat from when it was pressed" {
+  var duet = Duet()
+  _ = duet.play([800, 800, 450, 800, 800, 450])
+  expect duet.play([800]) == ["4160 first", "4505 turn"]
+  expect duet.rhythm.gaps == [800, 800, 450, 800, 800, 450]
+
+  // She has heard long, long, short twice, so her hand is out of the way of the third short one.
+  expect duet.play([800, 450]) == ["5705 first", "5930 quick_turn"]
+  expect duet.play([800])[0] == "6155 first"
+}
+
 test "a listener who takes the pestle has to wait for Ama's hand too" {
   var duet = as_role(:listener)
   expect duet.run(2110).last() == "2100 turn"
