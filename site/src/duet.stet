@@ -228,6 +228,10 @@ pub fn Duet.tick(edit self) -> List<Note> {
     identical(@ear, old @ear) and identical(@rhythm, old @rhythm)
   }
 
+  // Nothing but a blow of the first pestle changes a pounder's.
+  claim identical(@rhythm, old @rhythm)
+    or result.any(note => note.sound is :blow(blow) and blow.pestle == :first)
+
   @now += tick_ms
   if @role == :turner and @is_lingering and @waiting.is_empty() { @mortar.linger(@now) }
 

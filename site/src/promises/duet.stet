@@ -48,13 +48,15 @@ pub fn lands_after_hold(start: Duet, which: Which) -> Bool {
   false
 }
 
-// The player's blow lands where she aimed within 65 ms, whatever Ama's hand is doing.
+// Whatever Ama's hand is doing, the player's blow lands where she aimed within 65 ms, and adds one
+// beat to the rhythm, at the tick in which she pressed.
 pub fn lands_players_blow(start: Duet, aim: Point) -> Bool {
   proved require start.role == :pounder
   claim terminates
   claim result
 
-  var duet = copy start
+  var duet = copy start, played = copy start.rhythm
+  played.hear(start.now + tick_ms)
   duet.pound(aim)
   while duet.now + tick_ms <= start.now + 65 {
     invariant duet.role == :pounder
@@ -62,10 +64,11 @@ pub fn lands_players_blow(start: Duet, aim: Point) -> Bool {
       and duet.mortar.first.aim == aim
     invariant duet.now < start.now + 60
       and (duet.mortar.hand?.until else start.now) <= start.now + 60
+    invariant identical(duet.rhythm, start.rhythm)
 
     if duet.tick()
         .any(note => note.sound is :blow(blow) and blow.pestle == :first and blow.aim == aim) {
-      return true
+      return duet.rhythm == played
     }
   }
 
