@@ -33,6 +33,9 @@ pub type Duet {
   waiting: List<Move> = [],
   last_move: Move = :turn,
 
+  // The tick in which a pounder last asked for a blow. That's her beat, even if the blow is held.
+  last_press: Int = 0,
+
   ear: Ear = Ear(),
   is_lingering: Bool = false,
   beat_count: Int = 0,
@@ -51,8 +54,11 @@ pub type Duet {
     }
   }
 
-  // Beats are heard in order. A turner's are timed from the coming tick.
+  // Beats are heard in order. The player's are timed from the coming tick.
   claim if @role == :turner { @ear.is_before(@now + tick_ms) } else { @rhythm.is_before(@now) }
+  claim if @role == :pounder {
+    @rhythm.is_before(@last_press) and @last_press <= @now + tick_ms
+  }
 
   // Nobody else swings a pounder's pestle.
   claim if @role == :pounder {
@@ -113,6 +119,7 @@ fn Duet.begin_again(edit self, role: Role) {
     mortar: @mortar,
     rhythm: Rhythm(),
     plan: if role == :listener { [Cue { at: @now + 300, act: :blow(:first) }] } else { [] },
+    last_press: @now,
     first_landed: @first_landed,
     second_landed: @second_landed,
   }
@@ -129,6 +136,7 @@ pub fn Duet.set_second(edit self, has_second: Bool) {
 // If the player's blow comes while the partner's hand is in, it waits for the hand to get out.
 pub fn Duet.pound(edit self, aim: Point) {
   if @role != :pounder { return }
+  @last_press = @now + tick_ms
   @mortar.swing(:first, aim, :instant)
   @mortar.snatch(@now)
 }
@@ -244,6 +252,7 @@ pub fn Duet.tick(edit self) -> List<Note> {
 
 fn Duet.hear_blow(edit self, blow: Blow) -> Note {
   proved require @mortar.hand is none and @mortar.pestle(blow.pestle).swing is none
+  proved require @role != :pounder or @last_press <= @now
 
   if blow.pestle == :second {
     @second_landed = @now
@@ -252,7 +261,7 @@ fn Duet.hear_blow(edit self, blow: Blow) -> Note {
 
   @first_landed = @now
   if @role != :turner {
-    @rhythm.hear(@now)
+    @rhythm.hear(if @role == :pounder { @last_press } else { @now })
     @plan = @rhythm.forecast().map(it => partner.turning_plan(it, @beat_count, @has_second)) else []
     @beat_count += 1
   }

@@ -64,7 +64,7 @@ pub fn lands_players_blow(start: Duet, aim: Point) -> Bool {
       and duet.mortar.first.aim == aim
     invariant duet.now < start.now + 60
       and (duet.mortar.hand?.until else start.now) <= start.now + 60
-    invariant identical(duet.rhythm, start.rhythm)
+    invariant identical(duet.rhythm, start.rhythm) and duet.last_press == start.now + tick_ms
 
     if duet.tick()
         .any(note => note.sound is :blow(blow) and blow.pestle == :first and blow.aim == aim) {
@@ -199,7 +199,7 @@ spec fn Duet.is_about_to_reach(self, beat: Int, due: Int) -> Bool {
 fn Duet.land_blow(edit self) {
   proved require @role == :pounder and not @has_second and @mortar.hand is none
   proved require @mortar.first.swing == :instant and @mortar.second.swing is none
-  proved require @mortar.second.height >= 80
+  proved require @mortar.second.height >= 80 and @last_press == @now + 5
   claim if @rhythm.forecast() is some(it) and it.gap / 2 + 155 <= it.gap - it.doubt {
     @is_about_to_reach(@now, @now + it.gap / 2)
   }
