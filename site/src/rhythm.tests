@@ -31,6 +31,11 @@ test "an uneven cycle is predicted once it has been played twice" {
   expect forecast?.gap == pattern[count % pattern.size] and forecast?.doubt == 0
 }
 
+test "a cycle is learned even if just one of its gaps is a little short" {
+  expect after([450, 450, 450, 300, 450, 450, 450, 300, 450, 450, 450]).forecast()?.gap == 300
+  expect after([600, 600, 480, 600, 600, 480, 600, 600]).forecast()?.gap == 480
+}
+
 test "a skipped beat changes nothing, and an early one adds doubt" {
   expect after([600, 600, 600, 600, 1200]).forecast() == Forecast { from: 4600, gap: 600, doubt: 0 }
   expect after([600, 600, 600, 600, 400]).forecast() == Forecast { from: 3800, gap: 600, doubt: 50 }
