@@ -36,6 +36,47 @@ test "a cycle is learned even if just one of its gaps is a little short" {
   expect after([600, 600, 480, 600, 600, 480, 600, 600]).forecast()?.gap == 480
 }
 
+// Gaps are whole ticks, and a cycle's differ from one another by anything from a tick up.
+type Ticks = Int where 1 <= it <= 500
+type Cycle = List<Ticks> where 1 <= it.size <= 4
+
+fn is_learned(cycle: [Int]) -> Bool {
+  var rhythm = after(cycle + cycle)
+  for i in 0..20 {
+    gap = cycle[i % cycle.size]
+    forecast = rhythm.forecast() else return false
+    if forecast.gap != gap or forecast.doubt != 0 { return false }
+    rhythm.hear(forecast.from + gap)
+  }
+
+  true
+}
+
+test "any cycle of up to four gaps is predicted exactly once it has been played twice" (
+  cycle: Cycle,
+) {
+  expect is_learned(cycle.map(ticks => 5 * ticks))
+}
+
+test "so is every shape of cycle, however near alike its gaps are" {
+  (size, step) = (each(2..=4), each(5, 40, 150))
+  for shape in 0..size.pow(size) {
+    expect is_learned(List.filled_by(size, i => 450 + step * (shape / size.pow(i) % size)))
+  }
+}
+
+type Wobble = Int where -15 <= it <= 15
+
+test "no cycle is found in a wobble that would keep Ama from following a new tempo" (
+  wobbles: [Wobble; 16],
+) {
+  (from, to) = each((800, 500), (500, 800))
+  gaps = List.filled_by(16, i => (if i < 10 { from } else { to }) + wobbles[i])
+  for count in 12..=16 {
+    expect after(gaps[..count]).forecast() is some(it) and (it.gap - to).abs() <= 15
+  }
+}
+
 test "a skipped beat changes nothing, and an early one adds doubt" {
   expect after([600, 600, 600, 600, 1200]).forecast() == Forecast { from: 4600, gap: 600, doubt: 0 }
   expect after([600, 600, 600, 600, 400]).forecast() == Forecast { from: 3800, gap: 600, doubt: 50 }
