@@ -20,7 +20,8 @@ It's written in Stet, whose pages are experimental. It has only been tried in Ch
 | Arrow keys | Aim. Pressing the mortar's top view aims and pounds | |
 
 - Ama needs three beats to predict you. She also learns uneven cycles of up to four gaps, such as
-  long, short, short, once you've played them twice.
+  long, short, short, once you've played them twice. That can take up to four times if you change
+  to one from another rhythm without a rest of over 2.5 s.
 - When she turns, she makes a full turn in a long gap and a quick one in a shorter gap, and otherwise
   taps the rim. She allows less time after you've come in early. She adds fills and water herself.
 - When she pounds, she keeps the beat three more times after you stop, and then rests.

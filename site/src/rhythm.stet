@@ -71,9 +71,7 @@ pub fn Rhythm.forecast(self) -> Forecast? {
 
   from = try @last_beat
   cycles = List.filled_by(min(@gaps.size / 2, longest_cycle), i => i + 1)
-
-  // A longer cycle has to fit clearly better, or it would be found in every wobble.
-  cycle = try cycles.min_by(length => mean(errors(@gaps, length).map(it => it.abs())) + 15 * length)
+  cycle = try cycles.min_by(length => misfit(@gaps, length))
 
   // Only an early beat can catch a hand, so a late one adds no doubt.
   doubt = mean(errors(@gaps, cycle).map(error => max(error, 0)))
@@ -129,6 +127,15 @@ fn guess(gaps: [Gap], cycle: Int) -> Gap {
 
   alike = [1, 2, 3].filter_map(back => gaps.get(gaps.size - back * cycle)).sorted()
   alike[(alike.size - 1) / 2]
+}
+
+// A longer cycle has to fit clearly better, or it would be found in every wobble. So its error
+// counts for more, but only in proportion, since one that fits exactly has to win.
+fn misfit(gaps: [Gap], cycle: Int) -> Int {
+  proved require 1 <= cycle < gaps.size <= remembered_gaps
+  claim never panics
+
+  (mean(errors(gaps, cycle).map(it => it.abs())) + 1) * (6 + cycle)
 }
 
 // How much too long this cycle's guess would have been, for each of the latest gaps.
