@@ -40,6 +40,17 @@ test "Ama keeps her promise of a fill" {
   expect not says(tab, promise) and Speaker.heard.last() == syllable
 }
 
+test "Ama keeps her promise of a splash when she's asked for a quick turn too" {
+  tab = open_tab("/")
+  tab.press("k")
+  tab.press("j")
+  expect says(tab, "will splash")
+  keep_beat(tab, 3, 800ms)
+  expect Speaker.heard.last() == "plish" and says(tab, "will make a quick turn")
+  keep_beat(tab, 1, 500ms)
+  expect Speaker.heard.last() == "pata" and not says(tab, "Ama will")
+}
+
 test "a turner is told when she's crowding the pestle, and when it's being held" {
   tab = open_tab("/")
   tab.click("I turn")
