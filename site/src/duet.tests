@@ -316,6 +316,33 @@ test "every turn and every fill is played, in the order that they were asked for
   expect heard.filter(it => it != "first" and it != "second") == asked
 }
 
+// The partners' own fills count, so a request may be met by a move that they had planned anyway.
+test "in any role, each fill that's asked for is played within three gaps" (
+  role: Role,
+  gaps: [Fills; 4],
+  has_second: Bool,
+) {
+  var duet = as_role(role), owed = List<(Move, Int)>()
+  duet.set_second(has_second)
+  for fills in List<Fills>() + [[], [], []] + gaps + [[], [], []] {
+    for tick in 0..160 {
+      if tick == 0 { duet.pound(point.middle) }
+      if tick == 0 and role == :turner { duet.ask_for(:turn) }
+      for fill in fills.filter(it => it.place * 160 / 100 == tick) {
+        move: Move = if fill.is_splash { :splash } else { :quick_turn }
+        duet.ask_for(move)
+        owed.push((move, duet.now))
+      }
+
+      for note in duet.tick() {
+        if note.sound is :hand(made, _) { owed.retain(it => it.0 != made) }
+      }
+
+      expect owed.all(it => duet.now - it.1 < 3 * 800)
+    }
+  }
+}
+
 test "wherever a fill comes, each blow of the next gap lands within two ticks of its time" (
   gap: RoomyTicks,
   fill: Fill,
