@@ -28,8 +28,9 @@ It's written in Stet, whose pages are experimental. It has only been tried in Ch
 - **A fill or a beat?** For 2.5 s after a full turn, your quick turn or splash is a fill, unless it's
   within a sixth of a gap of the beat that Ama expects. Then it's that beat, unless a full turn
   follows within half a gap and takes its place. After 2.5 s with no full turn, every move is a beat.
-- Your beat is when you press, even if your hand or your blow has to wait. Moves that wait are played in order,
-  and pressing one again while it waits adds nothing.
+- Your beat is when you press, even if your hand or your blow has to wait.
+- Moves that wait are played in order, though Ama makes a quick turn first if a splash won't fit.
+  Pressing one again while it waits adds nothing, unless you've pressed a full turn in between.
 - A late fill can run into your next turn, which is then hurried so that the next blow is on time. A
   blow that's still being held by then lands as soon as your hand is out, in place of the next.
 - Without turning, the pestle soon reaches bare wood. Without water, the dough is slow to stretch.

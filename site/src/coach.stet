@@ -15,9 +15,9 @@ pub fn advice(duet: Duet, score: Score) -> Str {
     :turner if is_crowded(duet, score, :turner) => "There's no room for a blow. Slow down."
     :turner if was_held => "Ama holds the pestle for as long as your hand is in the mortar."
     :pounder if was_held => "Too soon! Your blow had to wait while Ama snatched her hand away."
-    :pounder | :listener if duet.request == :splash =>
+    :pounder | :listener if duet.waiting.first() == :splash =>
       "Ama will splash in the next gap that's long enough."
-    :pounder | :listener if duet.request == :quick_turn =>
+    :pounder | :listener if duet.waiting.first() == :quick_turn =>
       "Ama will make a quick turn in the next gap that's long enough."
     _ if duet.mortar.dough.readiness() == 100 => "The fufu is ready. Serve it, or play on."
     :listener => "Esi pounds and Ama turns. Call for a fill, or take the pestle yourself."

@@ -26,11 +26,10 @@ pub type Duet {
   pub readonly rhythm: Rhythm,
   pub readonly plan: List<Cue> = [],
 
-  // A move that the player has asked her partner for, which the hand makes as soon as it can.
-  pub readonly request: Move? = none,
+  // The moves that the player has asked for, which her hand or Ama's has yet to get in.
+  pub readonly waiting: List<Move> = [],
 
-  // The moves that a player who's turning has yet to get in, and the last that she made.
-  waiting: List<Move> = [],
+  // The last move that a player who's turning made.
   last_move: Move = :turn,
 
   // The tick in which a pounder last asked for a blow. That's her beat, even if the blow is held.
@@ -150,14 +149,10 @@ pub fn Duet.ask_for(edit self, move: Move) {
       and (heard is not none or identical(@plan, old @plan))
   }
 
-  if @role != :turner {
-    @request = move
-    return
-  }
-
-  // Pressing again adds nothing while that move is waiting, so her hand never falls far behind.
+  // Pressing again adds nothing while that move is waiting, so the hand never falls far behind.
   since_turn = @waiting[(@waiting.find(:turn) else 0)..]
   if not since_turn.has(move) { @waiting.push(move) }
+  if @role != :turner { return }
 
   now = @now + tick_ms
   @rhythm = @ear.hear(move, now) else return
@@ -345,9 +340,9 @@ fn Duet.make_partners_move(edit self, planned: Move) -> Note? {
   forecast = try @rhythm.forecast()
   if @mortar.first.swing is not none or @mortar.second.swing is not none { return none }
 
-  wanted = @request else (if @mortar.dough.is_dry() { Move.splash } else { planned })
+  wanted = @waiting.first() else (if @mortar.dough.is_dry() { Move.splash } else { planned })
   move = try partner.move_that_fits(wanted, forecast.earliest() - @now)
   if not @mortar.reach(move, @now) { return none }
-  if @request == move { @request = none }
+  @waiting.retain(other => other != move)
   @hand_note(move)
 }

@@ -91,7 +91,7 @@ test "she splashes when she's asked to, in a gap that's long enough" {
   duet.ask_for(:splash)
   expect duet.play([320, 320, 320]) == ["645 first", "805 quick_turn"]
   _ = duet.run(3000)
-  expect duet.play([800, 800, 800]).last() == "5965 splash" and duet.request is none
+  expect duet.play([800, 800, 800]).last() == "5965 splash" and duet.waiting.is_empty()
 }
 
 test "the partner pounds between the player's turns, and rests if they stop" {
