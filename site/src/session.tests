@@ -30,6 +30,17 @@ test "a pestle that was held lands once, and Ama keeps the beat after the next" 
   expect blows_so_far() == 6
 }
 
+test "a hand that Space keeps in stays there when the mouse slides off Splash onto the picture" {
+  tab = turning()
+  tab.key_down("space")
+  tab.point_at("Splash", 20.0, 20.0)
+  tab.pointer_down()
+  tab.point_at(css(".scene"), 450.0, 200.0)
+  tab.pointer_up()
+  wait(1s)
+  expect Speaker.heard == ["pa", "plish"]
+}
+
 test "turns that are slower than Ama's easy pulse get one blow each" {
   tab = turning()
   for turns in 1..=8 {
