@@ -41,6 +41,69 @@ test "a hand that Space keeps in stays there when the mouse slides off Splash on
   expect Speaker.heard == ["pa", "plish"]
 }
 
+type Device = keyboard | mouse | finger
+
+// Each device can hold the main pad, and a mouse or a finger can hold the picture too.
+const holds: List<(Device, Text)> = [
+  (:keyboard, ""), (:mouse, ".pad.main"), (:mouse, ".scene"), (:finger, ".pad.main"),
+  (:finger, ".scene"),
+]
+
+fn hold(tab: BrowserTab, device: Device, target: Str, finger: Int) {
+  // The picture's left edge is at 205.
+  (x, y) = (220.0 + 40.0 * F64(finger), 40.0)
+  match device {
+    :keyboard => tab.key_down("space")
+    :mouse => {
+      tab.point_at(css(target), x, y)
+      tab.pointer_down()
+    }
+    :finger => tab.finger_down(css(target), x, y, finger: finger)
+  }
+}
+
+fn let_go(tab: BrowserTab, device: Device, finger: Int) {
+  match device {
+    :keyboard => tab.key_up("space")
+    :mouse => tab.pointer_up()
+    :finger => tab.finger_up(finger: finger)
+  }
+}
+
+// Whether no blow lands until that device lets go, and then one does.
+fn is_kept_in_by(tab: BrowserTab, device: Device) -> Bool {
+  before = blows_so_far()
+  wait(600ms)
+  was_held = blows_so_far() == before and tab.count(css(".pad.down")) == 1
+  let_go(tab, device, 1)
+  wait(400ms)
+  is_freed = blows_so_far() == before + 1 and tab.count(css(".pad.down")) == 0
+  tab.press_in("Start over", "enter")
+  tab.focus("Turn")
+  wait(200ms)
+  was_held and is_freed
+}
+
+test "however the hand is kept in, it stays whatever else is pressed and let go" {
+  set_time_limit(180s)
+  (device, target) = holds[each(0..holds.size)]
+  tab = turning()
+  tab.set_frame_rate(5)
+  for (other, others_target) in holds {
+    if other == device and device != :finger { continue }
+    hold(tab, device, target, 1)
+    hold(tab, other, others_target, 2)
+    let_go(tab, other, 2)
+    expect is_kept_in_by(tab, device)
+  }
+
+  hold(tab, device, target, 1)
+  tab.press_in("Turn", "enter")
+  if device != :mouse { tab.right_click(css(".scene")) }
+  if device != :keyboard { tab.press_in("I turn", "space") }
+  expect is_kept_in_by(tab, device)
+}
+
 test "turns that are slower than Ama's easy pulse get one blow each" {
   tab = turning()
   for turns in 1..=8 {
