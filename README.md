@@ -19,6 +19,7 @@ It's written in Stet, whose pages are experimental. It has only been tried in Ch
 | L | Tap the rim | Tap the rim |
 | Arrow keys | Aim. Pressing the mortar's top view aims and pounds | |
 
+- Your hand stays in for as long as Space, the mouse or any finger is holding the pad or the picture.
 - Ama needs three beats to predict you. She also learns uneven cycles of up to four gaps, such as
   long, short, short, once you've played them twice. That can take up to four times if you change
   to one from another rhythm without a rest of over 2.5 s.

@@ -28,29 +28,16 @@ table main_label(role: Role) -> Str {
 // A pad plays as it goes down, since a click would come too late for a rhythm. A click that no
 // pointer made comes from Enter or a screen reader, and plays a short press.
 view PadButton(pad: Pad, label: Str, key_name: Str, ...button) {
-  var is_pointer_down = false
-
-  // A pointer that's only passing over mustn't let go of a pad that a key is holding.
-  fn lift_pointer() {
-    if @is_pointer_down { session.release(pad) }
-    @is_pointer_down = false
-  }
-
   <button
     type="button"
     class="pad plain"
     class.down={session.pads_down.has(pad)}
     aria-label={label}
     aria-keyshortcuts={key_name}
-    on.pointerdown={
-      if event.button == 0 {
-        @is_pointer_down = true
-        session.press(pad, event.time_stamp)
-      }
-    }
-    on.pointerup={lift_pointer()}
-    on.pointercancel={lift_pointer()}
-    on.pointerleave={lift_pointer()}
+    on.pointerdown={pointer_down(pad, event)}
+    on.pointerup={pointer_up(pad, event)}
+    on.pointercancel={pointer_up(pad, event)}
+    on.pointerleave={pointer_up(pad, event)}
     on.contextmenu={event.prevent_default()}
     on.click={if event.click_count == 0 { session.press_briefly(pad, event.time_stamp) }}
     ...
@@ -59,6 +46,12 @@ view PadButton(pad: Pad, label: Str, key_name: Str, ...button) {
     <kbd>{key_name}</kbd>
   </button>
 }
+
+pub fn pointer_down(pad: Pad, event: PointerEvent) {
+  if event.button == 0 { session.press(pad, :pointer(event.id), event.time_stamp) }
+}
+
+pub fn pointer_up(pad: Pad, event: PointerEvent) { session.release(pad, :pointer(event.id)) }
 
 // Holds buttons that aren't pads. Someone who clicks one expects Space to go on playing, but
 // someone who came to it by the keyboard keeps their place, and presses it with Space.
@@ -100,7 +93,7 @@ pub fn key_down(event: KeyEvent) {
   if event.ctrl or event.meta or event.alt { return }
   if pad_for(event.key) is some(pad) {
     event.prevent_default()
-    if not event.repeat { session.press(pad, event.time_stamp) }
+    if not event.repeat { session.press(pad, :key, event.time_stamp) }
   } else if session.role == :pounder and shift_for(event.key) is some((right, down)) {
     event.prevent_default()
     session.shift_aim(right, down)
@@ -111,6 +104,6 @@ pub fn key_up(event: KeyEvent) {
   pad = pad_for(event.key) else return
 
   // Some browsers click the focused button as Space comes up, which would play it a second time.
-  if session.pads_down.has(pad) { event.prevent_default() }
-  session.release(pad)
+  if session.is_held_by(pad, :key) { event.prevent_default() }
+  session.release(pad, :key)
 }

@@ -3,6 +3,7 @@ import ./cast { Person }
 import ./courtyard { Courtyard }
 import ./dough_picture { DoughPicture }
 import ./note { Note, Part }
+import ./pads
 import ./people { NameTag, PestleInHand, Pounder, Turner }
 import ./pose { floor }
 import ./session
@@ -26,7 +27,7 @@ const echo_ms = 650
 fn who(part: Part) -> Person { cast.person(session.role, part) }
 
 // The picture is one more main pad. Its empty on.pointermove makes it follow a pointer that slides
-// off it, so it always hears that pointer lift.
+// off it, and it has no menu to take the pointer away, so it always hears that pointer lift.
 pub view Scene() {
   <svg
     class="scene"
@@ -34,12 +35,11 @@ pub view Scene() {
     preserveAspectRatio="xMidYMax meet"
     role="img"
     aria-label="A courtyard at dusk, with a pounder and a turner at a wooden mortar"
-    on.pointerdown={
-      if event.button == 0 and session.role != :listener { session.press(:main, event.time_stamp) }
-    }
-    on.pointerup={session.release(:main)}
-    on.pointercancel={session.release(:main)}
+    on.pointerdown={if session.role != :listener { pads.pointer_down(:main, event) }}
+    on.pointerup={pads.pointer_up(:main, event)}
+    on.pointercancel={pads.pointer_up(:main, event)}
     on.pointermove={}
+    on.contextmenu={event.prevent_default()}
   >
     <defs><people.Print/></defs>
     <Courtyard/>

@@ -13,10 +13,11 @@ pub var batch = Batch {}
 pub var is_serving = false
 pub var aim = point.middle
 pub var is_sound_on = true
-pub var pads_down: List<Pad> = []
+var grips: List<Grip> = []
 
 pub live role = @duet.role
 pub live dough = @duet.mortar.dough
+pub live pads_down = @grips.map(grip => grip.pad)
 
 // The time on the browser's frame clock that the duet has reached.
 var clock = 0.0
@@ -64,11 +65,16 @@ fn play(note: Note, delay_ms: F64) {
 // The main pad pounds or turns, as the player's role has it.
 pub type Pad = main | fill(Move) | rim
 
+// A pad's key and several pointers may all be holding it, and each can only let go for itself.
+pub type Holder = key | pointer(id: Int) | click
+
+data Grip { pad: Pad, holder: Holder }
+
 // `time` is when the player pressed it, on the frame clock.
-pub fn press(pad: Pad, time: F64) {
+pub fn press(pad: Pad, holder: Holder, time: F64) {
   Speaker.wake()
   catch_up(time)
-  if not @pads_down.has(pad) { @pads_down.push(pad) }
+  @grips.push(Grip { pad, holder })
   match pad {
     :main if @role == :turner => {
       @duet.ask_for(:turn)
@@ -86,19 +92,20 @@ pub fn press(pad: Pad, time: F64) {
   tick(time)
 }
 
-pub fn release(pad: Pad) {
-  @pads_down.retain(other => other != pad)
-
-  if pad == :main { @duet.set_lingering(false) }
+pub fn release(pad: Pad, holder: Holder) {
+  @grips.retain(grip => grip != Grip { pad, holder })
+  if not @pads_down.has(:main) { @duet.set_lingering(false) }
 }
 
+pub fn is_held_by(pad: Pad, holder: Holder) -> Bool { @grips.has(Grip { pad, holder }) }
+
 pub fn press_briefly(pad: Pad, time: F64) {
-  press(pad, time)
-  release(pad)
+  press(pad, :click, time)
+  release(pad, :click)
 }
 
 fn release_all() {
-  for pad in copy @pads_down { release(pad) }
+  for grip in copy @grips { release(grip.pad, grip.holder) }
 }
 
 // A key that's let go in another window is never reported.
