@@ -1,0 +1,54 @@
+#!/usr/bin/env python3
+"""Checks that notes don't pile up while the browser keeps the page silent."""
+import sys
+
+sys.dont_write_bytecode = True
+from support.chromium import open_site
+
+# Each sound that's started during a silence gets a meter. Whatever it plays goes round a loop for
+# ever, so a busy machine can't miss it.
+METERS = """
+window.meters = []
+const start = AudioBufferSourceNode.prototype.start
+AudioBufferSourceNode.prototype.start = function (...times) {
+  window.context = this.context
+  if (context.state != "running") {
+    const loop = new DelayNode(context, { delayTime: 0.25 })
+    const meter = new AnalyserNode(context, { fftSize: 32768 })
+    this.connect(loop).connect(loop).connect(meter)
+    meters.push({ meter, loop })
+  }
+  return start.apply(this, times)
+}
+window.heard = () => meters.filter(({ meter }) => {
+  const samples = new Float32Array(32768)
+  meter.getFloatTimeDomainData(samples)
+  return samples.some(it => Math.abs(it) > 0.01)
+}).length
+"""
+
+
+def touch(tab, *heights):
+    """Puts a finger on the picture, slides it through those heights, and lifts it."""
+    for i, y in enumerate(heights):
+        kind = "touchMove" if i else "touchStart"
+        tab.call("Input.dispatchTouchEvent", type=kind, touchPoints=[{"x": 200, "y": y}])
+    tab.call("Input.dispatchTouchEvent", type="touchEnd", touchPoints=[])
+
+
+def heard_on_waking(tab, wake):
+    """Ends the silence, and returns how many of the sounds that were started in it are heard."""
+    assert tab.evaluate("context.state") == "suspended", "there's no silence to end"
+    tab.wait_until("context.state == 'running'", "the sound doesn't wake", meanwhile=wake)
+    later = tab.evaluate("context.currentTime") + 1
+    tab.wait_until(f"context.currentTime > {later}", "the sound doesn't run")
+    return tab.evaluate("heard()")
+
+
+# A swipe pounds, but only a tap lets the sound start. The blow of that tap should still be heard.
+with open_site(METERS) as tab:
+    tab.call("Emulation.setDeviceMetricsOverride", width=390, height=740, deviceScaleFactor=1, mobile=True)
+    tab.call("Emulation.setTouchEmulationEnabled", enabled=True)
+    tab.wait_until("meters.length >= 5", "no swipe pounds", meanwhile=lambda: touch(tab, 250, 280, 310))
+    count = heard_on_waking(tab, lambda: touch(tab, 280))
+    assert count == 1, f"{count} sounds are heard at once after some swipes and a tap"
