@@ -52,3 +52,26 @@ with open_site(METERS) as tab:
     tab.wait_until("meters.length >= 5", "no swipe pounds", meanwhile=lambda: touch(tab, 250, 280, 310))
     count = heard_on_waking(tab, lambda: touch(tab, 280))
     assert count == 1, f"{count} sounds are heard at once after some swipes and a tap"
+
+
+def play_unheard(tab):
+    """Waits until the partners have played five more notes."""
+    tab.evaluate("window.seen = new Set(document.querySelectorAll('.echo')), window.before = seen.size")
+    more = "document.querySelectorAll('.echo').forEach(it => seen.add(it)), seen.size - before >= 5"
+    tab.wait_until(more, "the partners don't play")
+
+
+# Whoever plays, and whichever kind of silence it is, at most one note waits for it to end. A click
+# that a script makes doesn't let the sound start.
+with open_site(METERS) as tab:
+    for label in ["Second pestle", "Just listen"]:
+        tab.click(label)
+    tab.evaluate("document.querySelectorAll('.pad:not(.main)').forEach(it => it.click())")
+    play_unheard(tab)
+    count = heard_on_waking(tab, lambda: tab.press("l"))
+    assert count <= 1, f"{count} sounds are heard at once as the sound starts"
+
+    tab.evaluate("meters.length = 0, context.suspend()")
+    play_unheard(tab)
+    count = heard_on_waking(tab, lambda: tab.press("l"))
+    assert count <= 1, f"{count} sounds are heard at once after an interruption"
