@@ -5,25 +5,37 @@ import sys
 sys.dont_write_bytecode = True
 from support.chromium import open_site
 
-# Each sound that's started during a silence gets a meter. Whatever it plays goes round a loop for
-# ever, so a busy machine can't miss it.
+# Each sound that's started during a silence adds 1 to a signal while it plays. `heard` gives 0 or 1
+# for the most that has ever been, or 2 if it was more.
 METERS = """
 window.meters = []
+const chain = (...nodes) => nodes.reduce((from, to) => from.connect(to))
+const gain = gain => new GainNode(context, { gain })
+const shaper = (...curve) => new WaveShaperNode(context, { curve })
+
+// Whatever passes that level goes round a loop for ever, so a busy machine can't miss it.
+const meterOver = level => {
+  const loop = new DelayNode(context, { delayTime: 0.25 })
+  const meter = new AnalyserNode(context, { fftSize: 32768 })
+  chain(playing, gain(0.5 / level), shaper(0, 0, 0, 0, 1), loop, loop, meter)
+  return { meter, loop }
+}
+window.started = 0
 const start = AudioBufferSourceNode.prototype.start
 AudioBufferSourceNode.prototype.start = function (...times) {
   window.context = this.context
   if (context.state != "running") {
-    const loop = new DelayNode(context, { delayTime: 0.25 })
-    const meter = new AnalyserNode(context, { fftSize: 32768 })
-    this.connect(loop).connect(loop).connect(meter)
-    meters.push({ meter, loop })
+    window.playing ??= gain(1)
+    if (!meters.length) meters.push(meterOver(0.5), meterOver(1.5))
+    chain(this, gain(1000), shaper(1, 0, 1), playing)
+    started += 1
   }
   return start.apply(this, times)
 }
 window.heard = () => meters.filter(({ meter }) => {
   const samples = new Float32Array(32768)
   meter.getFloatTimeDomainData(samples)
-  return samples.some(it => Math.abs(it) > 0.01)
+  return samples.some(it => it > 0.1)
 }).length
 """
 
@@ -37,7 +49,7 @@ def touch(tab, *heights):
 
 
 def heard_on_waking(tab, wake):
-    """Ends the silence, and returns how many of the sounds that were started in it are heard."""
+    """Ends the silence, and measures how many of the sounds from it are heard at once."""
     assert tab.evaluate("context.state") == "suspended", "there's no silence to end"
     tab.wait_until("context.state == 'running'", "the sound doesn't wake", meanwhile=wake)
     later = tab.evaluate("context.currentTime") + 1
@@ -49,9 +61,10 @@ def heard_on_waking(tab, wake):
 with open_site(METERS) as tab:
     tab.call("Emulation.setDeviceMetricsOverride", width=390, height=740, deviceScaleFactor=1, mobile=True)
     tab.call("Emulation.setTouchEmulationEnabled", enabled=True)
-    tab.wait_until("meters.length >= 5", "no swipe pounds", meanwhile=lambda: touch(tab, 250, 280, 310))
+    tab.wait_until("started >= 5", "no swipe pounds", meanwhile=lambda: touch(tab, 250, 280, 310))
     count = heard_on_waking(tab, lambda: touch(tab, 280))
-    assert count == 1, f"{count} sounds are heard at once after some swipes and a tap"
+    assert count > 0, "the first tap isn't heard"
+    assert count == 1, "sounds pile up during some swipes"
 
 
 def play_unheard(tab):
@@ -69,9 +82,9 @@ with open_site(METERS) as tab:
     tab.evaluate("document.querySelectorAll('.pad:not(.main)').forEach(it => it.click())")
     play_unheard(tab)
     count = heard_on_waking(tab, lambda: tab.press("l"))
-    assert count <= 1, f"{count} sounds are heard at once as the sound starts"
+    assert count <= 1, "sounds pile up before the sound starts"
 
-    tab.evaluate("meters.length = 0, context.suspend()")
+    tab.evaluate("meters.length = 0, playing = null, context.suspend()")
     play_unheard(tab)
     count = heard_on_waking(tab, lambda: tab.press("l"))
-    assert count <= 1, f"{count} sounds are heard at once after an interruption"
+    assert count <= 1, "sounds pile up during an interruption"
