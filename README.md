@@ -105,10 +105,12 @@ them.
 Kofi's lighter pestle is pitched a fourth higher. Two links of the chain are proved: that a note
 which the session plays goes to the speaker once unless the sound is off, and that the speaker makes
 its buffer from that sound's samples (session.stet, speaker.stet). The page tests check which sounds
-a fake speaker is given. Two scripts, which need Python 3 and Chromium, listen to the built page:
+a fake speaker is given. Three scripts, which need Python 3 and Chromium, listen to the built page:
 
 - test/audible.py meters the real audio, before and after the browser interrupts it.
 - test/recording.py renders it offline, and checks the samples, pan, pitch and start of twelve notes.
+- test/backlog.py checks that notes don't pile up while the browser keeps the page silent. Before the
+  sound has started only the latest note waits, and during an interruption they're dropped.
 
 **Where the proofs stop.** They're about calls that return, and apart from the forecast it's only
 tested that nothing panics. Their times are on the duet's own clock, which moves in ticks of 5 ms.

@@ -21,6 +21,9 @@ data Output { context: AudioContext, input: GainNode }
 
 var output: Output? = none
 
+// The latest note that was played before the sound had started.
+var early_note: AudioBufferSourceNode? = none
+
 fn wake_output() {
   if @output is none and window.supports("AudioContext") { @output = open_output() }
   if @output is some(output) and output.context.state != :running { resume(output.context) }
@@ -32,7 +35,11 @@ fn send(sound: Sound, delay_ms: F64) {
   Output { context, input } = @output else return
 
   // If the browser has interrupted the sound, notes would pile up and all be heard as it resumed.
-  if context.state != :running and context.current_time > 0.0 { return }
+  is_silent = context.state != :running
+  if is_silent and context.current_time > 0.0 { return }
+
+  // A finger plays as it goes down and starts the sound as it lifts, so one note may wait for that.
+  if is_silent and @early_note is some(stale) { stale.stop() }
   start = context.current_time + delay_ms / 1000.0
   buffer = buffer_of(voice.samples(sound))
   source = AudioBufferSourceNode(context, buffer: buffer, playback_rate: rate(sound))
@@ -40,6 +47,7 @@ fn send(sound: Sound, delay_ms: F64) {
   source.connect(panner)
   panner.connect(input)
   source.start(start)
+  if is_silent { @early_note = source }
 }
 
 action resume(context: AudioContext) {
