@@ -30,6 +30,17 @@ test "a blow that comes too soon is remarked on for a while" {
   expect not says(tab, "Too soon!")
 }
 
+test "a pounder who hits bare wood is still told so after Kofi's blow" {
+  tab = open_tab("/")
+  tab.press_in("Second pestle", "enter")
+  tab.focus("Pound")
+  keep_beat(tab, 2, 800ms)
+  keep_beat(tab, 1, 100ms)
+  expect says(tab, "That was bare wood.")
+  wait(300ms)
+  expect Speaker.heard.size == 4 and says(tab, "That was bare wood.")
+}
+
 test "Ama keeps her promise of a fill" {
   (pad, promise, syllable) =
     each(("Splash", "will splash", "plish"), ("Quick turn", "will make a quick turn", "pata"))
