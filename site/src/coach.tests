@@ -1,5 +1,6 @@
 import test_tabs { BrowserTab, css, open_tab, wait }
 import ./helpers { FakeSpeaker, keep_beat }
+import ./point
 import ./speaker { Speaker }
 
 with test_tabs, Speaker = FakeSpeaker {}
@@ -123,6 +124,22 @@ test "a steady turner whose every gap has room is never told to slow down" (
 
       for note in players.tick() { played.add(note) }
       expect not advice(players, played).contains("no room")
+    }
+  }
+}
+
+test "a pounder's aim is judged by her own last blow" (aims: [(i8, i8); 8], has_second: Bool) {
+  var players = Duet(), played = Score {}, was_bare = false
+  players.set_second(has_second)
+  for beat, (x, y) in aims {
+    players.pound(point.inside(F64(x), F64(y)))
+    for _ in 0..160 {
+      for note in players.tick() {
+        played.add(note)
+        if note.part == :pounder and note.sound is :blow(blow) { was_bare = blow.feel.wood == 100 }
+      }
+
+      expect advice(players, played).contains("bare wood") == (was_bare and beat >= 2)
     }
   }
 }
