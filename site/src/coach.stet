@@ -35,7 +35,11 @@ fn for_pounder(duet: Duet, score: Score) -> Str {
     return "Ama won't risk her hand in those gaps. Slow down, or keep a steadier beat."
   }
 
-  if score.last_blow?.feel.portions == 0 { return "That was bare wood. Aim where the dough is." }
+  own = score.entries.last_where(it => it.note.sound is :blow(blow) and blow.pestle == :first)
+  if own?.note.sound is some(:blow(blow)) and blow.feel.portions == 0 {
+    return "That was bare wood. Aim where the dough is."
+  }
+
   "Ama has your beat. Try a new tempo, a long-short rhythm or a fill."
 }
 
