@@ -380,6 +380,42 @@ test "wherever a fill comes, each blow of the next gap lands within two ticks of
   }
 }
 
+fn Duet.blows_in(edit self, ticks: Int) -> List<Note> {
+  var blows = List<Note>()
+  for _ in 0..ticks { blows.extend(@tick().filter(note => note.sound is :blow(_))) }
+  blows
+}
+
+// A swing begins on a tick and ends on one, and either can make it a little late.
+fn is_on_time(note: Note, due: Int) -> Bool { due <= note.at <= due + 2 * tick_ms }
+
+test "at any steady tempo, Kofi lands a third of the way through, and Ama delays no blow" (
+  gap: RoomyTicks,
+) {
+  var duet = Duet()
+  duet.set_second(true)
+  _ = duet.play([gap * tick_ms, gap * tick_ms])
+  for _ in 0..8 {
+    beat = duet.now + tick_ms
+    duet.pound(point.middle)
+    blows = duet.blows_in(gap)
+    expect blows.map(note => note.part) == [:pounder, :second_pounder]
+    expect blows[0].at == beat and is_on_time(blows[1], beat + gap * tick_ms / 3)
+  }
+}
+
+test "at any steady tempo, Ama keeps the beat three more times after the turns stop" (
+  gap: RoomyTicks,
+) {
+  ms = gap * tick_ms
+  var duet = as_role(:turner)
+  _ = duet.play(List.filled(12, ms))
+  first = duet.now + tick_ms + max(ms / 2, 320)
+  blows = duet.blows_in(6 * gap)
+  expect blows.size == 3
+  for i, note in blows { expect is_on_time(note, first + i * ms) }
+}
+
 // A proof says nothing of a run that panics, or of a start that real play never reaches.
 test "each promise's run comes to its end, from a start that's reached by playing" {
   var pounder = Duet(), turner = as_role(:turner)
