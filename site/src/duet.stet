@@ -83,6 +83,14 @@ pub type Duet {
     }
   }
 
+  // Only a new batch undoes any of the work on the dough.
+  claim every method except [start_batch] {
+    every i, before in old @mortar.dough.portions {
+      @mortar.dough.portions[i].lumps <= before.lumps
+        and @mortar.dough.portions[i].stretch >= before.stretch
+    }
+  }
+
   // A partner's swing that's under way can't land too soon. A hand can only make it later.
   claim every which: Which {
     if @is_partners(which)

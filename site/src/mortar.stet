@@ -143,6 +143,17 @@ pub fn Mortar.tick(edit self, now: Int) -> List<Blow> {
       and blow.feel == portion.feel_of((old @dough.portions).filter(it => it.is_hit(blow.aim)))
   }
 
+  // It works on each of those that's unfinished, and leaves the others alone.
+  claim every blow in result {
+    every i, before in old @dough.portions {
+      if not before.is_hit(blow.aim) {
+        @dough.portions[i] == before
+      } else if before.lumps > 0 or before.stretch < 100 {
+        @dough.portions[i].lumps < before.lumps or @dough.portions[i].stretch > before.stretch
+      }
+    }
+  }
+
   if @hand is some(reach) and now >= reach.until { @hand = none }
   is_clear = @hand is none
   if move_pestle(edit @first, is_clear) {
