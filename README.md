@@ -9,6 +9,18 @@ softens from knocks to deep, elastic thumps. Then you can serve it, and hear the
 
 It's written in Stet, whose pages are experimental. It has only been tried in Chromium.
 
+## Open questions
+
+The spec doesn't settle these, so they're left as they were built.
+
+- **Should two pestles take turns after a hold?** When you let go, Ama's and Kofi's may land 5 ms
+  apart, as one thick blow, and closer together than their heads are wide. Kofi could wait, or leave
+  his out.
+- **Should a swipe over a picture pound?** On a phone both pictures play as a finger goes down, and
+  also scroll, so scrolling from one plays it. They could refuse to scroll, as the pads do.
+- **Should a batch be harder to lose?** Start over doesn't ask, and a reload keeps nothing.
+- **Should Just listen play on in a hidden tab?** The page's clock stops until the tab is shown again.
+
 ## Playing
 
 | | I pound | I turn |
@@ -45,8 +57,8 @@ It's written in Stet, whose pages are experimental. It has only been tried in Ch
 **The partner holds the pestle whenever a hand is in the mortar.** It's proved that while a hand is
 in, both pestles are at least 80 mm above the dough and no blow is played (mortar.stet, duet.stet).
 That goes for your pestle too: if you strike too soon, your blow waits while Ama snatches her hand
-away. It's also proved that a hand never vanishes, but stays until it's due out or has had 60 ms to be
-snatched away, even if you change your role or start over.
+away. It's also proved that a hand never vanishes, but stays until it's due out or has had 60 ms to
+be snatched away, even if you change your role or start over.
 
 **A held pestle does land.** It's proved that, unless you play again meanwhile, your blow lands where
 you aimed within 65 ms of your press, and any pestle that has been swung lands within 125 ms of when
@@ -54,9 +66,10 @@ the hand is due out, once you've let go and have no move waiting (promises/duet.
 
 **The partner reaches in only when the predicted gap is long enough.** It's proved that her hand is
 only ever in when there's a forecast of the next blow, and is due out at least 40 ms before the
-earliest time that the forecast allows. The one exception is the 60 ms in which a hand is snatched
-away after you change your role or start over. It's also proved that a hand is out by the time that it's
-due, and that she does reach in on her cue if the pestles are at rest and there's room (duet.stet).
+earliest time that the forecast allows. The one exception is before the first blow, when a hand may be
+in if it's due out within 60 ms, as it is when you've just changed your role or started over. It's
+also proved that a hand is out by the time that it's due, and that she does reach in on her cue if
+the pestles are at rest and there's room (duet.stet).
 
 **Ama does answer you.** Two things are proved, if the hand is out and the pestles are at rest as you
 play, and you then wait (promises/duet.stet). Each is true to within 5 ms.
@@ -70,14 +83,16 @@ The rest of the partners' timing is only tested: Kofi's, Esi's, that of Ama's ha
 them, her fills, and the three blows with which she keeps the beat after you stop.
 
 **A partner's pestle never lands twice within a quarter of a second.** That's proved, for Ama, Kofi
-and Esi. If her next blow would come too soon, as it may after one that was held, she
-leaves it out. It's proved that she begins the swing for every other blow that comes due in her plan
-(duet.stet). Two different pestles may land close together, and you can pound as fast as you like.
+and Esi. If her next blow would come too soon, as it may after one that was held, she leaves it out.
+It's proved that she begins the swing for every other blow that comes due in her plan (duet.stet).
+Two different pestles may land close together, and you can pound as fast as you like.
 
 **The forecast comes from what you played.** It's proved that working it out never panics or hangs,
 that there's one from the third beat of a rhythm on, that it counts from your last beat, and that its
-gap is one of your last 16. If those are all alike, it's exact (rhythm.stet). Which gap it picks from
-an uneven rhythm, and how much it allows for your coming early, are only tested.
+gap is one of your last 16. If those are all alike, it's exact (rhythm.stet). When you pound, each
+blow adds one beat, at the time of your press, and nothing else that's played adds any (duet.stet,
+promises/duet.stet). Two presses while one blow is held make one beat, at the later. Which gap it
+picks from an uneven rhythm, and how much it allows for your coming early, are only tested.
 
 **A fill between your steady turns never changes the beat that Ama follows.** It's proved that if you
 begin with evenly spaced turns, up to 2.5 s apart, her forecast from the third on is exactly your
@@ -91,15 +106,16 @@ stands in for a turn, are only tested.
 **Pounding and turning never change the number of portions.** It's proved that there are always 24,
 that a turn only moves them, that a splash only wets them, and that a blow never adds lumps, takes
 away stretch or changes an ingredient, and does some work on each unfinished portion that it hits
-(dough.stet). Where a turn puts them, and that the dough does get finished, are only tested.
+(dough.stet, mortar.stet). Nothing but a new batch adds lumps or takes away stretch (duet.stet).
+Where a turn puts them, and that the dough does get finished, are only tested.
 
 **Each strike's sound comes from the portions it hits.** It's proved that each blow that's played
 carries the feel of just the portions under its pestle, as they were when it landed, and that
-striking them leaves the others alone (dough.stet, duet.stet). Those are the portions within 62 mm of
-its aim, and their feel is their average, with an eighth less bare wood for each (portion.stet). It's
-proved that a blow's samples depend on that feel alone (voice.stet). What they sound like is only
-tested: tests measure that they get deeper and longer, and that wood, lumps and water each change
-them.
+striking them leaves the others alone (mortar.stet, duet.stet). Those are the portions within 62 mm
+of its aim, and their feel is their average, with an eighth less bare wood for each (portion.stet).
+It's proved that a blow's samples depend on that feel alone (voice.stet). What they sound like is
+only tested: tests measure that they get deeper and longer, and that wood, lumps and water each
+change them.
 
 **Each note is heard.** That's only tested. On its way out a blow is panned to where it landed, and
 Kofi's lighter pestle is pitched a fourth higher. Two links of the chain are proved: that a note
@@ -114,8 +130,9 @@ a fake speaker is given. Three scripts, which need Python 3 and Chromium, listen
 
 **Where the proofs stop.** They're about calls that return, and apart from the forecast it's only
 tested that nothing panics. Their times are on the duet's own clock, which moves in ticks of 5 ms.
-That it keeps up with the real one is only tested, as are the controls, the drawings and the figures
-on the page. The claims in session.stet and speaker.stet rest on Stet's experimental model of a page.
+That it keeps up with the real one is only tested, as are the controls (including whether you're
+still holding a pad), the advice, the drawings and the figures on the page.
+The claims in session.stet and speaker.stet rest on Stet's experimental model of a page.
 No test says whether it sounds good.
 
     stet prove --thorough && stet test --thorough --scripts
