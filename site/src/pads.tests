@@ -1,0 +1,54 @@
+// What a finger does on a phone, to the pads and to the pictures that play like them.
+import test_tabs { BrowserTab, css, open_blank_tab, wait }
+import ./helpers { FakeSpeaker }
+import ./speaker { Speaker }
+
+with test_tabs, Speaker = FakeSpeaker {}
+
+fn phone(role: Str) -> BrowserTab {
+  tab = open_blank_tab()
+  tab.add_touch_screen()
+  tab.resize(390, 740)
+  tab.visit("/")
+  tab.set_frame_rate(10)
+  tab.tap(role)
+  tab
+}
+
+// How far down the page has scrolled, in pixels.
+fn scrolled(tab: BrowserTab) -> F64 { -tab.bounding_box(css("main")).y }
+
+// Puts a finger on the middle of that element, slides it up 100 pixels and leaves it there. Returns
+// whether that scrolled the page.
+fn slide_up(tab: BrowserTab, selector: Str) -> Bool {
+  tab.scroll_by(css("main"), 0.0, tab.bounding_box(css(selector)).y - 400.0)
+  before = scrolled(tab)
+  box = tab.bounding_box(css(selector))
+  (x, y) = (box.x + box.width / 2.0, before + box.y + box.height / 2.0)
+  tab.finger_down(css("main"), x, y)
+  tab.finger_move(css("main"), x, y - 100.0)
+  scrolled(tab) != before
+}
+
+test "a finger that slides on the courtyard keeps the hand in until it lifts" {
+  tab = phone("I turn")
+  has_scrolled = slide_up(tab, ".scene")
+  wait(1s)
+  expect Speaker.heard == ["pa"] and not has_scrolled
+  tab.finger_up()
+  wait(300ms)
+  expect Speaker.heard == ["pa", "krak"]
+}
+
+test "a pounder's swipe from a picture strikes one blow, and one from the advice only scrolls" {
+  tab = phone("I pound")
+  for earlier, picture in [".scene", ".top-view"] {
+    expect not slide_up(tab, picture)
+    tab.finger_up()
+    expect Speaker.sounds.size == earlier + 1 and Speaker.sounds[earlier] is :blow(_)
+  }
+
+  expect slide_up(tab, ".advice")
+  tab.finger_up()
+  expect Speaker.sounds.size == 2
+}
