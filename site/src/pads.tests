@@ -52,3 +52,46 @@ test "a pounder's swipe from a picture strikes one blow, and one from the advice
   tab.finger_up()
   expect Speaker.sounds.size == 2
 }
+
+test "in each role, a swipe from anywhere either plays or scrolls, and never both" {
+  set_time_limit(180s)
+  (role, playing) = each(
+    ("I pound", ".scene .top-view .pad:last-child .pad.main"),
+    ("I turn", ".scene .pad:last-child .pad.main"),
+    ("Just listen", ".pad:last-child .pad.main"),
+  )
+
+  tab = phone(role)
+  for place in ".scene .top-view h1 .advice .lane .last-blow .pad:last-child .pad.main".words() {
+    // Starting over clears the mortar, and keeps the partners quiet.
+    tab.press_in("Start over", "enter")
+    wait(200ms)
+    expect tab.attribute(role, "aria-pressed") == "true"
+
+    before = Speaker.heard.size
+    has_scrolled = slide_up(tab, place)
+    tab.finger_up()
+    expected = if playing.words().list().has(place) { (place, 1, false) } else { (place, 0, true) }
+    expect (place, Speaker.heard.size - before, has_scrolled) == expected
+  }
+}
+
+test "a finger keeps the hand in however far it slides, and whatever another finger does" {
+  set_time_limit(120s)
+  tab = phone("I turn")
+  tab.finger_down(css(each(".scene", ".pad.main")), 300.0, 60.0)
+  for (x, y) in [(5.0, 200.0), (385.0, 735.0), (195.0, 5.0)] {
+    tab.finger_move(css("main"), x, y)
+    wait(500ms)
+    expect Speaker.heard == ["pa"]
+  }
+
+  tab.finger_down(css(".advice"), 180.0, 20.0, finger: 2)
+  tab.finger_move(css(".advice"), 180.0, -80.0, finger: 2)
+  tab.finger_up(finger: 2)
+  wait(500ms)
+  expect Speaker.heard == ["pa"] and scrolled(tab) == 0.0
+  tab.finger_up()
+  wait(300ms)
+  expect Speaker.heard == ["pa", "krak"]
+}
