@@ -32,6 +32,9 @@ The spec doesn't settle these, so they're left as they were built.
 | Arrow keys | Aim. Pressing the mortar's top view aims and pounds | |
 
 - Your hand stays in for as long as Space, the mouse or any finger is holding the pad or the picture.
+  A finger holds it until it lifts, however far it slides.
+- A touch either plays or scrolls, and never both. The pads always play, the courtyard plays in
+  **I pound** and **I turn**, and the top view in **I pound**. Everything else scrolls.
 - Ama needs three beats to predict you. She also learns uneven cycles of up to four gaps, such as
   long, short, short, once you've played them twice. That can take up to four times if you change
   to one from another rhythm without a rest of over 2.5 s.

@@ -40,12 +40,10 @@ window.heard = () => meters.filter(({ meter }) => {
 """
 
 
-def touch(tab, *heights):
-    """Puts a finger on the picture, slides it through those heights, and lifts it."""
-    for i, y in enumerate(heights):
-        kind = "touchMove" if i else "touchStart"
-        tab.call("Input.dispatchTouchEvent", type=kind, touchPoints=[{"x": 200, "y": y}])
-    tab.call("Input.dispatchTouchEvent", type="touchEnd", touchPoints=[])
+def touch(tab, ending):
+    """Puts a finger on the picture, and then lifts it or has the browser cancel it."""
+    tab.call("Input.dispatchTouchEvent", type="touchStart", touchPoints=[{"x": 200, "y": 280}])
+    tab.call("Input.dispatchTouchEvent", type=ending, touchPoints=[])
 
 
 def heard_on_waking(tab, wake):
@@ -57,14 +55,14 @@ def heard_on_waking(tab, wake):
     return tab.evaluate("heard()")
 
 
-# A swipe pounds, but only a tap lets the sound start. The blow of that tap should still be heard.
+# Any touch pounds, but only one that lifts lets the sound start. Its blow should still be heard.
 with open_site(METERS) as tab:
     tab.call("Emulation.setDeviceMetricsOverride", width=390, height=740, deviceScaleFactor=1, mobile=True)
     tab.call("Emulation.setTouchEmulationEnabled", enabled=True)
-    tab.wait_until("started >= 5", "no swipe pounds", meanwhile=lambda: touch(tab, 250, 280, 310))
-    count = heard_on_waking(tab, lambda: touch(tab, 280))
+    tab.wait_until("started >= 5", "no touch pounds", meanwhile=lambda: touch(tab, "touchCancel"))
+    count = heard_on_waking(tab, lambda: touch(tab, "touchEnd"))
     assert count > 0, "the first tap isn't heard"
-    assert count == 1, "sounds pile up during some swipes"
+    assert count == 1, "sounds pile up during some canceled touches"
 
 
 def play_unheard(tab):

@@ -10,7 +10,7 @@
 }
 
 .top-view { flex: none; align-self: center; width: min(100%, max(100dvh - 28rem, 10rem), 20rem); touch-action: manipulation }
-.aiming { cursor: crosshair }
+.aiming { cursor: crosshair; touch-action: none }
 .rim { fill: #cf9a5e }
 .grain { fill: none; stroke: #3f2010; stroke-width: 2; stroke-dasharray: 150 14 60 9; opacity: 0.3 }
 .target { fill: none; stroke: #e2481f; stroke-width: 4; stroke-dasharray: 9.5 10; stroke-linecap: round }

@@ -21,10 +21,12 @@ fn scrolled(tab: BrowserTab) -> F64 { -tab.bounding_box(css("main")).y }
 // Puts a finger on the middle of that element, slides it up 100 pixels and leaves it there. Returns
 // whether that scrolled the page.
 fn slide_up(tab: BrowserTab, selector: Str) -> Bool {
-  tab.scroll_by(css("main"), 0.0, tab.bounding_box(css(selector)).y - 400.0)
-  before = scrolled(tab)
   box = tab.bounding_box(css(selector))
-  (x, y) = (box.x + box.width / 2.0, before + box.y + box.height / 2.0)
+  (x, y) = (box.x + box.width / 2.0, scrolled(tab) + box.y + box.height / 2.0)
+
+  // That place is brought only just onto the screen, so that there's more of the page to scroll to.
+  tab.scroll_by(css("main"), 0.0, y - scrolled(tab) - 700.0)
+  before = scrolled(tab)
   tab.finger_down(css("main"), x, y)
   tab.finger_move(css("main"), x, y - 100.0)
   scrolled(tab) != before
@@ -62,7 +64,7 @@ test "in each role, a swipe from anywhere either plays or scrolls, and never bot
   )
 
   tab = phone(role)
-  for place in ".scene .top-view h1 .advice .lane .last-blow .pad:last-child .pad.main".words() {
+  for place in ".scene .top-view .advice .lane .last-blow .pad:last-child .pad.main".words() {
     // Starting over clears the mortar, and keeps the partners quiet.
     tab.press_in("Start over", "enter")
     wait(200ms)

@@ -1,5 +1,8 @@
 .scene { display: block; width: 100%; height: 100%; min-height: 0; cursor: pointer; touch-action: manipulation; user-select: none; -webkit-user-select: none }
 
+/* A finger that plays mustn't scroll too, since the browser would then take it away. */
+.playable { touch-action: none }
+
 .shadow { fill: #2a0f08; opacity: 0.3 }
 .body { fill: #7d5230 }
 .carving { fill: none; stroke: #3f2010; stroke-width: 4; stroke-linecap: round }

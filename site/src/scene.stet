@@ -29,13 +29,16 @@ fn who(part: Part) -> Person { cast.person(session.role, part) }
 // The picture is one more main pad. Its empty on.pointermove makes it follow a pointer that slides
 // off it, and it has no menu to take the pointer away, so it always hears that pointer lift.
 pub view Scene() {
+  live is_playable = session.role != :listener
+
   <svg
     class="scene"
+    class.playable={@is_playable}
     viewBox="205 20 550 470"
     preserveAspectRatio="xMidYMax meet"
     role="img"
     aria-label="A courtyard at dusk, with a pounder and a turner at a wooden mortar"
-    on.pointerdown={if session.role != :listener { pads.pointer_down(:main, event) }}
+    on.pointerdown={if @is_playable { pads.pointer_down(:main, event) }}
     on.pointerup={pads.pointer_up(:main, event)}
     on.pointercancel={pads.pointer_up(:main, event)}
     on.pointermove={}
