@@ -121,6 +121,76 @@ test "a partner leaves out a blow that would come just after a held one, and kee
   expect duet.run(1300) == ["4375 first", "4380 second", "5205 first", "5405 second"]
 }
 
+fn with_kofi(role: Role) -> Duet {
+  var duet = as_role(role)
+  duet.set_second(true)
+  duet
+}
+
+// Plays the player's main move and holds it for that long. Returns what's heard in the whole gap,
+// timed from the press.
+fn Duet.play_held(edit self, gap: Int, hold: Int) -> List<Text> {
+  beat = @now + tick_ms
+  if @role == :turner { @ask_for(:turn) } else { @pound(point.middle) }
+  var heard = List<Text>()
+  for time in 0..gap by tick_ms {
+    @set_lingering(time < hold)
+    for note in @tick() { heard.push("{note.at - beat} {kind(note)}") }
+  }
+
+  heard
+}
+
+test "Kofi waits until 0.1 s after a blow of Ama's that was held, and keeps no turn waiting" {
+  var duet = with_kofi(:turner)
+  for turns in 1..=12 {
+    heard = duet.play_held(800, 400)
+    if turns >= 3 { expect heard == ["0 turn", "570 first", "670 second"] }
+  }
+}
+
+test "Kofi leaves out a blow that would have to wait into the last 0.1 s of its gap" {
+  var duet = with_kofi(:turner)
+  for turns in 1..=12 {
+    blows = duet.play_held(600, 300)[1..].list()
+    if turns >= 3 { expect blows == ["470 first"] }
+  }
+}
+
+test "Kofi leaves out a blow that was held past its gap, and keeps his place in the next" {
+  var duet = with_kofi(:turner)
+  _ = duet.play([800, 800])
+  for _ in 0..2 {
+    expect duet.play_held(800, 0) == ["0 turn", "400 first", "600 second"]
+  }
+
+  expect duet.play_held(1500, 1000) == ["0 turn", "1170 first", "1400 second"]
+}
+
+test "Kofi leaves out a blow that the player's has just got ahead of, and keeps his next" {
+  var duet = with_kofi(:pounder)
+  _ = duet.play([900, 900, 900, 900, 900, 260])
+  beat = duet.now + tick_ms
+  expect duet.play_held(200, 0) == ["0 first"]
+  expect duet.blows_in(100) is [next] and is_on_time(next, beat + 300)
+}
+
+test "the player's blow lands at once, even straight after Kofi's" {
+  var duet = with_kofi(:pounder)
+  _ = duet.play([900, 900])
+  expect duet.play_held(305, 0) == ["0 first", "300 second"]
+  expect duet.play_held(100, 0) == ["0 first"]
+}
+
+test "Kofi lands 0.24 s after each of Esi's blows, from her third on" {
+  var duet = with_kofi(:listener)
+  blows = duet.run(30_000).filter(line => line.ends_with("second"))
+
+  // In every eighth gap, Ama's tap takes the tick in which his swing would begin.
+  late = List.filled_by(39, i => if i % 8 == 5 { 5 } else { 0 })
+  expect blows == List.filled_by(39, i => "{300 + 720 * (i + 2) + 240 + late[i]} second")
+}
+
 test "a move that's asked for while the hand lingers is made without waiting for it to let go" {
   var duet = as_role(:turner)
   duet.set_lingering(true)
