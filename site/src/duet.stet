@@ -225,6 +225,15 @@ pub fn Duet.tick(edit self) -> List<Note> {
     }
   }
 
+  // Nor does it land within 0.1 s after the other pestle, whoever has that.
+  claim every note in result {
+    if note.sound is :blow(blow) and @is_partners(blow.pestle) {
+      every which: Which {
+        if which != blow.pestle and @landed(which) is some(last) { note.at - last >= 100 }
+      }
+    }
+  }
+
   // Each blow is remembered as its pestle's last landing, until there's a later one.
   claim every note in result {
     if note.sound is :blow(blow) { @landed(blow.pestle) == note.at }
