@@ -51,6 +51,11 @@ The spec doesn't settle these, so they're left as they were built.
   blow that's still being held by then lands as soon as your hand is out, in place of the next.
 - Without turning, the pestle soon reaches bare wood. Without water, the dough is slow to stretch.
 - **Second pestle** brings in Kofi. **Just listen** has Esi pound in your place.
+- **Kofi gives way, and nobody waits for him.** If he'd land less than 0.1 s before or after a blow
+  of Ama's or Esi's, or less than 0.1 s after yours, he waits until 0.1 s after it.
+- Each of his blows belongs to the gap for which it was planned. If that wait would take it into the
+  last 0.1 s of the gap that Ama expects, or past its end, he leaves it out and keeps his place in the
+  next. Your next beat ends a gap, however early it comes.
 - After **Play on**, Space plays the main pad. So it does after Escape or a click outside the dialog,
   unless you pressed **Serve it** by keyboard, in which case you keep your place.
 - Nothing is saved, so a reload begins a new batch.

@@ -18,6 +18,9 @@ const stand_in_gap = 720
 // A partner needs this long between two blows of her pestle.
 const recovery_ms = 250
 
+// Kofi keeps this far from the blows of the first pestle, or the two would collide.
+const spacing_ms = 100
+
 pub type Duet {
   pub readonly now: Int = 0,
   pub readonly role: Role = :pounder,
@@ -40,6 +43,9 @@ pub type Duet {
   beat_count: Int = 0,
   first_landed: Int? = none,
   second_landed: Int? = none,
+
+  // When the gap that Kofi last swung for is expected to end, or none if a beat has ended it.
+  second_gap_end: Int? = none,
 }
   // The partner's hand is only ever in the mortar if there's a forecast of the next blow, and the
   // hand is due out a safe margin before the earliest that the forecast allows. Before the first
@@ -99,6 +105,16 @@ pub type Duet {
       @now + @mortar.pestle(which).fall_ms(swing) >= last + recovery_ms
     }
   }
+
+  // Each partner always swings in the same way.
+  claim every which: Which {
+    if @is_partners(which) and @mortar.pestle(which).swing is some(swing) {
+      swing == @swing_of(which)
+    }
+  }
+
+  // Kofi landed on a tick, and left room for the next blow of Ama's or Esi's.
+  claim if @second_landed is some(last) { (@now - last) % tick_ms == 0 and @is_clear_after(last) }
 
 pub fn Duet.new() -> Duet { Duet { mortar: Mortar(), rhythm: Rhythm() } }
 
@@ -166,6 +182,13 @@ pub fn Duet.ask_for(edit self, move: Move) {
   @rhythm = @ear.hear(move, now) else return
   forecast = @rhythm.forecast()
   @plan = partner.pounding_plan(forecast?.from else now, move, forecast, @has_second)
+  @second_gap_end = none
+
+  // A move that comes well after its beat makes a plan that's already under way. Kofi can't give
+  // way once he has landed, so none of that plan's blows may be due too soon after his.
+  if @second_landed is some(last) {
+    @plan = @plan.map(cue => Cue { ..cue, at: max(cue.at, last + spacing_ms) })
+  }
 }
 
 // A player who's turning keeps her hand in the mortar for as long as she lingers, though she may
@@ -181,6 +204,14 @@ pub fn Duet.players_part(self) -> Part? {
 }
 
 spec fn Duet.is_partners(self, which: Which) -> Bool { @role != :pounder or which == :second }
+
+// Whether neither Ama nor Esi has a blow to come, under way or planned, within 0.1 s of that time.
+spec fn Duet.is_clear_after(self, time: Int) -> Bool {
+  if @role == :pounder or @now >= time + 100 { return true }
+  if @mortar.first.ms_to_land() is some(left) { return @now + left >= time + 100 }
+  if @first_landed is some(last) and last + 250 >= time + 100 { return true }
+  every cue in @plan { cue.act != :blow(:first) or cue.at > time + 100 - tick_ms }
+}
 
 // When that pestle last landed.
 fn Duet.landed(self, which: Which) -> Int? {
@@ -252,19 +283,79 @@ pub fn Duet.tick(edit self) -> List<Note> {
   claim identical(@rhythm, old @rhythm)
     or result.any(note => note.sound is :blow(blow) and blow.pestle == :first)
 
+  is_second_waiting = @give_way()
   @now += tick_ms
   if @role == :turner and @is_lingering and @waiting.is_empty() { @mortar.linger(@now) }
 
   var notes = List<Note>()
-  if @mortar.tick(@now).first() is some(blow) { notes.push(@hear_blow(blow)) }
+  if @mortar.tick(@now, is_second_waiting).first() is some(blow) { notes.push(@hear_blow(blow)) }
   if @make_players_move() is some(note) { notes.push(note) }
   if @follow_plan() is some(note) { notes.push(note) }
   notes
 }
 
+// Returns whether Kofi has to wait in the coming tick. He leaves his blow out if the wait wouldn't
+// leave him time to lift his pestle before his gap ends.
+fn Duet.give_way(edit self) -> Bool {
+  claim result
+    == old (@blow_in_seconds_way() is some(other)
+      and @second_gap_end is some(end)
+      and other + 100 <= end - 100)
+
+  // Nobody waits for him.
+  claim identical(@plan, old @plan)
+    and identical(@mortar.first, old @mortar.first)
+    and identical(@mortar.hand, old @mortar.hand)
+
+  other = @blow_in_seconds_way() else return false
+  has_time = @second_gap_end is some(end) and other + spacing_ms + partner.lift_ms <= end
+  if not has_time { @mortar.rest_second() }
+  has_time
+}
+
+// The time of the first pestle's blow that Kofi's swing would land too close to, if there is one.
+// While a hand is in, nobody can tell when either will land.
+fn Duet.blow_in_seconds_way(self) -> Int? {
+  // It's a blow that has landed or is to come, and it's less than 0.1 s from where his would land.
+  claim if result is some(other) {
+    @mortar.hand is none
+      and @mortar.second.swing is not none
+      and (other == @first_landed or other == @next_first_blow())
+      and (@now + longest_fall(@mortar.second) - other).abs() < 100
+  }
+
+  if @mortar.hand is not none { return none }
+  own = @now + try @mortar.second.ms_to_land()
+
+  // He loses a tick anyway if the first pestle lands during his swing.
+  if @next_first_blow() is some(next) and next - spacing_ms < own < next + spacing_ms - tick_ms {
+    return next
+  }
+
+  last = try @first_landed
+  if own < last + spacing_ms { last } else { none }
+}
+
+// When Ama's or Esi's next blow will land, if no hand holds it up. The player's can't be foreseen.
+fn Duet.next_first_blow(self) -> Int? {
+  if @role == :pounder { return none }
+  if @mortar.first.ms_to_land() is some(left) { return @now + left }
+  cue = try @plan.filter(cue => cue.act == :blow(:first)).min_by(cue => cue.at)
+  due = @now + max((cue.at - @now).ceil_div(tick_ms), 1) * tick_ms
+  if @first_landed is some(last) { max(due, last + recovery_ms) } else { due }
+}
+
 fn Duet.hear_blow(edit self, blow: Blow) -> Note {
   proved require @mortar.hand is none and @mortar.pestle(blow.pestle).swing is none
   proved require @role != :pounder or @last_press <= @now
+  proved require blow.pestle == :first or @is_clear_after(@now)
+
+  // A turner's partners keep every cue, apart from Ama's in the next quarter of a second.
+  claim if @role == :turner {
+    every cue in old @plan {
+      @plan.has(cue) or (blow.pestle == :first and cue.act == :blow(:first) and cue.at < @now + 250)
+    }
+  }
 
   if blow.pestle == :second {
     @second_landed = @now
@@ -272,7 +363,11 @@ fn Duet.hear_blow(edit self, blow: Blow) -> Note {
   }
 
   @first_landed = @now
-  if @role != :turner {
+  if @role == :turner {
+    // If Ama will have to leave out her next blow, it goes now, so Kofi doesn't give way to it.
+    @plan.retain(cue => cue.act != :blow(:first) or cue.at > @now + recovery_ms - tick_ms)
+  } else {
+    @second_gap_end = none
     @rhythm.hear(if @role == :pounder { @last_press } else { @now })
     @plan = @rhythm.forecast().map(it => partner.turning_plan(it, @beat_count, @has_second)) else []
     @beat_count += 1
@@ -332,6 +427,7 @@ fn Duet.follow_plan(edit self) -> Note? {
       lands_at = @now + @mortar.pestle(which).fall_ms(@swing_of(which))
       if @landed(which) is some(last) and lands_at < last + recovery_ms { return none }
       @mortar.swing(which, partner.aim(@mortar.dough, which), @swing_of(which))
+      if which == :second { @second_gap_end = cue.gap_end }
       none
     }
     // With no time to reach in, she keeps her place in the rhythm on the rim.

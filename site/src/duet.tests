@@ -108,7 +108,7 @@ test "the partners hold both pestles for as long as the player's hand stays in" 
   expect duet.play([60_000]) == ["5 turn"]
   expect duet.mortar.is_holding(:first) and duet.mortar.is_holding(:second)
   duet.set_lingering(false)
-  expect duet.run(5000) == ["60175 first", "60180 second"]
+  expect duet.run(5000) == ["60175 first"]
 }
 
 test "a partner leaves out a blow that would come just after a held one, and keeps the next" {
@@ -118,7 +118,7 @@ test "a partner leaves out a blow that would come just after a held one, and kee
   duet.set_lingering(true)
   expect duet.play([1000]) == ["3205 turn"]
   duet.set_lingering(false)
-  expect duet.run(1300) == ["4375 first", "4380 second", "5205 first", "5405 second"]
+  expect duet.run(1300) == ["4375 first", "4605 second", "5205 first", "5405 second"]
 }
 
 fn with_kofi(role: Role) -> Duet {
@@ -165,6 +165,38 @@ test "Kofi leaves out a blow that was held past its gap, and keeps his place in 
   }
 
   expect duet.play_held(1500, 1000) == ["0 turn", "1170 first", "1400 second"]
+}
+
+test "a blow of Kofi's that's held into the next turn lands only if that's 0.1 s before Ama's" {
+  (hold, expected) = each(
+    (130, "0 turn, 315 second, 500 first, 750 second"),
+    (230, "0 turn, 400 second, 500 first, 755 second"),  // His pestle is still rising as he swings.
+    (235, "0 turn, 500 first, 750 second"),
+  )
+
+  var duet = with_kofi(:turner)
+  _ = duet.play([1000, 1000, 1000, 1000, 1000, 650])
+  expect duet.play_held(1000, hold).join(", ") == expected
+}
+
+test "a turn that comes early ends the gap in which Kofi could have waited" {
+  var duet = with_kofi(:turner)
+  _ = duet.play([2400, 600, 2400, 600, 2400, 600, 1700])
+  expect duet.play_held(600, 0) == ["0 turn", "320 first"]
+}
+
+test "Kofi doesn't give way to a blow that Ama is going to leave out" {
+  var duet = with_kofi(:turner)
+  _ = duet.play([440, 440, 440, 440])
+
+  // Hers was planned for 760 ms, which is too soon after the one that was held.
+  expect duet.play_held(1000, 400) == ["0 turn", "570 first", "820 second"]
+}
+
+test "Kofi waits for a fast pounder's blow, if he has room" {
+  var duet = with_kofi(:pounder)
+  _ = duet.play(List.filled(8, 280))
+  for _ in 0..8 { expect duet.play_held(280, 0).has("100 second") }
 }
 
 test "Kofi leaves out a blow that the player's has just got ahead of, and keeps his next" {
@@ -474,6 +506,40 @@ test "at any steady tempo, Kofi lands a third of the way through, and Ama delays
   }
 }
 
+fn on_a_tick(time: Int) -> Int { time.ceil_div(tick_ms) * tick_ms }
+
+test "at any steady tempo and hold, Kofi lands when it's clear, waits or leaves his blow out" (
+  ticks: RoomyTicks,
+  share: Hundredths,
+) {
+  // Ama lands 170 ms after the player lets go, and these holds leave her 100 ms to lift her pestle.
+  gap = ticks * tick_ms
+  hold = on_a_tick((gap - 270) * share / 100)
+  var alone = as_role(:turner)
+  _ = alone.play(List.filled(12, gap))
+  var joined = copy alone
+  joined.set_second(true)
+  planned = on_a_tick((max(gap / 2, 320) + gap) / 2)
+
+  for _ in 0..4 {
+    var expected = alone.play_held(gap, hold)
+    amas = expected[1].cut(' ').0.to_int() else panic("a note begins with its time")
+
+    // He loses a tick if she lands during the 120 ms of his swing.
+    unhindered = if planned - 120 < amas { planned + tick_ms } else { planned }
+    is_clear = unhindered >= amas + 100
+    if planned <= gap - 100 and (is_clear or amas + 100 <= gap - 100) {
+      expected.push("{max(unhindered, amas + 100)} second")
+    }
+
+    heard = joined.play_held(gap, hold)
+    expect heard[1..] == expected[1..]
+
+    // Giving way never holds up the hand.
+    if not is_clear { expect heard[0] == expected[0] }
+  }
+}
+
 test "at any steady tempo, Ama keeps the beat three more times after the turns stop" (
   gap: RoomyTicks,
 ) {
@@ -501,4 +567,5 @@ test "each promise's run comes to its end, from a start that's reached by playin
   _ = turner.play([1000])
   turner.set_lingering(false)
   expect turner.mortar.is_holding(:first) and lands_after_hold(turner, :first)
+  if turner.has_second { expect lands_after_hold(turner, :second) }
 }

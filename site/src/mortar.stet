@@ -122,8 +122,9 @@ pub fn Mortar.break_off(edit self, now: Int) {
   @snatch(now)
 }
 
-// Moves on by one tick, which ends at `now`, and returns the blows that landed.
-pub fn Mortar.tick(edit self, now: Int) -> List<Blow> {
+// Moves on by one tick, which ends at `now`, and returns the blows that landed. A second pestle
+// that's waiting for the first comes no lower.
+pub fn Mortar.tick(edit self, now: Int, is_second_waiting: Bool = false) -> List<Blow> {
   // While a hand is in the mortar, no pestle lands, or even comes any lower.
   claim if @hand is not none {
     result.is_empty()
@@ -160,6 +161,7 @@ pub fn Mortar.tick(edit self, now: Int) -> List<Blow> {
     return [Blow { pestle: :first, aim: @first.aim, feel: @dough.strike(@first.aim) }]
   }
 
+  if is_clear and is_second_waiting { return [] }
   if move_pestle(edit @second, is_clear) {
     return [Blow { pestle: :second, aim: @second.aim, feel: @dough.strike(@second.aim) }]
   }
@@ -182,3 +184,9 @@ fn move_pestle(edit pestle: Pestle, may_fall: Bool) -> Bool {
 
 // How long that swing would take to land, if it began now.
 pub fn Pestle.fall_ms(self, swing: Swing) -> Int { @height * tick_ms / swing.fall_per_tick }
+
+// How long the swing that's under way has left, in whole ticks, if nothing holds it up.
+pub fn Pestle.ms_to_land(self) -> Int? {
+  swing = try @swing
+  max(@height.ceil_div(swing.fall_per_tick), 1) * tick_ms
+}

@@ -6,8 +6,9 @@ import ./rhythm { Forecast }
 
 pub type Act = blow(Which) | reach(Move) | tap
 
-// Something that a partner means to do. For a blow, `at` is when it should land.
-pub data Cue { at: Int, act: Act }
+// Something that a partner means to do. For a blow, `at` is when it should land. A blow of the
+// second pestle may have to wait, so its cue also says when its gap is expected to end.
+pub data Cue { at: Int, act: Act, gap_end: Int? = none }
 
 // The hand has to be out this long before the earliest that the next blow is expected.
 const margin_ms = 40
@@ -42,12 +43,16 @@ pub fn turning_plan(forecast: Forecast, count: Int, has_second: Bool) -> List<Cu
     (false, _) => [(6, :reach(:turn))]
   }
 
-  twelfths.map(((twelfth, act)) => Cue { at: forecast.from + forecast.gap * twelfth / 12, act })
+  twelfths.map(((twelfth, act)) => Cue {
+    at: forecast.from + forecast.gap * twelfth / 12,
+    act,
+    gap_end: if act == :blow(:second) { forecast.expected() } else { none },
+  })
 }
 
 // A pestle needs these to fall from the top, and to rise clear of a hand again.
 const fall_ms = 120
-const lift_ms = 100
+pub const lift_ms = 100
 
 // If the player stops, the partners keep the beat this many times before they rest.
 const unanswered_beats = 3
@@ -55,6 +60,14 @@ const unanswered_beats = 3
 // The answer to a beat that the player plays at `now`. A blow is left out if the pestle wouldn't
 // be clear again by the time that her hand is expected back.
 pub fn pounding_plan(now: Int, move: Move, forecast: Forecast?, has_second: Bool) -> List<Cue> {
+  // It's all blows, and none of Ama's comes before the middle of this gap or the end of the move.
+  spec expected_gap = forecast?.gap else 700
+  claim every cue in result {
+    if cue.act != :blow(:second) and expected_gap >= 0 {
+      cue.act == :blow(:first) and cue.at >= now + max(expected_gap / 2, move.length + 120)
+    }
+  }
+
   gap = forecast?.gap else easy_gap
   deadline = (forecast?.earliest() else now + gap) - lift_ms
   var plan = blows(now, gap, move, has_second).filter(cue => cue.at <= deadline)
@@ -71,7 +84,7 @@ pub fn pounding_plan(now: Int, move: Move, forecast: Forecast?, has_second: Bool
 fn blows(from: Int, gap: Int, move: Move, has_second: Bool) -> List<Cue> {
   first = Cue { at: from + max(gap / 2, move.length + fall_ms), act: :blow(:first) }
   if not has_second { return [first] }
-  [first, Cue { at: (first.at + from + gap) / 2, act: :blow(:second) }]
+  [first, Cue { at: (first.at + from + gap) / 2, act: :blow(:second), gap_end: from + gap }]
 }
 
 // Each pestle keeps to its own side of the middle, and goes for the most unfinished dough there.

@@ -10,7 +10,7 @@ expect move_that_fits(:turn, 149) is none
 test "the turner takes the half of a gap, or its last third when a second pestle takes the middle" {
   expect turning_plan(steady(900), 4, false) == [Cue { at: 450, act: :reach(:turn) }]
   expect turning_plan(steady(900), 4, true)
-    == [Cue { at: 300, act: :blow(:second) }, Cue { at: 600, act: :reach(:turn) }]
+    == [Cue { at: 300, act: :blow(:second), gap_end: 900 }, Cue { at: 600, act: :reach(:turn) }]
 }
 
 test "every fourth gap has a fill" {

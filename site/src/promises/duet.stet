@@ -14,7 +14,8 @@ spec fn Duet.is_player_still(self) -> Bool {
 // How long the slowest swing takes from there.
 spec fn longest_fall(pestle: mortar.Pestle) -> Int { max((pestle.height + 9) / 10, 1) * tick_ms }
 
-// Any pestle that has been swung lands within 125 ms of when the hand is due out.
+// Any pestle that has been swung lands within 125 ms of when the hand is due out, unless it's
+// Kofi's and another blow is in its way.
 pub fn lands_after_hold(start: Duet, which: Which) -> Bool {
   proved require start.mortar.pestle(which).swing is not none and start.is_player_still()
   claim terminates
@@ -40,6 +41,7 @@ pub fn lands_after_hold(start: Duet, which: Which) -> Bool {
         and duet.first_landed is some(last)
         and last >= clear)
 
+    if which == :second and duet.blow_in_seconds_way() is not none { return true }
     notes = duet.tick()
     if has_blow(notes, which) { return true }
     spec may_lose = if has_blow(notes, :first) { 0 } else { may_lose }
