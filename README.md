@@ -56,6 +56,9 @@ The spec doesn't settle these, so they're left as they were built.
 - Each of his blows belongs to the gap for which it was planned. If that wait would take it into the
   last 0.1 s of the gap that Ama expects, or past its end, he leaves it out and keeps his place in the
   next. Your next beat ends a gap, however early it comes.
+- If he has been there for a turner's last four whole gaps, and Ama pounded in each and he in none,
+  the advice says that there's no room for him. That takes the place of any other advice unless the
+  fufu is ready, and goes when he lands or leaves, or when your next turn is a whole gap overdue.
 - After **Play on**, Space plays the main pad. So it does after Escape or a click outside the dialog,
   unless you pressed **Serve it** by keyboard, in which case you keep your place.
 - Nothing is saved, so a reload begins a new batch.

@@ -11,7 +11,10 @@ const crowded_beats = 4
 
 pub fn advice(duet: Duet, score: Score) -> Str {
   was_held = score.last_hold is some(time) and duet.now - time < remark_ms
+  is_ready = duet.mortar.dough.readiness() == 100
   match duet.role {
+    :turner if is_kofi_crowded(duet, score) and not is_ready =>
+      "There's no room for Kofi. Slow down, or take your hand out sooner."
     :turner if is_crowded(duet, score, :turner) => "There's no room for a blow. Slow down."
     :turner if was_held => "Ama holds the pestle for as long as your hand is in the mortar."
     :pounder if was_held => "Too soon! Your blow had to wait while Ama snatched her hand away."
@@ -19,7 +22,7 @@ pub fn advice(duet: Duet, score: Score) -> Str {
       "Ama will splash in the next gap that's long enough."
     :pounder | :listener if duet.waiting.first() == :quick_turn =>
       "Ama will make a quick turn in the next gap that's long enough."
-    _ if duet.mortar.dough.readiness() == 100 => "The fufu is ready. Serve it, or play on."
+    _ if is_ready => "The fufu is ready. Serve it, or play on."
     :listener => "Esi pounds and Ama turns. Call for a fill, or take the pestle yourself."
     :pounder => for_pounder(duet, score)
     :turner => for_turner(duet)
@@ -62,4 +65,16 @@ fn is_crowded(duet: Duet, score: Score, part: Part) -> Bool {
   duet.rhythm.current(duet.now) is not none
     and since >= duet.now - remembered_ms
     and others.all(it => it.note.at < since or it.note.sound == :tap)
+}
+
+// Whether a turner is keeping up a beat whose last gaps each had Ama's blow, but none of Kofi's.
+fn is_kofi_crowded(duet: Duet, score: Score) -> Bool {
+  var end = duet.rhythm.current(duet.now)?.from else return false
+  for gaps in 1..=crowded_beats {
+    start = duet.rhythm.start_of_last(gaps + 1) else return false
+    if not score.first_landings.any(time => start <= time < end) { return false }
+    end = start
+  }
+
+  duet.is_second_silent_since(end)
 }

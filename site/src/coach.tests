@@ -74,6 +74,89 @@ test "a turner is told when she's crowding the pestle, and when it's being held"
   expect says(tab, "Ama holds the pestle")
 }
 
+const no_room_for_kofi = "There's no room for Kofi. Slow down, or take your hand out sooner."
+
+test "a turner is told why Kofi is silent, until she switches him off" {
+  set_time_limit(120s)
+  tab = open_tab("/")
+  tab.click("I turn")
+  tab.click("Second pestle")
+  for turns in 1..=12 {
+    tab.key_down("space")
+    wait(300ms)
+    tab.key_up("space")
+    wait(300ms)
+
+    // He lands in the first two gaps, which Ama takes to be 0.7 s long.
+    expect says(tab, no_room_for_kofi) == (turns >= 7)
+  }
+
+  tab.click("Second pestle")
+  expect says(tab, "Ama holds the pestle")
+}
+
+data Turning { players: Duet, played: Score = Score {} }
+
+fn Turning.new(has_second: Bool) -> Turning {
+  var players = Duet()
+  players.take_role(:turner)
+  players.set_second(has_second)
+  Turning { players }
+}
+
+// Plays that many turns, and holds each. Returns whether the advice is then about Kofi.
+fn Turning.turn(edit self, count: Int, gap: Int, hold: Int) -> Bool {
+  for _ in 0..count {
+    @players.ask_for(:turn)
+    for time in 0..gap by 5 {
+      @players.set_lingering(time < hold)
+      for note in @players.tick() { @played.add(note) }
+      @played.watch(@players.mortar, @players.now)
+      @played.forget(@players.now)
+    }
+  }
+
+  advice(@players, @played) == no_room_for_kofi
+}
+
+type GapTicks = Int where 90 <= it <= 500
+
+test "at any tempo, that advice comes after four whole gaps with Kofi there" (ticks: GapTicks) {
+  (gap, hold) = (5 * ticks, 5 * ticks - 300)
+  var turning = Turning(false)
+  expect not turning.turn(6, gap, hold)
+  turning.players.set_second(true)
+  for turns in 1..=6 { expect turning.turn(1, gap, hold) == (turns >= 5) }
+
+  // It lasts until the next beat is a whole gap overdue.
+  var stopped = copy turning
+  expect turning.turn(1, 2 * gap, 2 * gap)
+  expect not stopped.turn(1, 2 * gap + 5, 2 * gap + 5)
+}
+
+test "it goes when Kofi lands or leaves, or Ama misses a gap, and takes four more to come back" {
+  var turning = Turning(true)
+  expect turning.turn(8, 600, 300)
+  match each("lands", "leaves", "misses") {
+    "lands" => expect not turning.turn(1, 600, 0)
+    "leaves" => for is_there in [false, true] { turning.players.set_second(is_there) }
+    else => expect turning.turn(1, 600, 600)
+  }
+
+  for turns in 1..=5 { expect turning.turn(1, 600, 300) == (turns == 5) }
+}
+
+test "it takes the place of any other advice, until the fufu is ready" {
+  var turning = Turning(true)
+  _ = turning.turn(8, 480, 0)
+  while turning.players.mortar.dough.readiness() < 100 {
+    expect advice(turning.players, turning.played) == no_room_for_kofi
+    _ = turning.turn(1, 480, 0)
+  }
+
+  expect advice(turning.players, turning.played) == "The fufu is ready. Serve it, or play on."
+}
+
 test "a turner is told when the dough needs water, until she gives it some" {
   set_time_limit(120s)
   tab = open_tab("/")

@@ -43,6 +43,7 @@ pub type Duet {
   beat_count: Int = 0,
   first_landed: Int? = none,
   second_landed: Int? = none,
+  second_joined: Int = 0,
 
   // When the gap that Kofi last swung for is expected to end, or none if a beat has ended it.
   second_gap_end: Int? = none,
@@ -145,15 +146,23 @@ fn Duet.begin_again(edit self, role: Role) {
     last_press: @now,
     first_landed: @first_landed,
     second_landed: @second_landed,
+    second_joined: @second_joined,
   }
 }
 
 // The second pestle joins at the next beat, but leaves at once.
 pub fn Duet.set_second(edit self, has_second: Bool) {
+  if has_second and not @has_second { @second_joined = @now }
   @has_second = has_second
   if has_second { return }
   @plan.retain(cue => cue.act != :blow(:second))
   @mortar.rest_second()
+}
+
+// Whether Kofi has been there since that time, and hasn't landed.
+pub fn Duet.is_second_silent_since(self, time: Int) -> Bool {
+  has_landed = @second_landed is some(last) and last >= time
+  @has_second and @second_joined < time and not has_landed
 }
 
 // If the player's blow comes while the partner's hand is in, it waits for the hand to get out.

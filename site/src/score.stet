@@ -1,8 +1,12 @@
 // A record of what has just been played. Times are in milliseconds.
 import ./mortar { Blow, Mortar, Reach }
 import ./note { Note }
+import ./rhythm { longest_gap }
 
 pub const remembered_ms = 4500
+
+// The advice looks back over four gaps, until the beat after them is a whole gap overdue.
+const landings_ms = 6 * longest_gap
 
 pub data Entry { key id: Int, note: Note }
 
@@ -13,6 +17,9 @@ pub data Score {
   stays: List<Reach> = [],
   last_blow: Blow? = none,
 
+  // When the first pestle landed, which is kept for longer than the entries are.
+  first_landings: List<Int> = [],
+
   // The last time that a pestle was kept waiting by a hand.
   last_hold: Int? = none,
   next_id: Int = 0,
@@ -21,7 +28,10 @@ pub data Score {
 pub fn Score.add(edit self, note: Note) {
   @entries.push(Entry { id: @next_id, note })
   @next_id += 1
-  if note.sound is :blow(blow) { @last_blow = blow }
+  if note.sound is :blow(blow) {
+    @last_blow = blow
+    if blow.pestle == :first { @first_landings.push(note.at) }
+  }
 }
 
 // A stay is seen at every tick, since a hand may linger or be snatched away.
@@ -34,5 +44,6 @@ pub fn Score.watch(edit self, mortar: Mortar, now: Int) {
 
 pub fn Score.forget(edit self, now: Int) {
   @entries.retain(entry => entry.note.at >= now - remembered_ms)
+  @first_landings.retain(time => time >= now - landings_ms)
   @stays.retain(reach => reach.until >= now - remembered_ms)
 }
