@@ -9,18 +9,6 @@ softens from knocks to deep, elastic thumps. Then you can serve it, and hear the
 
 It's written in Stet, whose pages are experimental. It has only been tried in Chromium.
 
-## Open questions
-
-The spec doesn't settle these, so they're left as they were built.
-
-- **Should two pestles take turns after a hold?** When you let go, Ama's and Kofi's may land 5 ms
-  apart, as one thick blow, and closer together than their heads are wide. Kofi could wait, or leave
-  his out.
-- **Should a swipe over a picture pound?** On a phone both pictures play as a finger goes down, and
-  also scroll, so scrolling from one plays it. They could refuse to scroll, as the pads do.
-- **Should a batch be harder to lose?** Start over doesn't ask, and a reload keeps nothing.
-- **Should Just listen play on in a hidden tab?** The page's clock stops until the tab is shown again.
-
 ## Playing
 
 | | I pound | I turn |
@@ -47,8 +35,9 @@ The spec doesn't settle these, so they're left as they were built.
 - Your beat is when you press, even if your hand or your blow has to wait.
 - Moves that wait are played in order, though Ama makes a quick turn first if a splash won't fit.
   Pressing one again while it waits adds nothing, unless you've pressed a full turn in between.
-- A late fill can run into your next turn, which is then hurried so that the next blow is on time. A
-  blow that's still being held by then lands as soon as your hand is out, in place of the next.
+- A late fill can run into your next turn, which is then hurried so that the next blow is on time.
+- A blow that's held into your next turn lands as soon as your hand is out, unless Kofi has to give
+  way. It takes the place of that pestle's next blow, if that's due within a quarter of a second.
 - Without turning, the pestle soon reaches bare wood. Without water, the dough is slow to stretch.
 - **Second pestle** brings in Kofi. **Just listen** has Esi pound in your place.
 - **Kofi gives way, and nobody waits for him.** If he'd land less than 0.1 s before or after a blow
@@ -61,7 +50,9 @@ The spec doesn't settle these, so they're left as they were built.
   fufu is ready, and goes when he lands or leaves, or when your next turn is a whole gap overdue.
 - After **Play on**, Space plays the main pad. So it does after Escape or a click outside the dialog,
   unless you pressed **Serve it** by keyboard, in which case you keep your place.
-- Nothing is saved, so a reload begins a new batch.
+- A hand may take 60 ms to get out after a change of role.
+- A batch takes about a minute, so **Start over** doesn't ask, and a reload keeps nothing.
+- A hidden tab pauses.
 
 ## The rules
 
@@ -73,7 +64,8 @@ be snatched away, even if you change your role or start over.
 
 **A held pestle does land.** It's proved that, unless you play again meanwhile, your blow lands where
 you aimed within 65 ms of your press, and any pestle that has been swung lands within 125 ms of when
-the hand is due out, once you've let go and have no move waiting (promises/duet.stet).
+the hand is due out, once you've let go and have no move waiting (promises/duet.stet). The one
+exception is a blow on which Kofi gives way.
 
 **The partner reaches in only when the predicted gap is long enough.** It's proved that her hand is
 only ever in when there's a forecast of the next blow, and is due out at least 40 ms before the
@@ -96,7 +88,15 @@ them, her fills, and the three blows with which she keeps the beat after you sto
 **A partner's pestle never lands twice within a quarter of a second.** That's proved, for Ama, Kofi
 and Esi. If her next blow would come too soon, as it may after one that was held, she leaves it out.
 It's proved that she begins the swing for every other blow that comes due in her plan (duet.stet).
-Two different pestles may land close together, and you can pound as fast as you like.
+You can pound as fast as you like.
+
+**Two partners' pestles never land less than 0.1 s apart, and Kofi never lands less than 0.1 s after
+you.** That's proved, even through a change of role or a new batch. Your own blow may come straight
+after his. It's also proved that he gives way only if his blow would be within 0.1 s of the first
+pestle's last, or of the next that he expects, and that he then waits just if that leaves 0.1 s of his
+gap (duet.stet). When he expects that next blow, which gap is his, and that he lands 0.1 s after the
+blow that he waited for, are only tested. So is that giving way holds up neither Ama nor a steady
+turner's hand. He can't give way once he has landed, so Ama plans no new blow for the 0.1 s after his.
 
 **The forecast comes from what you played.** It's proved that working it out never panics or hangs,
 that there's one from the third beat of a rhythm on, that it counts from your last beat, and that its
@@ -142,7 +142,8 @@ a fake speaker is given. Three scripts, which need Python 3 and Chromium, listen
 **Where the proofs stop.** They're about calls that return, and apart from the forecast it's only
 tested that nothing panics. Their times are on the duet's own clock, which moves in ticks of 5 ms.
 That it keeps up with the real one is only tested, as are the controls (including whether you're
-still holding a pad), the advice, the drawings and the figures on the page.
+still holding a pad or the picture, and what scrolls), the advice, the drawings and the figures on
+the page.
 The claims in session.stet and speaker.stet rest on Stet's experimental model of a page.
 No test says whether it sounds good.
 
