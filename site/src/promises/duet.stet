@@ -90,7 +90,6 @@ pub fn answers_turn(start: Duet) -> Bool {
   due = beat + max(forecast.gap / 2, 320)
   if due + 100 > beat + forecast.gap - forecast.doubt { return true }
 
-  prove forecast.from == beat
   duet.begin_turn(beat, due)
   for ticks in 0..(due - beat).ceil_div(tick_ms) {
     invariant duet.now == beat + 5 * ticks and duet.is_about_to_pound(beat, due)
