@@ -3,7 +3,8 @@
 Make fufu by ear. One person pounds boiled cassava and plantain while another turns it between
 blows. You take either part, and Ama listens to your beat and fits into the gaps. Each blow is
 synthesized from the lumps, water and bare wood under the pestle, so over a minute or so the rhythm
-softens from knocks to deep, elastic thumps. Then you can serve it, and hear the change played back.
+softens from knocks to deep, elastic thumps. Then you can serve it, listen back to all of it, redo its
+ending, or save it as a sound file.
 
     stet run --watch    # serves it at http://127.0.0.1:8080 (needs Node 22.15 or later)
 
@@ -52,7 +53,39 @@ It's written in Stet, whose pages are experimental. It has only been tried in Ch
   unless you pressed **Serve it** by keyboard, in which case you keep your place.
 - A hand may take 60 ms to get out after a change of role.
 - A batch takes about a minute, so **Start over** doesn't ask, and a reload keeps nothing.
-- A hidden tab pauses.
+- A hidden tab pauses, and goes on when it's shown again.
+
+## Listening back
+
+Every batch is recorded as a **take**: each blow, move of the hand and rim tap, by anyone, with the
+sound on or off. A new batch or a reload discards it. **Hear it come together** adds nothing to it.
+
+- It begins at the first note, and ends a second after the last. Time in the serving dialog, in a
+  hidden tab or listening back doesn't count.
+- Over three seconds between notes is shortened to three. The pictures show the first three.
+- It holds the notes of its first five minutes. Once a note has been left out, the playback says so.
+- Its last second may run past what was kept. The people then go on as they would have, and stand
+  still just short of their next note.
+
+**Listen back** pauses the work, lets go of any held pad, turns the sound on and plays the take, while
+the pictures show each moment as it was. Meanwhile nothing plays a new note or moves your aim, both
+pictures scroll, and the roles, **Second pestle**, **Start over** and **Serve it** are disabled.
+
+| In place of the pads | Keys | |
+|-|-|-|
+| **Pause** or **Play** | Space | It stops at the end, where Play starts again |
+| **Place in the take** | Left, Right, Home, End | Notes that it passes stay silent, and one at exactly that place is still to come |
+| **Back to the mortar** | Escape | You're back just where you were, in the dialog if you came from there |
+| **Carry on from here** | | While paused, this drops the rest of the take, and you play on from that moment |
+| **Save sound** | | Downloads the whole take as fufu.wav, in 16-bit stereo at 44,100 samples a second |
+
+- Those keys work wherever the focus is, except that Space presses a button that you've reached by
+  keyboard. The playback waits while a finger or the mouse holds the slider.
+- Carrying on brings back that moment's dough, role, second pestle, tally and kept blows, and the aim
+  and lane that were shown. As after a change of role, the beat is forgotten, swings are called off,
+  and a hand has 60 ms to get out. The promises below then count from that moment.
+- The file is the take as it was when you pressed, with its pan, pitch and echo, whether or not the
+  sound is on. One is saved at a time. If that fails, a notice says so, wherever you are by then.
 
 ## The rules
 
