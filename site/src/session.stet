@@ -1,20 +1,20 @@
 // The page's state, the clock that moves it on, and what the controls do to it.
-import ./batch { Batch }
-import ./duet { Duet, Role }
+import ./duet { Role }
 import ./mortar { Blow, Move, tick_ms }
 import ./note { Note }
 import ./point { Point }
-import ./score { Score }
 import ./speaker { Speaker }
+import ./work { Work }
 
-pub var duet = Duet()
-pub var score = Score {}
-pub var batch = Batch {}
+var work = Work {}
 pub var is_serving = false
-pub var aim = point.middle
 pub var is_sound_on = true
 var grips: List<Grip> = []
 
+pub live duet = @work.duet
+pub live score = @work.score
+pub live batch = @work.batch
+pub live aim = @work.aim
 pub live role = @duet.role
 pub live dough = @duet.mortar.dough
 pub live pads_down = @grips.map(grip => grip.pad)
@@ -38,26 +38,20 @@ task keep_time {
 fn catch_up(time: F64) {
   @clock = max(@clock, time - longest_frame_ms)
   while @clock + F64(tick_ms) <= time { tick(time) }
-  @score.forget(@duet.now)
 }
 
 fn tick(time: F64) {
   @clock += F64(tick_ms)
-  for note in @duet.tick() {
-    is_players = note.part == @duet.players_part()
+  for note in @work.tick() {
+    is_players = note.part == @work.duet.players_part()
     play(note, if is_players { 0.0 } else { max(@clock + partner_delay_ms - time, 0.0) })
   }
-
-  @score.watch(@duet.mortar, @duet.now)
 }
 
 fn play(note: Note, delay_ms: F64) {
   // A note is sounded once, as it was played, unless the sound is off.
   claim Speaker.play.calls.size == if old @is_sound_on { 1 } else { 0 }
   claim before Speaker.play(sound, _) { sound == note.sound }
-
-  @score.add(note)
-  @batch.add(note.sound, @dough.readiness())
 
   if @is_sound_on { Speaker.play(note.sound, delay_ms) }
 }
@@ -77,15 +71,15 @@ pub fn press(pad: Pad, holder: Holder, time: F64) {
   @grips.push(Grip { pad, holder })
   match pad {
     :main if @role == :turner => {
-      @duet.ask_for(:turn)
-      @duet.set_lingering(true)
+      @work.duet.ask_for(:turn)
+      @work.duet.set_lingering(true)
     }
     :main => {
       take_role(:pounder)
-      @duet.pound(@aim)
+      @work.duet.pound(@aim)
     }
-    :fill(move) => @duet.ask_for(move)
-    :rim => play(@duet.tap(), 0.0)
+    :fill(move) => @work.duet.ask_for(move)
+    :rim => play(@work.tap(), 0.0)
   }
 
   // Her note shouldn't have to wait for a frame.
@@ -94,7 +88,7 @@ pub fn press(pad: Pad, holder: Holder, time: F64) {
 
 pub fn release(pad: Pad, holder: Holder) {
   @grips.retain(grip => grip != Grip { pad, holder })
-  if not @pads_down.has(:main) { @duet.set_lingering(false) }
+  if not @pads_down.has(:main) { @work.duet.set_lingering(false) }
 }
 
 pub fn is_held_by(pad: Pad, holder: Holder) -> Bool { @grips.has(Grip { pad, holder }) }
@@ -116,23 +110,19 @@ task release_on_blur {
   }
 }
 
-pub fn aim_at(place: Point) { @aim = place }
+pub fn aim_at(place: Point) { @work.aim = place }
 
 // Moves the aim by that many millimeters, as far as the wall allows.
 pub fn shift_aim(right: Int, down: Int) {
-  @aim = point.inside(F64(@aim.x + right), F64(@aim.y + down))
+  @work.aim = point.inside(F64(@aim.x + right), F64(@aim.y + down))
 }
 
 pub fn take_role(chosen: Role) {
   Speaker.wake()
-  if chosen == @role { return }
-  @duet.take_role(chosen)
-
-  // The notes in the score were played by other people.
-  @score = Score { last_blow: @score.last_blow }
+  @work.take_role(chosen)
 }
 
-pub fn toggle_second() { @duet.set_second(not @duet.has_second) }
+pub fn toggle_second() { @work.duet.set_second(not @duet.has_second) }
 
 pub fn toggle_sound() { @is_sound_on = not @is_sound_on }
 
@@ -144,12 +134,7 @@ pub fn serve() {
 
 pub fn play_on() { @is_serving = false }
 
-pub fn start_batch() {
-  @duet.start_batch()
-  @score = Score {}
-  @batch = Batch {}
-  @aim = point.middle
-}
+pub fn start_batch() { @work.start_batch() }
 
 // Someone who asks to hear a blow again wants the sound on.
 pub fn replay(blow: Blow) {

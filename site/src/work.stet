@@ -1,0 +1,46 @@
+// All that there is to a batch at one moment, and so all that the pictures show.
+import ./batch { Batch }
+import ./duet { Duet, Role }
+import ./note { Note }
+import ./point { Point }
+import ./score { Score }
+
+pub data Work {
+  duet: Duet = Duet(),
+  score: Score = Score {},
+  batch: Batch = Batch {},
+  aim: Point = point.middle,
+}
+
+// Moves on by one tick, and returns the notes that were played in it.
+pub fn Work.tick(edit self) -> List<Note> {
+  notes = @duet.tick()
+  for note in notes { @add(note) }
+  @score.watch(@duet.mortar, @duet.now)
+  @score.forget(@duet.now)
+  notes
+}
+
+pub fn Work.tap(edit self) -> Note {
+  note = @duet.tap()
+  @add(note)
+  note
+}
+
+fn Work.add(edit self, note: Note) {
+  @score.add(note)
+  @batch.add(note.sound, @duet.mortar.dough.readiness())
+}
+
+pub fn Work.take_role(edit self, role: Role) {
+  if role == @duet.role { return }
+  @duet.take_role(role)
+
+  // The notes in the score were played by other people.
+  @score = Score { last_blow: @score.last_blow }
+}
+
+pub fn Work.start_batch(edit self) {
+  @duet.start_batch()
+  self = Work { duet: @duet }
+}
