@@ -1,6 +1,7 @@
 // All that there is to a batch at one moment, and so all that the pictures show.
 import ./batch { Batch }
 import ./duet { Duet, Role }
+import ./mortar { tick_ms }
 import ./note { Note }
 import ./point { Point }
 import ./score { Score }
@@ -19,6 +20,18 @@ pub fn Work.tick(edit self) -> List<Note> {
   @score.watch(@duet.mortar, @duet.now)
   @score.forget(@duet.now)
   notes
+}
+
+// The work that much later, or just before its next note if that would come first.
+pub fn Work.after_silence(self, ms: Int) -> Work {
+  var work = copy self
+  for _ in 0..ms / tick_ms {
+    var next = copy work
+    if not next.tick().is_empty() { break }
+    work = next
+  }
+
+  work
 }
 
 pub fn Work.tap(edit self) -> Note {
