@@ -41,11 +41,10 @@
   grid-area: header;
   display: flex;
   align-items: center;
-  justify-content: space-between;
-  gap: 0.6rem 1rem;
+  gap: 0.6rem 0.5rem;
 }
 
-hgroup { display: flex; flex-flow: row wrap; align-items: baseline; gap: 0 1rem; margin: 0 }
+hgroup { flex: 1; display: flex; flex-flow: row wrap; align-items: baseline; gap: 0 1rem; margin: 0 }
 hgroup p { margin: 0; color: var(--faded); font-size: 0.85rem }
 h1 { margin: 0; font-size: clamp(1.35rem, 2.4vw, 1.9rem); font-weight: 600 }
 h1 em { color: var(--you); font-weight: 400 }
@@ -72,7 +71,8 @@ h1 em { color: var(--you); font-weight: 400 }
 }
 
 @media (max-width: 52rem) {
-  .page > header { flex-wrap: wrap }
+  .page > header { display: grid; grid-template-columns: 1fr auto }
+  .page > header > :last-child { grid-column: 1 / -1 }
   .stage { height: min(96vw, 100svh - 26.5rem); min-height: 15rem }
   .advice { min-height: 3.2rem; font-size: 1rem }
 
@@ -82,4 +82,10 @@ h1 em { color: var(--you); font-weight: 400 }
     max-height: none;
     padding: 0.75rem;
   }
+}
+
+/* The title shrinks to leave room for Listen back, since a second line would push the pads down. */
+@media (max-width: 24rem) {
+  h1 { font-size: 5.6vw }
+  hgroup p { font-size: 3.5vw }
 }

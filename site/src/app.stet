@@ -8,16 +8,19 @@ import ./serving
 import ./session
 import ./speaker { Speaker, WebSpeaker }
 import ./toolbar
+import ./transport
 
 with Speaker = WebSpeaker {}
 
-live advice = Text(coach.advice(session.duet, session.score))
+live advice = Text(
+  if session.is_listening { "Listening back." } else { coach.advice(session.duet, session.score) }
+)
 
 view Page() {
   // A finger is only allowed to start the sound as it lifts.
   <main
     class="page dark"
-    on.keydown={pads.key_down(event)}
+    on.keydown={if session.is_listening { transport.key_down(event) } else { pads.key_down(event) }}
     on.keyup={pads.key_up(event)}
     on.pointerup={Speaker.wake()}
   >
@@ -26,6 +29,7 @@ view Page() {
         <h1>"Mortar " <em>"and"</em> " Turning Hand"</h1>
         <p>"Make fufu by ear, from knock to thump."</p>
       </hgroup>
+      <pads.Controls class="listen"><transport.ListenButton/></pads.Controls>
       <toolbar.Toolbar/>
     </header>
     <div class="stage">
@@ -34,8 +38,8 @@ view Page() {
       <p class="advice" role="status">{@advice}</p>
     </div>
     <lane.Lane/>
-    <pads.Pads/>
+    if session.is_listening { <transport.Transport/> } else { <pads.Pads/> }
     <bowl.Bowl/>
-    if session.is_serving { <serving.Serving/> }
+    if session.is_serving and not session.is_listening { <serving.Serving/> }
   </main>
 }

@@ -11,16 +11,18 @@ import ./waveform { Waveform }
 // The picture reaches this many millimeters from the middle.
 const half_width = 190.0
 
+live can_aim = session.role == :pounder and not session.is_listening
+
 pub view Bowl() {
   <section class="bowl" aria-label="In the mortar">
     <TopView/>
     <Readiness percent={session.dough.readiness()}/>
     <LastBlow blow={session.score.last_blow}/>
     <pads.Controls class="finish">
-      if session.role == :pounder {
+      if @can_aim {
         <small>"Aim by pressing the dough, or with the arrow keys."</small>
       }
-      <button type="button" class="ghost" on.click={session.start_batch()}>"Start over"</button>
+      <button type="button" class="ghost" disabled={session.is_listening} on.click={session.start_batch()}>"Start over"</button>
     </pads.Controls>
   </section>
 }
@@ -31,8 +33,7 @@ fn place_of(event: PointerEvent) -> Point {
 }
 
 view TopView() {
-  live can_aim = session.role == :pounder
-  live aim = if @can_aim { session.aim } else { session.duet.mortar.first.aim }
+  live aim = if session.role == :pounder { session.aim } else { session.duet.mortar.first.aim }
 
   <svg
     class="top-view"

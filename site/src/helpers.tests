@@ -3,8 +3,17 @@ import ./note { Sound }
 import ./speaker { Speaker }
 import ./voice
 
-// Keeps each sound that the page plays, its syllable, and how long it was put off for.
-pub data FakeSpeaker { sounds: List<Sound> = [], heard: List<Text> = [], delays: List<F64> = [] }
+pub data Cued { sound: Sound, place: Int, due: MonotonicTime }
+
+// Keeps each sound that the page plays, its syllable, and how long it was put off for. Those that
+// are played back are in `cued`, unless they've been called off.
+pub data FakeSpeaker {
+  sounds: List<Sound> = [],
+  heard: List<Text> = [],
+  delays: List<F64> = [],
+  cued: List<Cued> = [],
+  run_start: Int = 0,
+}
 
 pub FakeSpeaker is Speaker {
   fn wake(self) {}
@@ -12,6 +21,15 @@ pub FakeSpeaker is Speaker {
     @sounds.push(sound)
     @heard.push(voice.syllable(sound))
     @delays.push(delay_ms)
+  }
+
+  fn cue(edit self, sound: Sound, place: Int, delay_ms: Int) {
+    @cued.push(Cued { sound, place, due: Clock.monotonic() + delay_ms * 1ms })
+  }
+
+  fn call_off(edit self, from: Int) {
+    @cued = @cued[..@run_start] + @cued[@run_start..].filter(it => it.place < from)
+    @run_start = @cued.size
   }
 }
 

@@ -2,7 +2,8 @@
 import ./duet { Role }
 import ./session { Pad }
 
-const main_pad_id = "main-pad"
+// While the player listens back, Pause takes the main pad's place, and its id.
+pub const main_pad_id = "main-pad"
 
 pub view Pads() {
   <div class="pads" role="group" aria-label="Pads">

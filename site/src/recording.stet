@@ -29,6 +29,11 @@ pub fn Take.is_empty(self) -> Bool { @notes.is_empty() }
 
 pub fn Take.length(self) -> Int { @notes.last().map(last => last.place + tail_ms) else 0 }
 
+// The notes from one place up to another.
+pub fn Take.notes_in(self, from: Int, until: Int) -> List<KeptNote> {
+  @notes.filter(note => from <= note.place < until)
+}
+
 // Takes in the work as it now is, and the notes that have just been played in it.
 pub fn Take.record(edit self, work: Work, played: [Note]) {
   if @is_cut { return }

@@ -29,7 +29,7 @@ fn who(part: Part) -> Person { cast.person(session.role, part) }
 // The picture is one more main pad. Its empty on.pointermove makes it follow a pointer that slides
 // off it, and it has no menu to take the pointer away, so it always hears that pointer lift.
 pub view Scene() {
-  live is_playable = session.role != :listener
+  live is_playable = session.role != :listener and not session.is_listening
 
   <svg
     class="scene"

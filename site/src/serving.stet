@@ -3,9 +3,12 @@ import icons { Icon }
 import widgets/dialog
 import ./pads
 import ./session
+import ./transport
 import ./voice
 import ./waveform { Waveform }
 import ./batch
+
+const serve_id = "serve"
 
 // Whether "Serve it" was last clicked or tapped, and not pressed by a key or a screen reader.
 var was_served_by_pointer = false
@@ -16,7 +19,9 @@ pub view ServeButton() {
     <pads.Controls class="serve">
       <button
         type="button"
+        id={serve_id}
         class="primary"
+        disabled={session.is_listening}
         on.click={
           @was_served_by_pointer = event.click_count > 0
           session.serve()
@@ -58,9 +63,11 @@ pub view Serving() {
     pads.focus_main_pad()
   }
 
-  // Someone who came by the keyboard and backs out keeps their place.
+  // Someone who came by the keyboard and backs out keeps their place, even after listening back.
   fn back_out() {
-    if @was_served_by_pointer { play_on() } else { close() }
+    if @was_served_by_pointer { return play_on() }
+    close()
+    Window.focus(serve_id)
   }
 
   fn make_another() {
@@ -96,6 +103,7 @@ pub view Serving() {
         <Icon name={icons.play}/>
         "Hear it come together"
       </button>
+      <transport.ListenButton id={transport.dialog_button_id} on.click={replay.stop()}/>
       <button type="button" on.click={make_another()}>"Make another"</button>
       <button type="button" on.click={play_on()}>"Play on"</button>
     </footer>

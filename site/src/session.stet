@@ -1,20 +1,29 @@
 // The page's state, the clock that moves it on, and what the controls do to it.
+import tab
 import ./duet { Role }
 import ./mortar { Blow, Move, tick_ms }
 import ./note { Note }
 import ./point { Point }
+import ./recording { Take }
 import ./speaker { Speaker }
 import ./work { Work }
 
 var work = Work {}
+pub var recorded = Take(Work {})
 pub var is_serving = false
 pub var is_sound_on = true
 var grips: List<Grip> = []
 
-pub live duet = @work.duet
-pub live score = @work.score
-pub live batch = @work.batch
-pub live aim = @work.aim
+// Where the player is in the take, while she listens back.
+pub var is_listening = false
+pub var place = 0
+
+// The views draw the work as it is, or as it was at that place.
+live shown = if @is_listening { @recorded.work_at(@place) } else { @work }
+pub live duet = @shown.duet
+pub live score = @shown.score
+pub live batch = @shown.batch
+pub live aim = @shown.aim
 pub live role = @duet.role
 pub live dough = @duet.mortar.dough
 pub live pads_down = @grips.map(grip => grip.pad)
@@ -22,7 +31,9 @@ pub live pads_down = @grips.map(grip => grip.pad)
 // The time on the browser's frame clock that the duet has reached.
 var clock = 0.0
 
-// A hidden tab gets no frames, so a long gap between two counts as a short one.
+var paused_at: MonotonicTime? = none
+
+// A busy page gets no frames, so a long gap between two counts as a short one.
 const longest_frame_ms = 250.0
 
 // A partner's note is only noticed at the next frame. Sounding it this long after it was played,
@@ -30,8 +41,11 @@ const longest_frame_ms = 250.0
 const partner_delay_ms = 20.0
 
 task keep_time {
-  run while not @is_serving
+  run while tab.visible and not @is_serving and not @is_listening
 
+  // No time passes for the work, or in the take, while it's paused.
+  if @paused_at is some(time) { @clock += (Clock.monotonic() - time).float_seconds() * 1000.0 }
+  on_exit(() => @paused_at = Clock.monotonic())
   loop { catch_up(await Window.next_frame()) }
 }
 
@@ -42,7 +56,11 @@ fn catch_up(time: F64) {
 
 fn tick(time: F64) {
   @clock += F64(tick_ms)
-  for note in @work.tick() {
+  notes = @work.tick()
+
+  // Any tick may turn out to be the last before the take begins.
+  if not notes.is_empty() or @recorded.is_empty() { @recorded.record(@work, notes) }
+  for note in notes {
     is_players = note.part == @work.duet.players_part()
     play(note, if is_players { 0.0 } else { max(@clock + partner_delay_ms - time, 0.0) })
   }
@@ -56,6 +74,13 @@ fn play(note: Note, delay_ms: F64) {
   if @is_sound_on { Speaker.play(note.sound, delay_ms) }
 }
 
+// A control changes the work through this, so that the take can show what it did.
+fn change(make_change: fn(edit Work)) {
+  if @is_listening { return }
+  make_change(edit @work)
+  @recorded.record(@work, [])
+}
+
 // The main pad pounds or turns, as the player's role has it.
 pub type Pad = main | fill(Move) | rim
 
@@ -66,20 +91,25 @@ data Grip { pad: Pad, holder: Holder }
 
 // `time` is when the player pressed it, on the frame clock.
 pub fn press(pad: Pad, holder: Holder, time: F64) {
+  if @is_listening { return }
   Speaker.wake()
   catch_up(time)
   @grips.push(Grip { pad, holder })
   match pad {
-    :main if @role == :turner => {
-      @work.duet.ask_for(:turn)
-      @work.duet.set_lingering(true)
-    }
+    :main if @role == :turner => change(it => {
+      it.duet.ask_for(:turn)
+      it.duet.set_lingering(true)
+    })
     :main => {
       take_role(:pounder)
-      @work.duet.pound(@aim)
+      change(it => it.duet.pound(it.aim))
     }
-    :fill(move) => @work.duet.ask_for(move)
-    :rim => play(@work.tap(), 0.0)
+    :fill(move) => change(it => it.duet.ask_for(move))
+    :rim => {
+      note = @work.tap()
+      @recorded.record(@work, [note])
+      play(note, 0.0)
+    }
   }
 
   // Her note shouldn't have to wait for a frame.
@@ -88,7 +118,7 @@ pub fn press(pad: Pad, holder: Holder, time: F64) {
 
 pub fn release(pad: Pad, holder: Holder) {
   @grips.retain(grip => grip != Grip { pad, holder })
-  if not @pads_down.has(:main) { @work.duet.set_lingering(false) }
+  if not @pads_down.has(:main) { change(it => it.duet.set_lingering(false)) }
 }
 
 pub fn is_held_by(pad: Pad, holder: Holder) -> Bool { @grips.has(Grip { pad, holder }) }
@@ -110,19 +140,19 @@ task release_on_blur {
   }
 }
 
-pub fn aim_at(place: Point) { @work.aim = place }
+pub fn aim_at(target: Point) { change(it => it.aim = target) }
 
 // Moves the aim by that many millimeters, as far as the wall allows.
 pub fn shift_aim(right: Int, down: Int) {
-  @work.aim = point.inside(F64(@aim.x + right), F64(@aim.y + down))
+  aim_at(point.inside(F64(@aim.x + right), F64(@aim.y + down)))
 }
 
 pub fn take_role(chosen: Role) {
   Speaker.wake()
-  @work.take_role(chosen)
+  change(it => it.take_role(chosen))
 }
 
-pub fn toggle_second() { @work.duet.set_second(not @duet.has_second) }
+pub fn toggle_second() { change(it => it.duet.set_second(not it.duet.has_second)) }
 
 pub fn toggle_sound() { @is_sound_on = not @is_sound_on }
 
@@ -134,7 +164,24 @@ pub fn serve() {
 
 pub fn play_on() { @is_serving = false }
 
-pub fn start_batch() { @work.start_batch() }
+pub fn start_batch() {
+  if @is_listening { return }
+  @work.start_batch()
+  @recorded = Take(@work)
+}
+
+// The work waits while she listens back, too.
+pub fn start_listening() {
+  release_all()
+  Speaker.wake()
+  @is_sound_on = true
+  @is_listening = true
+  @place = 0
+}
+
+pub fn show(chosen: Int) { @place = chosen }
+
+pub fn stop_listening() { @is_listening = false }
 
 // Someone who asks to hear a blow again wants the sound on.
 pub fn replay(blow: Blow) {

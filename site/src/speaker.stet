@@ -8,6 +8,12 @@ pub port Speaker {
   // A browser allows sound only after a click or a key press, so each of those calls this.
   wake()
   play(sound: Sound, delay_ms: F64)
+
+  // Lines up the note at that place in the take, which is due in about `delay_ms`.
+  cue(sound: Sound, place: Int, delay_ms: Int)
+
+  // Ends a run of cues, and takes back those from that place on.
+  call_off(from: Int)
 }
 
 pub data WebSpeaker {}
@@ -15,6 +21,8 @@ pub data WebSpeaker {}
 pub WebSpeaker is Speaker {
   fn wake(self) { wake_output() }
   fn play(self, sound: Sound, delay_ms: F64) { send(sound, delay_ms) }
+  fn cue(self, sound: Sound, place: Int, delay_ms: Int) { line_up(sound, place, delay_ms) }
+  fn call_off(self, from: Int) { end_run(from) }
 }
 
 data Output { context: AudioContext, input: GainNode }
@@ -41,13 +49,64 @@ fn send(sound: Sound, delay_ms: F64) {
   // A finger plays as it goes down and starts the sound as it lifts, so one note may wait for that.
   if is_silent and @early_note is some(stale) { stale.stop() }
   start = context.current_time + delay_ms / 1000.0
-  buffer = buffer_of(voice.samples(sound))
-  source = AudioBufferSourceNode(context, buffer: buffer, playback_rate: rate(sound))
+  source = source_of(context, input, sound, voice.samples(sound))
+  source.start(start)
+  if is_silent { @early_note = source }
+}
+
+data Cued { place: Int, start: F64, source: AudioBufferSourceNode }
+
+var cued: List<Cued> = []
+
+// When the take began on the audio's own clock, which keeps a run of cues exactly in time.
+var origin: F64? = none
+
+// These are in seconds. The first cue of a run is put off a little, so that it isn't late.
+const head_start = 0.02
+const most_early = 0.1
+const most_late = 0.5
+
+fn line_up(sound: Sound, place: Int, delay_ms: Int) {
+  claim before buffer_of(samples) { identical(samples, voice.samples(sound)) }
+
+  Output { context, input } = @output else return
+  source = source_of(context, input, sound, voice.samples(sound))
+  now = context.current_time
+  due = now + head_start + F64(delay_ms) / 1000.0
+  var start = @origin.map(it => it + F64(place) / 1000.0) else due
+
+  // The audio's clock stands still during an interruption, so notes would pile up.
+  if start > due + most_late {
+    end_run(0)
+    start = due
+  }
+
+  // If it's the page that has stood still, the sound waits for the pictures.
+  if start < max(now, due - most_early) { start = due }
+  source.start(start)
+  @origin = start - F64(place) / 1000.0
+  @cued.retain(it => it.start > now - most_early)
+  @cued.push(Cued { place, start, source })
+}
+
+fn end_run(from: Int) {
+  for it in @cued { if it.place >= from { it.source.stop() } }
+  @cued.clear()
+  @origin = none
+}
+
+// The sound's samples, at its pitch and on its side, ready to be started.
+fn source_of(
+  context: BaseAudioContext,
+  input: GainNode,
+  sound: Sound,
+  samples: [F32],
+) -> AudioBufferSourceNode {
+  source = AudioBufferSourceNode(context, buffer: buffer_of(samples), playback_rate: rate(sound))
   panner = StereoPannerNode(context, pan: pan(sound))
   source.connect(panner)
   panner.connect(input)
-  source.start(start)
-  if is_silent { @early_note = source }
+  source
 }
 
 action resume(context: AudioContext) {

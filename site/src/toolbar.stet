@@ -15,6 +15,7 @@ pub view Toolbar() {
       type="button"
       class="second"
       aria-pressed={session.duet.has_second}
+      disabled={session.is_listening}
       on.click={session.toggle_second()}
     >
       <Icon name={icons.users}/>
@@ -33,7 +34,7 @@ pub view Toolbar() {
 }
 
 view RoleButton(role: Role, label: Str) {
-  <button type="button" aria-pressed={session.role == role} on.click={session.take_role(role)}>
+  <button type="button" aria-pressed={session.role == role} disabled={session.is_listening} on.click={session.take_role(role)}>
     {label}
   </button>
 }

@@ -1,0 +1,91 @@
+// Plays the take back, by moving the session's place through it.
+import tab
+import ./session
+import ./speaker { Speaker }
+
+pub var is_playing = false
+
+pub live length = session.recorded.length()
+
+// Notes are cued this far ahead, so that a slow frame can't put them out of time.
+const ahead_ms = 300
+
+// The notes before this place have been cued.
+var cued_until = 0
+
+// When the place was last moved on.
+var moved_at = Clock.monotonic()
+
+action run() {
+  restart if running
+
+  @cued_until = session.place
+  @moved_at = Clock.monotonic()
+  while @is_playing {
+    cue()
+    _ = await Window.next_frame()
+    move_on()
+  }
+
+  Speaker.call_off(session.place)
+}
+
+fn cue() {
+  until = session.place + ahead_ms
+  if session.is_sound_on {
+    for note in session.recorded.notes_in(@cued_until, until) {
+      Speaker.cue(note.sound, note.place, note.place - session.place)
+    }
+  }
+
+  @cued_until = until
+}
+
+// However long the page has stood still, the place never passes a note that hasn't been cued.
+fn move_on() {
+  passed_ms = (Clock.monotonic() - @moved_at).ms()
+  @moved_at += passed_ms * 1ms
+  session.show(min(session.place + passed_ms, min(@cued_until, @length)))
+  if session.place == @length { @is_playing = false }
+}
+
+// Takes back the notes that are still to come, so that something can be changed.
+fn halt() {
+  if not run.running { return }
+  run.stop()
+  move_on()
+  Speaker.call_off(session.place)
+}
+
+fn go_on() {
+  if @is_playing and tab.visible { run() }
+}
+
+task follow_page {
+  restart on tab.visible, session.is_sound_on
+
+  halt()
+  go_on()
+}
+
+pub fn listen_back() {
+  session.start_listening()
+  play()
+}
+
+pub fn play() {
+  Speaker.wake()
+  if session.place == @length { session.show(0) }
+  @is_playing = true
+  go_on()
+}
+
+pub fn pause() {
+  halt()
+  @is_playing = false
+}
+
+pub fn go_back() {
+  pause()
+  session.stop_listening()
+}

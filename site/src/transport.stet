@@ -1,0 +1,71 @@
+// The controls for listening back, which take the place of the pads, and their keys.
+import icons { Icon }
+import ./pads
+import ./playback
+import ./session
+
+pub const dialog_button_id = "listen-back"
+
+pub view ListenButton(...button) {
+  <button
+    type="button"
+    class="listen-back"
+    disabled={session.recorded.is_empty() or session.is_listening}
+    on.click={
+      playback.listen_back()
+      pads.focus_main_pad()
+    }
+    ...
+  >
+    <span class="headphones"><Icon name={icons.headphones}/></span>
+    "Listen back"
+  </button>
+}
+
+pub view Transport() {
+  <div class="transport" role="group" aria-label="Playback">
+    // Space is heard by the page as it goes down, so it mustn't click this as it comes up.
+    <button
+      type="button"
+      id={pads.main_pad_id}
+      class="primary play"
+      aria-keyshortcuts="Space"
+      on.click={play_or_pause()}
+      on.keyup.space={event.prevent_default()}
+    >
+      <Icon name={if playback.is_playing { icons.pause } else { icons.play }}/>
+      if playback.is_playing { "Pause" } else { "Play" }
+    </button>
+    <p class="time">{@time}</p>
+    if session.recorded.is_cut { <p class="cut">"Only the first five minutes were kept."</p> }
+    <pads.Controls class="choices">
+      <button type="button" aria-keyshortcuts="Escape" on.click={go_back()}>"Back to the mortar"</button>
+    </pads.Controls>
+  </div>
+}
+
+live time = "{clock_time(session.place)} / {clock_time(playback.length)}"
+
+fn clock_time(ms: Int) -> Text { "{ms / 60_000}:{(ms / 1000 % 60).zero_pad(2)}" }
+
+expect [0, 999, 59_999, 60_000, 300_995].map(clock_time) == ["0:00", "0:00", "0:59", "1:00", "5:00"]
+
+fn play_or_pause() {
+  if playback.is_playing { playback.pause() } else { playback.play() }
+}
+
+fn go_back() {
+  playback.go_back()
+  if session.is_serving { Window.focus(dialog_button_id) } else { pads.focus_main_pad() }
+}
+
+pub fn key_down(event: KeyEvent) {
+  if event.ctrl or event.meta or event.alt { return }
+  match event.key {
+    " " => if not event.repeat { play_or_pause() }
+    "Escape" => go_back()
+    else => return
+  }
+
+  event.prevent_default()
+}
