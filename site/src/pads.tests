@@ -97,3 +97,41 @@ test "a finger keeps the hand in however far it slides, and whatever another fin
   wait(300ms)
   expect Speaker.heard == ["pa", "krak"]
 }
+
+test "8: the playback fits a phone, where the slider drags in silence and the pictures scroll" {
+  set_time_limit(120s)
+  tab = phone("I pound")
+  for _ in 0..4 {
+    tab.tap("Pound")
+    wait(700ms)
+  }
+
+  expect is_on_screen(tab, ".listen-back, .pad")
+  tab.tap("Listen back")
+  expect is_on_screen(tab, ".scene, .transport :is(button, input)")
+
+  // It's playing, but not while the finger is down.
+  tab.finger_down("Place in the take", 8.0, 18.0)
+  for x in [30.0, 60.0, 90.0, 220.0] {
+    tab.finger_move("Place in the take", x, 18.0 - x / 10.0)
+    wait(500ms)
+  }
+
+  tab.finger_up()
+  expect tab.texts(css(".time")) == ["0:03 / 0:03"] and scrolled(tab) == 0.0
+  expect Speaker.cued.all(it => it.place == 0)
+
+  played = Speaker.heard.size
+  for picture in [".scene", ".top-view"] {
+    expect slide_up(tab, picture)
+    tab.finger_up()
+  }
+
+  expect Speaker.heard.size == played
+}
+
+fn is_on_screen(tab: BrowserTab, selector: Str) -> Bool {
+  scrolled(tab) == 0.0 and tab.bounding_boxes(css(selector)).all(box => {
+    box.x >= 0.0 and box.x + box.width <= 390.0 and box.y >= 0.0 and box.y + box.height <= 740.0
+  })
+}

@@ -4,6 +4,7 @@ import ./session
 import ./speaker { Speaker }
 
 pub var is_playing = false
+var is_slider_held = false
 
 pub live length = session.recorded.length()
 
@@ -58,7 +59,7 @@ fn halt() {
 }
 
 fn go_on() {
-  if @is_playing and tab.visible { run() }
+  if @is_playing and not @is_slider_held and tab.visible { run() }
 }
 
 task follow_page {
@@ -77,12 +78,32 @@ pub fn play() {
   Speaker.wake()
   if session.place == @length { session.show(0) }
   @is_playing = true
+  @is_slider_held = false
   go_on()
 }
 
 pub fn pause() {
   halt()
   @is_playing = false
+}
+
+pub fn seek(place: Int) {
+  halt()
+  session.show(place.clamp(0, @length))
+  go_on()
+}
+
+pub fn skip(ms: Int) {
+  halt()
+  seek(session.place + ms)
+}
+
+// The playback waits for a drag to end, or it would sound the notes that the drag passes.
+pub fn hold_slider(is_held: Bool) {
+  if is_held == @is_slider_held { return }
+  halt()
+  @is_slider_held = is_held
+  go_on()
 }
 
 pub fn go_back() {

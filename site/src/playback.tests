@@ -35,6 +35,13 @@ fn plays(notes: [(Text, Int)], time: Duration, steps: fn()) -> Bool {
 
 fn hear_again(tab: BrowserTab) { tab.press_in("Listen back", "enter") }
 
+const slider = "Place in the take"
+
+fn pause_at(tab: BrowserTab, place: Int) {
+  if tab.is_visible("Pause") { tab.press_in("Pause", "enter") }
+  tab.type(slider, "{place}")
+}
+
 fn time(tab: BrowserTab) -> Text { tab.texts(css(".time"))[0] }
 
 fn report(tab: BrowserTab) -> List<Text> { tab.texts(css(".readiness span, .last-blow p")) }
@@ -162,6 +169,99 @@ test "only the playback and the Sound switch can be used meanwhile, and the aim 
   tab.click("Back to the mortar")
   expect tab.screen() == before and tab.is_focused("Pound")
   expect ["cx", "cy"].map(it => tab.attribute(css(".target"), it)) == [some("0"), some("-30")]
+}
+
+test "2: the slider is silent, the pictures follow it, and going back finds the batch as it was" {
+  set_time_limit(120s)
+  tab = four_blows()
+  hear_again(tab)
+  tab.press("space")
+  expect plays([], 100ms, () => for place in [3000, 0, 1000] { pause_at(tab, place) })
+  expect report(tab) == ["2%", "tok! The last blow hit 2 of 24 portions."]
+  expect plays(seven_notes[2..].map(it => (it.0, it.1 - 1000)), 3s, () => tab.click("Play"))
+  pause_at(tab, 1000)
+  tab.press("escape")
+  expect report(tab) == ["4%", "krak! The last blow hit 7 of 24 portions."]
+  expect plays(seven_notes, 3s, () => hear_again(tab))
+}
+
+test "a note at exactly the slider's place is still to come" {
+  tab = four_blows()
+  hear_again(tab)
+  pause_at(tab, 700)
+  expect report(tab)[1] == "krak! The last blow hit 6 of 24 portions."
+  expect plays([("tok", 0)], 100ms, () => tab.press("space"))
+}
+
+test "the keys move the slider by a second, or to its ends" {
+  tab = four_blows()
+  hear_again(tab)
+  pause_at(tab, 1999)
+  expect time(tab) == "0:01 / 0:03" and tab.attribute(slider, "aria-valuetext") == time(tab)
+  tab.focus(each(slider, "Play", "Back to the mortar"))
+  for (key, place) in [
+    ("right", "2999"), ("right", "3625"), ("left", "2625"), ("home", "0"), ("left", "0"),
+    ("end", "3625"),
+  ] {
+    tab.press(key)
+    expect tab.value(slider) == place
+  }
+}
+
+test "the notes that the slider passes while it plays stay silent" {
+  tab = four_blows()
+  expect plays([("krak", 0), ("pa", 750), ("krak", 1100)], 625ms, () => {
+    hear_again(tab)
+    listen_for(500ms)
+    tab.press("right")
+  })
+
+  tab.press("end")
+  wait(50ms)
+  expect tab.is_visible("Play") and Speaker.cued.size == 3
+}
+
+// All that's drawn of the people, the dough, the lane and the last blow.
+fn pictures(tab: BrowserTab) -> List<Text?> {
+  shapes = [(".palm", "transform"), (".pestle:has(.pole)", "transform"), (".target", "cx")]
+  counts = [".lane .blow", ".stay", ".tap", ".planned", ".dot.under"].map(it => tab.count(css(it)))
+  words = tab.texts(css(".name-tag, .echo, .tempo, .readiness, .last-blow"))
+  shapes.map(it => tab.attribute(css(it.0), it.1))
+    + [words.join("|"), counts.map(it => "{it}").join(" ")]
+}
+
+test "the pictures show each moment as it was, through changes of aim and role" {
+  set_time_limit(120s)
+  tab = open_tab("/")
+  tab.set_frame_rate(20)
+  var seen = List<List<Text?>>()
+  for step in "l space right space space k space turn space j l space listen k j l".words() {
+    match step {
+      "turn" => tab.press_in("I turn", "enter")
+      "listen" => tab.press_in("Just listen", "enter")
+      else => tab.press_in(css(".pad.main"), step)
+    }
+
+    wait(100ms)
+    seen.push(pictures(tab))
+    wait(500ms)
+  }
+
+  hear_again(tab)
+  for i, then in reverse seen {
+    pause_at(tab, 600 * i + 101)
+    expect pictures(tab) == then
+  }
+}
+
+test "7: only the first five minutes are kept" {
+  set_time_limit(180s)
+  tab = open_tab("/")
+  tab.set_frame_rate(4)
+  tab.press_in("Just listen", "enter")
+  wait(6m)
+  hear_again(tab)
+  expect time(tab) == "0:00 / 5:00" and tab.is_visible("Only the first five minutes were kept.")
 }
 
 // The partners make a batch, which is served by keyboard.

@@ -17,6 +17,7 @@
 button { min-height: 2.75rem }
 .listen-back { min-height: 0 }
 .play { grid-area: play; width: 6rem; font-weight: 700 }
+input { grid-area: place; width: 100%; min-width: 0; height: 2.25rem; margin: 0; touch-action: none }
 .time { grid-area: time; margin: 0; font-variant-numeric: tabular-nums }
 .cut { grid-area: cut; margin: 0; color: var(--faded); font-size: 0.8rem; text-align: center }
 .choices { grid-area: choices; display: flex; gap: 0.4rem }

@@ -6,6 +6,9 @@ import ./session
 
 pub const dialog_button_id = "listen-back"
 
+// An arrow key moves the slider this far.
+const skip_ms = 1000
+
 pub view ListenButton(...button) {
   <button
     type="button"
@@ -36,6 +39,20 @@ pub view Transport() {
       <Icon name={if playback.is_playing { icons.pause } else { icons.play }}/>
       if playback.is_playing { "Pause" } else { "Play" }
     </button>
+    <input
+      type="range"
+      aria-label="Place in the take"
+      aria-valuetext={@time}
+      min="0"
+      max={playback.length}
+      value={session.place}
+      on.input={playback.seek(value)}
+      on.pointerdown={playback.hold_slider(event.button == 0)}
+      on.pointerup={playback.hold_slider(false)}
+      on.pointercancel={playback.hold_slider(false)}
+      on.keydown.up.prevent={playback.skip(skip_ms)}
+      on.keydown.down.prevent={playback.skip(-skip_ms)}
+    />
     <p class="time">{@time}</p>
     if session.recorded.is_cut { <p class="cut">"Only the first five minutes were kept."</p> }
     <pads.Controls class="choices">
@@ -64,6 +81,10 @@ pub fn key_down(event: KeyEvent) {
   match event.key {
     " " => if not event.repeat { play_or_pause() }
     "Escape" => go_back()
+    "ArrowLeft" => playback.skip(-skip_ms)
+    "ArrowRight" => playback.skip(skip_ms)
+    "Home" => playback.seek(0)
+    "End" => playback.seek(playback.length)
     else => return
   }
 
