@@ -127,6 +127,9 @@ pub fn Duet.take_role(edit self, role: Role) {
   if role != @role { @begin_again(role) }
 }
 
+// Everyone stops, as for a change of role, but keeps their place.
+pub fn Duet.carry_on(edit self) { @begin_again(@role) }
+
 // The same people begin again, with fresh chunks.
 pub fn Duet.start_batch(edit self) {
   @begin_again(@role)

@@ -42,6 +42,11 @@ fn pause_at(tab: BrowserTab, place: Int) {
   tab.type(slider, "{place}")
 }
 
+fn carry_on_from(tab: BrowserTab, place: Int) {
+  pause_at(tab, place)
+  tab.press_in("Carry on from here", "enter")
+}
+
 fn time(tab: BrowserTab) -> Text { tab.texts(css(".time"))[0] }
 
 fn report(tab: BrowserTab) -> List<Text> { tab.texts(css(".readiness span, .last-blow p")) }
@@ -254,6 +259,56 @@ test "the pictures show each moment as it was, through changes of aim and role" 
   }
 }
 
+test "3: carrying on drops the rest of the take, forgets the beat and runs the clock on" {
+  set_time_limit(120s)
+  tab = four_blows()
+  hear_again(tab)
+  expect tab.is_disabled("Carry on from here")
+  wait(2s)
+  carry_on_from(tab, 1000)
+  wait(500ms)
+  tab.press("space")
+  wait(2s)
+  expect report(tab)[1] == "tok! The last blow hit 0 of 24 portions."
+  expect Speaker.heard[7..] == ["tok"]
+  expect plays([("krak", 0), ("tok", 700), ("tok", 1500)], 2s, () => hear_again(tab))
+  carry_on_from(tab, 0)
+  expect report(tab) == ["0%", "Each blow sounds whatever is inside the ring."]
+  expect tab.is_disabled("Listen back")
+}
+
+test "4: carrying on brings back the role, gets the hand out and calls off the swing" {
+  set_time_limit(120s)
+  tab = open_tab("/")
+  tab.click("I turn")
+  tab.key_down("space")
+  wait(1500ms)
+  tab.key_up("space")
+  wait(5s)
+  tab.press_in("I pound", "enter")
+  expect plays([("pa", 0), ("krak", 1670), ("krak", 2450)], 3s, () => hear_again(tab))
+  pause_at(tab, 1000)
+  expect tab.texts(css(".name-tag")) == ["Ama", "You"] and place_of(tab, ".palm").0 <= 500.0
+  expect place_of(tab, ".pestle") == (424.0, 260.0)
+  tab.click("Carry on from here")
+  expect tab.attribute("I turn", "aria-pressed") == "true" and report(tab)[0] == "0%"
+
+  // That's 60 ms, and a frame to show it.
+  wait(77ms)
+  expect place_of(tab, ".palm") == (572.0, 338.0)
+  wait(5s)
+  expect Speaker.heard.size == 3
+  tab.press("space")
+  expect Speaker.heard[3..] == ["pa"]
+}
+
+fn place_of(tab: BrowserTab, selector: Str) -> (F64, F64) {
+  transform = tab.attribute(css(selector), "transform") else panic("{selector} has no transform")
+  numbers =
+    transform.cut(')').0.replace("translate(", "").words().list().filter_map(it => it.to_float())
+  (numbers[0], numbers[1])
+}
+
 test "7: only the first five minutes are kept" {
   set_time_limit(180s)
   tab = open_tab("/")
@@ -262,6 +317,9 @@ test "7: only the first five minutes are kept" {
   wait(6m)
   hear_again(tab)
   expect time(tab) == "0:00 / 5:00" and tab.is_visible("Only the first five minutes were kept.")
+  carry_on_from(tab, 10_000)
+  hear_again(tab)
+  expect time(tab) == "0:00 / 0:10" and not tab.is_visible("Only the first five minutes were kept.")
 }
 
 // The partners make a batch, which is served by keyboard.
@@ -291,4 +349,27 @@ test "the dialog's own sounds aren't in the take, and stop for it" {
   expect tab.is_focused(css("dialog .listen-back"))
   tab.press("escape")
   expect tab.is_focused("Serve it")
+}
+
+test "6: the dialog is gone back to, but not carried on into" {
+  set_time_limit(120s)
+  tab = served()
+  dialog = tab.texts(css(".tally, .keepsakes"))
+  hear_again(tab)
+  pause_at(tab, 10_000)
+  expect tab.texts(css(".readiness > :is(h2, span)")) == ["Sticky paste", "52%"]
+  tab.press("escape")
+  expect tab.texts(css(".tally, .keepsakes")) == dialog
+  hear_again(tab)
+  carry_on_from(tab, 10_000)
+  expect tab.count(css("dialog")) == 0 and not tab.is_visible("Serve it")
+  expect tab.texts(css(".name-tag")) == ["Esi", "Ama", "Kofi"] and report(tab)[0] == "52%"
+
+  wait(25s)
+  tab.press_in("Serve it", "enter")
+  (tally, before) = (tab.texts(css(".tally"))[0], Speaker.cued.size)
+  hear_again(tab)
+  wait(37s)
+  counts = tally.words().list().filter_map(word => word.to_int())
+  expect counts.size == 4 and counts.sum() == Speaker.cued.size - before
 }

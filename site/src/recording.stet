@@ -65,3 +65,14 @@ pub fn Take.work_at(self, place: Int) -> Work {
   mark = @marks.last_where(it => it.place < place) else return @start
   mark.work.after_silence(place - mark.place)
 }
+
+// Drops the take from that place on, and returns the work to carry on with.
+pub fn Take.carry_on(edit self, place: Int) -> Work {
+  var work = @work_at(place)
+  work.carry_on()
+  @notes.retain(note => note.place < place)
+  @marks.retain(mark => mark.place < place)
+  @is_cut = false
+  if @is_empty() { @start = work } else { @marks.push(Mark { place, work }) }
+  work
+}

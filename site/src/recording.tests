@@ -2,6 +2,8 @@ import ./duet { Role }
 import ./mortar { Move }
 import ./point { Point }
 import ./voice
+import ./dough
+import ./batch
 
 type Step =
   | wait(ticks: u8)
@@ -13,6 +15,7 @@ type Step =
   | aim(x: i8)
   | take_role(Role)
   | set_second(Bool)
+  | go_back(ticks: u8)
 
 // Plays as the page does. Beside the take is a slow model of it, which keeps every moment whole.
 data Player {
@@ -42,11 +45,27 @@ fn Player.wait(edit self, ms: Int) {
   }
 }
 
+fn Player.go_back(edit self, tick: Int) {
+  place = min(5 * tick, @recorded.length())
+  @work = @recorded.carry_on(place)
+  @moments.truncate(place / 5)
+  @notes.retain(note => note.place < place)
+
+  // The dough and the tally are those of the last tick before that place.
+  if @moments.last() is some(then) {
+    expect @work.duet.mortar.dough == then.duet.mortar.dough and @work.batch == then.batch
+    expect @work.duet.role == then.duet.role and @work.duet.has_second == then.duet.has_second
+  } else {
+    expect @work.duet.mortar.dough == dough.Dough() and @work.batch == batch.Batch {}
+  }
+}
+
 fn Player.play(edit self, step: Step) {
   var played = List<Note>()
   match step {
     :wait(ticks) => return @wait(5 * Int(ticks))
     :rest => return @wait(3500)
+    :go_back(ticks) => return @go_back(max(@moments.size - Int(ticks), 0))
     :pound => @work.duet.pound(@work.aim)
     :ask_for(move) => @work.duet.ask_for(move)
     :linger(is_lingering) => @work.duet.set_lingering(is_lingering)
@@ -117,6 +136,8 @@ test "the take has the notes and the moments of a model that keeps everything" (
   set_time_limit(120s)
   player = playing(steps)
   expect player.recorded.notes == player.notes
+  tally = player.work.batch
+  expect tally.blows + tally.turns + tally.splashes + tally.taps == player.notes.size
   for tick in 0..player.moments.size by 7 {
     // The model has what was done at that very place, and the take has it from the next ms.
     expect player.recorded.work_at(5 * tick + 1) == player.moments[tick]

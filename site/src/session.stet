@@ -183,6 +183,15 @@ pub fn show(chosen: Int) { @place = chosen }
 
 pub fn stop_listening() { @is_listening = false }
 
+// `time` is when the player asked to, on the frame clock.
+pub fn carry_on(time: F64) {
+  @work = @recorded.carry_on(@place)
+  @clock = time
+  @paused_at = none
+  @is_listening = false
+  @is_serving = false
+}
+
 // Someone who asks to hear a blow again wants the sound on.
 pub fn replay(blow: Blow) {
   @is_sound_on = true

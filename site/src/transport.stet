@@ -57,6 +57,7 @@ pub view Transport() {
     if session.recorded.is_cut { <p class="cut">"Only the first five minutes were kept."</p> }
     <pads.Controls class="choices">
       <button type="button" aria-keyshortcuts="Escape" on.click={go_back()}>"Back to the mortar"</button>
+      <button type="button" disabled={playback.is_playing} on.click={carry_on(event.time_stamp)}>"Carry on from here"</button>
     </pads.Controls>
   </div>
 }
@@ -74,6 +75,11 @@ fn play_or_pause() {
 fn go_back() {
   playback.go_back()
   if session.is_serving { Window.focus(dialog_button_id) } else { pads.focus_main_pad() }
+}
+
+fn carry_on(pressed_at: F64) {
+  session.carry_on(pressed_at)
+  pads.focus_main_pad()
 }
 
 pub fn key_down(event: KeyEvent) {

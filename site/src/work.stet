@@ -53,6 +53,13 @@ pub fn Work.take_role(edit self, role: Role) {
   @score = Score { last_blow: @score.last_blow }
 }
 
+pub fn Work.carry_on(edit self) {
+  @duet.carry_on()
+
+  // A blow that was being held has been called off, so the advice has nothing to say of it.
+  @score.last_hold = none
+}
+
 pub fn Work.start_batch(edit self) {
   @duet.start_batch()
   self = Work { duet: @duet }
