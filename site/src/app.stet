@@ -1,4 +1,5 @@
 // A page on which two or three people make fufu, and music.
+import widgets/toasts
 import ./bowl
 import ./coach
 import ./lane
@@ -41,5 +42,6 @@ view Page() {
     if session.is_listening { <transport.Transport/> } else { <pads.Pads/> }
     <bowl.Bowl/>
     if session.is_serving and not session.is_listening { <serving.Serving/> }
+    <toasts.ToastList/>
   </main>
 }

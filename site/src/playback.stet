@@ -1,5 +1,7 @@
 // Plays the take back, by moving the session's place through it.
 import tab
+import widgets/toasts
+import ./mixdown
 import ./session
 import ./speaker { Speaker }
 
@@ -109,4 +111,16 @@ pub fn hold_slider(is_held: Bool) {
 pub fn go_back() {
   pause()
   session.stop_listening()
+}
+
+// It goes on whatever the player does next, and so has its own copy of the notes.
+pub action save() {
+  skip if running
+
+  notes = copy session.recorded.notes
+  made = await mixdown.file_of(notes, @length) catch _ { none }
+  match made {
+    some(file) => Files.download(file)
+    none => toasts.show("The sound couldn't be saved. Please try again.", kind: :error, duration: 0s)
+  }
 }

@@ -96,7 +96,7 @@ fn end_run(from: Int) {
 }
 
 // The sound's samples, at its pitch and on its side, ready to be started.
-fn source_of(
+pub fn source_of(
   context: BaseAudioContext,
   input: GainNode,
   sound: Sound,
@@ -116,20 +116,24 @@ action resume(context: AudioContext) {
   await context.resume() catch _ {}
 }
 
-// Sounds reach the loudspeaker through a limiter, since several can fall together.
 fn open_output() -> Output {
   context = AudioContext(latency_hint: :interactive)
+  Output { context, input: open_courtyard(context) }
+}
+
+// Returns where sounds go in. They come out through a limiter, since several can fall together.
+pub fn open_courtyard(context: BaseAudioContext) -> GainNode {
   input = GainNode(context, gain: 0.8)
   limiter = DynamicsCompressorNode(context, threshold: -6, knee: 4, ratio: 12, attack: 0.002)
   input.connect(limiter)
   add_echo(context, input, limiter, 0.047, -0.7)
   add_echo(context, input, limiter, 0.083, 0.7)
   limiter.connect(context.destination)
-  Output { context, input }
+  input
 }
 
 // A faint, dull echo, as from a wall of the courtyard.
-fn add_echo(context: AudioContext, from: AudioNode, to: AudioNode, seconds: F64, side: F64) {
+fn add_echo(context: BaseAudioContext, from: AudioNode, to: AudioNode, seconds: F64, side: F64) {
   delay = DelayNode(context, delay_time: seconds)
   wall = BiquadFilterNode(context, type: :bandpass, frequency: 900, q: 0.5)
   level = GainNode(context, gain: 0.12)

@@ -22,6 +22,7 @@ input { grid-area: place; width: 100%; min-width: 0; height: 2.25rem; margin: 0;
 .cut { grid-area: cut; margin: 0; color: var(--faded); font-size: 0.8rem; text-align: center }
 .choices { grid-area: choices; display: flex; gap: 0.4rem }
 .choices button { background: #452a1b; color: var(--cream) }
+.save { min-width: 6.5rem }
 
 @media (max-width: 76rem) {
   .transport { grid-template: "play place time" 1fr "cut cut cut" auto "choices choices choices" 1fr / auto minmax(0, 1fr) auto; row-gap: 0.2rem }

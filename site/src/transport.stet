@@ -58,6 +58,9 @@ pub view Transport() {
     <pads.Controls class="choices">
       <button type="button" aria-keyshortcuts="Escape" on.click={go_back()}>"Back to the mortar"</button>
       <button type="button" disabled={playback.is_playing} on.click={carry_on(event.time_stamp)}>"Carry on from here"</button>
+      <button type="button" class="save" aria-disabled={playback.save.running} on.click={playback.save()}>
+        if playback.save.running { "Saving…" } else { "Save sound" }
+      </button>
     </pads.Controls>
   </div>
 }
