@@ -14,8 +14,7 @@
   background: var(--panel);
 }
 
-button { min-height: 2.75rem }
-.listen-back { min-height: 0 }
+.transport button { min-height: 2.75rem }
 .play { grid-area: play; width: 6rem; font-weight: 700 }
 input { grid-area: place; width: 100%; min-width: 0; height: 2.25rem; margin: 0; touch-action: none }
 .time { grid-area: time; margin: 0; font-variant-numeric: tabular-nums }
