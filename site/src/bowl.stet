@@ -22,7 +22,14 @@ pub view Bowl() {
       if @can_aim {
         <small>"Aim by pressing the dough, or with the arrow keys."</small>
       }
-      <button type="button" class="ghost" disabled={session.is_listening} on.click={session.start_batch()}>"Start over"</button>
+      <button
+        type="button"
+        class="ghost"
+        disabled={session.is_listening}
+        on.click={session.start_batch()}
+      >
+        "Start over"
+      </button>
     </pads.Controls>
   </section>
 }

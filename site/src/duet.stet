@@ -128,7 +128,17 @@ pub fn Duet.take_role(edit self, role: Role) {
 }
 
 // Everyone stops, as for a change of role, but keeps their place.
-pub fn Duet.carry_on(edit self) { @begin_again(@role) }
+pub fn Duet.carry_on(edit self) {
+  claim @role == old @role and @has_second == old @has_second and @now == old @now
+  claim identical(@mortar.dough, old @mortar.dough)
+
+  // The beat is forgotten, no swing is under way, and a hand is out within 60 ms.
+  claim @rhythm.last_beat is none and @waiting.is_empty() and not @is_lingering
+  claim @mortar.first.swing is none and @mortar.second.swing is none
+  claim (@mortar.hand?.until else @now) <= @now + 60
+
+  @begin_again(@role)
+}
 
 // The same people begin again, with fresh chunks.
 pub fn Duet.start_batch(edit self) {
@@ -239,6 +249,10 @@ pub fn Duet.tap(self) -> Note {
 pub fn Duet.tick(edit self) -> List<Note> {
   claim terminates
   claim @now == old @now + 5 and @role == old @role and @is_lingering == old @is_lingering
+
+  // Nothing happens to the dough without a note, and nobody comes or goes.
+  claim if result.is_empty() { identical(@mortar.dough, old @mortar.dough) }
+  claim @has_second == old @has_second
 
   // No blow is heard while a hand is in the mortar, and a hand that lingers stays in.
   claim if @mortar.hand is not none {

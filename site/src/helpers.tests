@@ -17,6 +17,7 @@ pub data FakeSpeaker {
 
 pub FakeSpeaker is Speaker {
   fn wake(self) {}
+
   fn play(edit self, sound: Sound, delay_ms: F64) {
     @sounds.push(sound)
     @heard.push(voice.syllable(sound))

@@ -121,6 +121,7 @@ pub action save() {
   made = await mixdown.file_of(notes, @length) catch _ { none }
   match made {
     some(file) => Files.download(file)
-    none => toasts.show("The sound couldn't be saved. Please try again.", kind: :error, duration: 15s)
+    none =>
+      toasts.show("The sound couldn't be saved. Please try again.", kind: :error, duration: 15s)
   }
 }

@@ -339,6 +339,7 @@ test "the dialog's own sounds aren't in the take, and stop for it" {
   tab.press_in("Hear it come together", "enter")
   wait(1s)
   tab.click("Listen back")
+  expect time(tab) == "0:00 / 0:32"
   expect tab.count(css("dialog")) == 0 and tab.is_focused("Pause")
   wait(34s)
   expect Speaker.cued.map(it => it.sound) == played and Speaker.sounds.size == played.size + 2

@@ -44,7 +44,10 @@ task keep_time {
   run while tab.visible and not @is_serving and not @is_listening
 
   // No time passes for the work, or in the take, while it's paused.
-  if @paused_at is some(time) { @clock += (Clock.monotonic() - time).float_seconds() * 1000.0 }
+  if @paused_at is some(time) {
+    @clock += (Clock.monotonic() - time).float_seconds() * 1000.0
+  }
+
   on_exit(() => @paused_at = Clock.monotonic())
   loop { catch_up(await Window.next_frame()) }
 }
@@ -91,6 +94,14 @@ data Grip { pad: Pad, holder: Holder }
 
 // `time` is when the player pressed it, on the frame clock.
 pub fn press(pad: Pad, holder: Holder, time: F64) {
+  // While the player listens back, a pad plays nothing and leaves the work alone.
+  claim if old @is_listening {
+    Speaker.play never called
+      and tick never called
+      and change never called
+      and Work.tap never called
+  }
+
   if @is_listening { return }
   Speaker.wake()
   catch_up(time)

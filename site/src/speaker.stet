@@ -90,7 +90,10 @@ fn line_up(sound: Sound, place: Int, delay_ms: Int) {
 }
 
 fn end_run(from: Int) {
-  for it in @cued { if it.place >= from { it.source.stop() } }
+  for it in @cued {
+    if it.place >= from { it.source.stop() }
+  }
+
   @cued.clear()
   @origin = none
 }

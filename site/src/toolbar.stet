@@ -34,7 +34,12 @@ pub view Toolbar() {
 }
 
 view RoleButton(role: Role, label: Str) {
-  <button type="button" aria-pressed={session.role == role} disabled={session.is_listening} on.click={session.take_role(role)}>
+  <button
+    type="button"
+    aria-pressed={session.role == role}
+    disabled={session.is_listening}
+    on.click={session.take_role(role)}
+  >
     {label}
   </button>
 }

@@ -56,9 +56,18 @@ pub view Transport() {
     <p class="time">{@time}</p>
     if session.recorded.is_cut { <p class="cut">"Only the first five minutes were kept."</p> }
     <pads.Controls class="choices">
-      <button type="button" aria-keyshortcuts="Escape" on.click={go_back()}>"Back to the mortar"</button>
-      <button type="button" disabled={playback.is_playing} on.click={carry_on(event.time_stamp)}>"Carry on from here"</button>
-      <button type="button" class="save" aria-disabled={playback.save.running} on.click={playback.save()}>
+      <button type="button" aria-keyshortcuts="Escape" on.click={go_back()}>
+        "Back to the mortar"
+      </button>
+      <button type="button" disabled={playback.is_playing} on.click={carry_on(event.time_stamp)}>
+        "Carry on from here"
+      </button>
+      <button
+        type="button"
+        class="save"
+        aria-disabled={playback.save.running}
+        on.click={playback.save()}
+      >
         if playback.save.running { "Saving…" } else { "Save sound" }
       </button>
     </pads.Controls>

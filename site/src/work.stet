@@ -13,8 +13,19 @@ pub data Work {
   aim: Point = point.middle,
 }
 
+// Whether the two have the same portions, tally, kept blows, people and aim.
+pub spec fn Work.is_like(self, other: Work) -> Bool {
+  identical(@duet.mortar.dough, other.duet.mortar.dough)
+    and identical(@batch, other.batch)
+    and @duet.role == other.duet.role
+    and @duet.has_second == other.duet.has_second
+    and @aim == other.aim
+}
+
 // Moves on by one tick, and returns the notes that were played in it.
 pub fn Work.tick(edit self) -> List<Note> {
+  claim if result.is_empty() { @is_like(old self) }
+
   notes = @duet.tick()
   for note in notes { @add(note) }
   @score.watch(@duet.mortar, @duet.now)
@@ -24,8 +35,12 @@ pub fn Work.tick(edit self) -> List<Note> {
 
 // The work that much later, or just before its next note if that would come first.
 pub fn Work.after_silence(self, ms: Int) -> Work {
+  claim result.is_like(self)
+
   var work = copy self
   for _ in 0..ms / tick_ms {
+    invariant work.is_like(self)
+
     var next = copy work
     if not next.tick().is_empty() { break }
     work = next
