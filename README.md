@@ -150,7 +150,8 @@ stands in for a turn, are only tested.
 **Pounding and turning never change the number of portions.** It's proved that there are always 24,
 that a turn only moves them, that a splash only wets them, and that a blow never adds lumps, takes
 away stretch or changes an ingredient, and does some work on each unfinished portion that it hits
-(dough.stet, mortar.stet). Nothing but a new batch adds lumps or takes away stretch (duet.stet).
+(dough.stet, mortar.stet). Nothing that's played adds lumps or takes away stretch, so only a new
+batch or going back to an earlier moment does (duet.stet).
 Where a turn puts them, and that the dough does get finished, are only tested.
 
 **Each strike's sound comes from the portions it hits.** It's proved that each blow that's played
@@ -172,6 +173,25 @@ a fake speaker is given. Three scripts, which need Python 3 and Chromium, listen
 - test/backlog.py checks that notes don't pile up while the browser keeps the page silent. Before the
   sound has started only the latest note waits, and during an interruption they're dropped.
 
+**The playback and the saved sound have just the take's notes.** It's proved that the take adds each
+note that it's given, with its sound, until one comes after five minutes, and leaves the earlier
+ones alone. Its notes are in order from 0, at most three seconds apart, and the stretches that the
+playback asks for have each of them once (recording.stet). That the page gives it every note, at the
+right time, and what's then heard or saved, are only tested. test/playback.py checks that the built
+page plays back the same sounds in the same rhythm, and that the file matches what was heard sample
+by sample, to within half a percent. It also saves the longest take, which mustn't clip, and makes a
+save fail.
+
+**After you carry on, every portion is exactly as it was at that moment.** It's proved that the
+portions, tally, kept blows, role and second pestle are those that were last recorded before that
+place, that just the notes before it are left, and that a tick with no note changes none of those
+(recording.stet, work.stet). It's also proved that the beat is forgotten, swings are called off and a
+hand is due out within 60 ms (duet.stet). That the page records after each note and control is only
+tested, as is where the pictures show the hand and pestles.
+
+**Listening back and saving never change the batch.** That's only tested, apart from a proof that a
+pad plays nothing meanwhile (session.stet).
+
 **Where the proofs stop.** They're about calls that return, and apart from the forecast it's only
 tested that nothing panics. Their times are on the duet's own clock, which moves in ticks of 5 ms.
 That it keeps up with the real one is only tested, as are the controls (including whether you're
@@ -192,8 +212,11 @@ It's all in site/src, apart from the scripts in test.
 | The people | mortar (the hand and pestles), rhythm (the forecast), ear (fills and beats), partner (her plans), duet (all of them together) |
 | The proofs over a run of moves | promises/duet, promises/ear, which the page never calls |
 | The sound | note, voice (what each sound is made of), synth (samples), speaker (Web Audio) |
+| The take | work (one moment), recording (all of them), playback, mixdown and wav (the file) |
 | The state | session, which has the clock, with score, batch, cast and coach |
-| The views | app, toolbar, pads, lane, bowl, waveform, serving, and the scene with its courtyard, people, pose and dough_picture |
+| The views | app, toolbar, pads, transport, lane, bowl, waveform, serving, and the scene with its courtyard, people, pose and dough_picture |
 
-It uses Stet's look, icons and dialog. It leaves out widgets/shortcuts, which runs commands as keys
-go down, because a pad also has to know when its key comes up, and shows its own key.
+It uses Stet's look, icons, dialog and toasts. It leaves out widgets/shortcuts, which runs commands
+as keys go down, because a pad also has to know when its key comes up, and shows its own key. It
+leaves out widgets/range_slider, which is for two thumbs, and extra/undo, which goes back by steps
+and not to any moment between them.
