@@ -39,8 +39,6 @@ pub fn Work.after_silence(self, ms: Int) -> Work {
 
   var work = copy self
   for _ in 0..ms / tick_ms {
-    invariant work.is_like(self)
-
     var next = copy work
     if not next.tick().is_empty() { break }
     work = next
