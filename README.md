@@ -18,6 +18,7 @@ It's written in Stet, whose pages are experimental. It has only been tried in Ch
 | J | Ask Ama for a quick turn | Make a quick turn |
 | K | Ask Ama for a splash | Splash |
 | L | Tap the rim | Tap the rim |
+| T | Ask Ama to taste the dough | Taste it |
 | Arrow keys | Aim. Pressing the mortar's top view aims and pounds | |
 
 - Your hand stays in for as long as Space, the mouse or any finger is holding the pad or the picture.
@@ -30,12 +31,13 @@ It's written in Stet, whose pages are experimental. It has only been tried in Ch
 - When she turns, she makes a full turn in a long gap and a quick one in a shorter gap, and otherwise
   taps the rim. She allows less time after you've come in early. She adds fills and water herself.
 - When she pounds, she keeps the beat three more times after you stop, and then rests.
-- **A fill or a beat?** For 2.5 s after a full turn, your quick turn or splash is a fill, unless it's
-  within a sixth of a gap of the beat that Ama expects. Then it's that beat, unless a full turn
+- **A fill or a beat?** For 2.5 s after a full turn, your quick turn, splash or pinch is a fill, unless
+  it's within a sixth of a gap of the beat that Ama expects. Then it's that beat, unless a full turn
   follows within half a gap and takes its place. After 2.5 s with no full turn, every move is a beat.
 - Your beat is when you press, even if your hand or your blow has to wait.
 - Moves that wait are played in order, though Ama makes a quick turn first if a splash won't fit.
   Pressing one again while it waits adds nothing, unless you've pressed a full turn in between.
+  A pinch differs in both, as Tasting says.
 - A late fill can run into your next turn, which is then hurried so that the next blow is on time.
 - A blow that's held into your next turn lands as soon as your hand is out, unless Kofi has to give
   way. It takes the place of that pestle's next blow, if that's due within a quarter of a second.
@@ -54,6 +56,30 @@ It's written in Stet, whose pages are experimental. It has only been tried in Ch
 - A hand may take 60 ms to get out after a change of role.
 - A batch takes about a minute, so **Start over** doesn't ask, and a reload keeps nothing.
 - A hidden tab pauses, and goes on when it's shown again.
+
+## Tasting
+
+**Taste** has the turner take a **pinch** of dough and eat it. That's a move of the hand, as long as a
+full turn, with a soft "nip". It leaves the dough just as it was, and the tally leaves it out.
+
+| The average water of all the portions, rounded down | The answer |
+|-|-|
+| Under 20% | Too dry. It needs a splash. |
+| 20% to 65% | Just enough water. |
+| Over 65% | Too wet. No more water for now. |
+
+- The answer is given as the hand goes in. It takes the place of any other advice for three seconds
+  of play, or until there's a newer one.
+- In **I turn**, your pinch is a fill or a beat, and waits its turn, as a splash does.
+- Otherwise Ama takes it in place of her next move, after any that you've already asked for. Until
+  then the advice is "Ama will taste it.", which gives way only to an answer.
+- **She still reaches in only when the gap is long enough.** While there's no room for a full turn,
+  the taste waits, and she makes the moves that she would without it, even those you ask for later.
+- **While she's listening for a beat,** you get the answer at once, as you do if she loses your beat
+  while a taste is waiting. Her hand stays out, so there's no nip, and nothing is added to the take.
+- Only one taste waits at a time, even if you press a full turn in between. As with a splash, a
+  turner's second press can still be a beat.
+- A change of role, a new batch or carrying on drops a waiting taste, and clears the answer.
 
 ## Listening back
 
