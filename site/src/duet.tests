@@ -450,6 +450,15 @@ test "wherever a fill comes, each blow of the next gap lands within two ticks of
   fill: Fill,
   has_second: Bool,
 ) {
+  expect_next_gap_on_time(gap, fill, has_second)
+}
+
+test "Kofi still gives way in the gap after a fill" {
+  (gap, place) = each((119, 48), (104, 62), (104, 1))
+  expect_next_gap_on_time(gap, Fill { is_splash: true, place }, true)
+}
+
+fn expect_next_gap_on_time(gap: RoomyTicks, fill: Fill, has_second: Bool) {
   var duet = as_role(:turner), blows = List<Note>(), is_carried_over = false, hand_in = 0
   duet.set_second(has_second)
   _ = duet.play(List.filled(4, gap * tick_ms))
@@ -469,17 +478,32 @@ test "wherever a fill comes, each blow of the next gap lands within two ticks of
 
   plan = partner.pounding_plan(steady.from, :turn, steady, has_second)
   cues = plan.filter(cue => cue.at < steady.expected())
-  expect blows.size == cues.size
 
   // However hurried the turn is, the hand has to get out and the pestle has to fall.
   soonest = max(steady.from + Move.turn.length, hand_in + mortar.withdraw_ms) + 115
-  for cue in cues {
-    :blow(which) = cue.act else panic("a pounder only plans blows")
+  amas = landings(blows, :first)
+  expect are_near(amas, [max(cues[0].at, soonest)])
 
-    // A blow that's still held lands as soon as the hand is out, in place of the next.
-    due = if which == :second and is_carried_over { soonest } else { max(cue.at, soonest) }
-    expect blows.any(it => it.part == part_with(which) and (it.at - due).abs() <= 2 * tick_ms)
+  // A blow of Kofi's that's still held lands as soon as the hand is out, unless he has to give way.
+  var kofis = List<Int>()
+  if is_carried_over and soonest + 100 <= amas[0] { kofis.push(soonest) }
+  if cues.get(1) is some(cue) {
+    // Her landing costs his swing a tick, which may be all that he needs to be clear of it.
+    has_room = amas[0] + 100 <= max(on_a_tick(cue.at) + tick_ms, steady.expected() - 100)
+    due = max(cue.at, amas[0] + 100)
+    if has_room and kofis.all(held => due >= held + 250) { kofis.push(due) }
   }
+
+  expect are_near(landings(blows, :second), kofis)
+}
+
+fn landings(blows: [Note], which: Which) -> List<Int> {
+  blows.filter(note => note.part == part_with(which)).map(note => note.at)
+}
+
+// Whether there's one time for each that's due, and within two ticks of it.
+fn are_near(times: [Int], due: [Int]) -> Bool {
+  times.size == due.size and every i, time in times { (time - due[i]).abs() <= 2 * tick_ms }
 }
 
 fn Duet.blows_in(edit self, ticks: Int) -> List<Note> {
