@@ -23,9 +23,16 @@ pub fn Batch.add(edit self, sound: Sound, readiness: Percent) {
       if readiness >= keepsake_step * @keepsakes.size { @keepsakes.push(blow) }
     }
     :hand(:splash, _) => @splashes += 1
-    :hand(_, _) => @turns += 1
+    :hand(:turn | :quick_turn, _) => @turns += 1
+    :hand(:pinch, _) => {}
     :tap => @taps += 1
   }
+}
+
+test "the tally counts each kind of move, but leaves a pinch out" {
+  var batch = Batch {}
+  for move in mortar.Move.all { batch.add(:hand(move, portion.feel_of([])), 0) }
+  expect batch == Batch { turns: 2, splashes: 1 }
 }
 
 test "the first blow is kept, and then the first at each fifth of the way" {

@@ -196,8 +196,9 @@ pub fn Duet.ask_for(edit self, move: Move) {
   }
 
   // Pressing again adds nothing while that move is waiting, so the hand never falls far behind.
-  since_turn = @waiting[(@waiting.find(:turn) else 0)..]
-  if not since_turn.has(move) { @waiting.push(move) }
+  // Each turn may have its own fills after it, but only one taste waits at a time.
+  from = if move == :pinch { 0 } else { @waiting.find(:turn) else 0 }
+  if not @waiting[from..].has(move) { @waiting.push(move) }
   if @role != :turner { return }
 
   now = @now + tick_ms
@@ -479,8 +480,11 @@ fn Duet.make_partners_move(edit self, planned: Move) -> Note? {
   forecast = try @rhythm.forecast()
   if @mortar.first.swing is not none or @mortar.second.swing is not none { return none }
 
-  wanted = @waiting.first() else (if @mortar.dough.is_dry() { Move.splash } else { planned })
-  move = try partner.move_that_fits(wanted, forecast.earliest() - @now)
+  // A pinch that won't fit holds nothing up, or it could keep the water from the dough for good.
+  room = forecast.earliest() - @now
+  asked = @waiting.first_where(it => it != :pinch or partner.move_that_fits(it, room) == it)
+  wanted = asked else (if @mortar.dough.is_dry() { Move.splash } else { planned })
+  move = try partner.move_that_fits(wanted, room)
   if not @mortar.reach(move, @now) { return none }
   @waiting.retain(other => other != move)
   @hand_note(move)

@@ -1,3 +1,4 @@
+import ./dough
 import ./note { part_with }
 
 // Ticks for that long, and describes each note by its time and its kind.
@@ -298,14 +299,65 @@ test "a turn that a fill has kept waiting doesn't make the next blow late" {
 }
 
 test "a turner who presses faster than her hand can go isn't left with a backlog" {
+  kinds = each(3, 4)
   var duet = as_role(:turner)
   for i in 0..600 {
-    duet.ask_for(Move.all[i % 3])
+    duet.ask_for(Move.all[i % kinds])
     _ = duet.run(20)
   }
 
   _ = duet.run(800)
   expect duet.run(5000).all(it => it.ends_with("first"))
+}
+
+test "a pinch keeps the hand in for as long as a full turn, and leaves the dough as it was" {
+  var duet = as_role(:turner)
+  duet.ask_for(:pinch)
+  expect duet.run(200) == ["5 pinch"] and duet.mortar.hand?.until == 205
+  expect duet.mortar.dough == dough.Dough() and duet.run(200) == ["355 first"]
+}
+
+test "only one pinch waits, even with a full turn between two presses" {
+  var duet = as_role(:turner)
+  _ = duet.play([20])
+  for move in [Move.pinch, :pinch, :turn, :pinch] { duet.ask_for(move) }
+  expect duet.run(1000).filter(it => not it.ends_with("first")) == ["205 pinch", "405 turn"]
+}
+
+test "Ama takes a pinch in place of her next move, after those that were asked for before it" {
+  var duet = Duet()
+  _ = duet.play([800, 800, 800, 800, 100])
+  for move in [Move.splash, :pinch, :quick_turn, :pinch] { duet.ask_for(move) }
+  expect duet.run(700) == ["3605 splash"]
+  expect duet.play([800]) == ["4005 first", "4405 pinch"]
+  expect duet.play([800]) == ["4805 first", "5205 quick_turn"] and duet.waiting.is_empty()
+}
+
+test "she only takes it in a gap that has room for a full turn" {
+  (gap, expected) = each((480, "1205 pinch"), (470, "1180 quick_turn"), (290, "730 tap"))
+  var duet = Duet()
+  _ = duet.play([gap, gap, 50])
+  duet.ask_for(:pinch)
+  expect duet.run(gap - 50) == [expected] and duet.waiting.is_empty() == (gap == 480)
+}
+
+test "a pinch that won't fit holds up no splash, whether it's asked for or her own" {
+  var plain = Duet(), heard = List<Text>()
+  _ = plain.play([440, 440, 440])
+  var tasting = copy plain
+  tasting.ask_for(:pinch)
+  if each(false, true) {
+    plain.ask_for(:splash)
+    tasting.ask_for(:splash)
+  }
+
+  for _ in 0..40 {
+    gap = tasting.play([440])
+    expect gap == plain.play([440]) and tasting.mortar == plain.mortar
+    heard.append(gap)
+  }
+
+  expect heard.count(it => it.ends_with("splash")) >= 2 and tasting.waiting == [:pinch]
 }
 
 test "a second pestle joins and leaves" {
@@ -358,16 +410,16 @@ test "whatever the player does, a blow is never heard during a hand's move" (ste
 // A gap of 0.2 to 2.5 s, and a place anywhere inside one.
 type GapTicks = Int where 40 <= it <= 500
 type Hundredths = Int where 1 <= it <= 99
-data Fill { is_splash: Bool, place: Hundredths }
+data Fill { move: Move, place: Hundredths } where move != :turn
 type Fills = List<Fill> where it.size <= 3
+
+fn Fill.tick(self, gap: GapTicks) -> Int { max(gap * @place / 100, 1) }
 
 // Asks for whatever falls on that tick of a gap, which begins with a turn.
 fn Duet.play_tick(edit self, tick: Int, gap: GapTicks, fills: [Fill]) -> List<Note> {
   if tick == 0 { @ask_for(:turn) }
   for fill in fills {
-    if tick == max(gap * fill.place / 100, 1) {
-      @ask_for(if fill.is_splash { :splash } else { :quick_turn })
-    }
+    if tick == fill.tick(gap) { @ask_for(fill.move) }
   }
 
   @tick()
@@ -407,11 +459,15 @@ test "every turn and every fill is played, in the order that they were asked for
   duet.set_second(has_second)
   for fills in gaps {
     asked.push("turn")
-    for fill in fills {
-      asked.push(if fill.is_splash { "splash" } else { "quick_turn" })
-    }
+    for tick in 0..gap {
+      for fill in fills.filter(it => it.tick(gap) == tick) {
+        // A second press adds nothing to a taste that's still waiting.
+        is_waiting = asked.count(it => it == "pinch") > heard.count(it => it == "pinch")
+        if fill.move != :pinch or not is_waiting { asked.push(fill.move.name) }
+      }
 
-    for tick in 0..gap { heard.append(duet.play_tick(tick, gap, fills).map(kind)) }
+      heard.append(duet.play_tick(tick, gap, fills).map(kind))
+    }
   }
 
   heard.append(duet.run(500).map(line => Text(line.cut(' ').1 else "")))
@@ -431,9 +487,8 @@ test "in any role, each fill that's asked for is played within three gaps" (
       if tick == 0 { duet.pound(point.middle) }
       if tick == 0 and role == :turner { duet.ask_for(:turn) }
       for fill in fills.filter(it => it.place * 160 / 100 == tick) {
-        move: Move = if fill.is_splash { :splash } else { :quick_turn }
-        duet.ask_for(move)
-        owed.push((move, duet.now))
+        duet.ask_for(fill.move)
+        owed.push((fill.move, duet.now))
       }
 
       for note in duet.tick() {
@@ -455,7 +510,7 @@ test "wherever a fill comes, each blow of the next gap lands within two ticks of
 
 test "Kofi still gives way in the gap after a fill" {
   (gap, place) = each((119, 48), (104, 62), (104, 1))
-  expect_next_gap_on_time(gap, Fill { is_splash: true, place }, true)
+  expect_next_gap_on_time(gap, Fill { move: :splash, place }, true)
 }
 
 fn expect_next_gap_on_time(gap: RoomyTicks, fill: Fill, has_second: Bool) {

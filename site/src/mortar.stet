@@ -31,6 +31,7 @@ pub table Move | length: Size {
   turn         | 200
   quick_turn   | 110
   splash       | 150
+  pinch        | 200
 }
 
 // A hand needs this long to get out.
@@ -100,6 +101,7 @@ pub fn Mortar.reach(edit self, move: Move, now: Int) -> Bool {
     :turn => @dough.turn(6)
     :quick_turn => @dough.turn(3)
     :splash => @dough.splash()
+    :pinch => {}
   }
 
   true

@@ -137,7 +137,8 @@ test "the take has the notes and the moments of a model that keeps everything" (
   player = playing(steps)
   expect player.recorded.notes == player.notes
   tally = player.work.batch
-  expect tally.blows + tally.turns + tally.splashes + tally.taps == player.notes.size
+  pinches = player.notes.count(note => note.sound is :hand(:pinch, _))
+  expect tally.blows + tally.turns + tally.splashes + tally.taps == player.notes.size - pinches
   for tick in 0..player.moments.size by 7 {
     // The model has what was done at that very place, and the take has it from the next ms.
     expect player.recorded.work_at(5 * tick + 1) == player.moments[tick]

@@ -116,6 +116,11 @@ fn hand_layers(move: Move, feel: Feel) -> List<Layer> {
       droplet(98.0, 1520.0, 0.18),
       droplet(160.0, 2350.0, 0.1),
     ]
+    // Two fingers close on the dough, and it comes away with a small, rising pop.
+    :pinch => [
+      Layer { wave: :noise, hertz: 1400.0, gain: 0.07, decay: 12.0, attack: 4.0 },
+      Layer { wave: :tone, hertz: 620.0, gain: 0.32, decay: 20.0, attack: 3.0, bend: 0.6 },
+    ]
   }
 }
 
@@ -159,6 +164,7 @@ pub fn syllable(sound: Sound) -> Str {
     :hand(:turn, _) => "pa"
     :hand(:quick_turn, _) => "pata"
     :hand(:splash, _) => "plish"
+    :hand(:pinch, _) => "nip"
     :tap => "tik"
   }
 }

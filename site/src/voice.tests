@@ -12,6 +12,10 @@ fn blow(feel: Feel) -> Sound {
 
 fn energy(wave: [F32]) -> F64 { math.sum_of(wave, sample => F64(sample) * F64(sample)) }
 
+fn peak(sound: Sound) -> F32 {
+  samples(sound).map(it => it.abs()).max() else panic("it's empty")
+}
+
 // The root mean square of the frequencies in a sound, in hertz.
 fn brightness(sound: Sound) -> F64 {
   wave = samples(sound)
@@ -58,6 +62,15 @@ test "at every extreme of the dough, a sound can be heard, doesn't clip, and fad
   expect_clean(blow(feel))
   for move in Move.all { expect_clean(:hand(move, feel)) }
   expect_clean(:tap)
+}
+
+test "a pinch is softer than any other move, and has its own syllable" {
+  feel = each(chunks, mash, fufu)
+  for other in [Move.turn, :quick_turn, :splash] {
+    expect peak(:hand(:pinch, feel)) < peak(:hand(other, feel))
+  }
+
+  expect syllable(:hand(:pinch, feel)) == "nip"
 }
 
 test "each kind of blow has its own syllable" {
