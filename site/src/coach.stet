@@ -6,13 +6,21 @@ import ./score { Score, remembered_ms }
 // A held pestle is remarked on for this many milliseconds, which is long enough to read about it.
 const remark_ms = 1800
 
+// The answer to a taste stays for this long.
+const answer_ms = 3000
+
 // After this many beats in a row with no answer, it's plain that the partner has no room.
 const crowded_beats = 4
 
 pub fn advice(duet: Duet, score: Score) -> Str {
+  if duet.answer is some(answer) and duet.now - answer.at < answer_ms {
+    return answer.verdict.words
+  }
+
   was_held = score.last_hold is some(time) and duet.now - time < remark_ms
   is_ready = duet.mortar.dough.readiness() == 100
   match duet.role {
+    :pounder | :listener if duet.waiting.has(:pinch) => "Ama will taste it."
     :turner if is_kofi_crowded(duet, score) and not is_ready =>
       "There's no room for Kofi. Slow down, or take your hand out sooner."
     :turner if is_crowded(duet, score, :turner) => "There's no room for a blow. Slow down."

@@ -2,6 +2,9 @@ import test_tabs { BrowserTab, css, open_tab, wait }
 import ./helpers { FakeSpeaker, keep_beat }
 import ./point
 import ./speaker { Speaker }
+import ./work { Work }
+import ./mortar { Move }
+import ./duet { Role }
 
 with test_tabs, Speaker = FakeSpeaker {}
 
@@ -223,6 +226,63 @@ test "a pounder's aim is judged by her own last blow" (aims: [(i8, i8); 8], has_
       }
 
       expect advice(players, played).contains("bare wood") == (was_bare and beat >= 2)
+    }
+  }
+}
+
+type Step = pound | ask_for(Move) | taste | become(Role) | start_over | carry_on | wait(u8)
+
+const answers: List<Text> = [
+  "Too dry. It needs a splash.",
+  "Just enough water.",
+  "Too wet. No more water for now.",
+]
+
+// A slow model of tasting, from the ticket's words.
+data Taster { is_waiting: Bool = false, answer: Text = "", until: Int = 0 }
+
+fn Taster.watch(edit self, players: Duet, notes: [note.Note]) {
+  has_nipped = notes.any(it => it.sound is :hand(:pinch, _))
+  is_listening = players.role != :turner and players.rhythm.current(players.now) is none
+  expect @is_waiting or not has_nipped
+  if not (has_nipped or (@is_waiting and is_listening)) { return }
+  water = players.mortar.dough.portions.sum(it => it.water) / 24
+  answer = answers[if water < 20 { 0 } else if water <= 65 { 1 } else { 2 }]
+  self = Taster { answer, until: players.now + 3000 }
+}
+
+test "whatever the player does, the advice on a taste is that of a model" (
+  role: Role,
+  steps: List<Step>,
+) {
+  var playing = Work {}, taster = Taster {}
+  playing.take_role(role)
+  beat: List<Step> = [:pound, :wait(120)]
+  for step in beat + beat + beat + steps + List.filled(3, Step.wait(255)) {
+    if step is :start_over | :carry_on or (step is :become(it) and it != playing.duet.role) {
+      taster = Taster {}
+    }
+
+    if step is :taste | :ask_for(:pinch) { taster.is_waiting = true }
+    match step {
+      :pound => playing.duet.pound(point.middle)
+      :ask_for(move) => playing.duet.ask_for(move)
+      :taste => playing.duet.ask_for(:pinch)
+      :become(other) => playing.take_role(other)
+      :start_over => playing.start_batch()
+      :carry_on => playing.carry_on()
+      :wait(ticks) => for _ in 0..ticks {
+        notes = playing.tick()
+        taster.watch(playing.duet, notes)
+        said = advice(playing.duet, playing.score)
+        if playing.duet.now < taster.until {
+          expect said == taster.answer
+        } else {
+          expect not answers.has(said)
+          expect (said == "Ama will taste it.")
+            == (taster.is_waiting and playing.duet.role != :turner)
+        }
+      }
     }
   }
 }

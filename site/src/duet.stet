@@ -5,6 +5,7 @@ import ./note { Note, Part }
 import ./partner { Cue }
 import ./point { Point }
 import ./rhythm { Rhythm }
+import ./taste { Answer }
 import ./portion
 
 part promises/duet
@@ -31,6 +32,9 @@ pub type Duet {
 
   // The moves that the player has asked for, which her hand or Ama's has yet to get in.
   pub readonly waiting: List<Move> = [],
+
+  // What the latest taste said.
+  pub readonly answer: Answer? = none,
 
   // The last move that a player who's turning made.
   last_move: Move = :turn,
@@ -318,7 +322,18 @@ pub fn Duet.tick(edit self) -> List<Note> {
   if @mortar.tick(@now, is_second_waiting).first() is some(blow) { notes.push(@hear_blow(blow)) }
   if @make_players_move() is some(note) { notes.push(note) }
   if @follow_plan() is some(note) { notes.push(note) }
+  @answer_taste(notes)
   notes
+}
+
+// A pinch gives the answer. While Ama is listening for a beat she can't risk her hand, so a taste
+// is answered without one.
+fn Duet.answer_taste(edit self, notes: [Note]) {
+  has_no_beat = @role != :turner and @waiting.has(:pinch) and @rhythm.current(@now) is none
+  if has_no_beat { @waiting.retain(move => move != :pinch) }
+  if has_no_beat or notes.any(note => note.sound is :hand(:pinch, _)) {
+    @answer = Answer { at: @now, verdict: taste.verdict_on(@mortar.dough) }
+  }
 }
 
 // Returns whether Kofi has to wait in the coming tick. He leaves his blow out if the wait wouldn't

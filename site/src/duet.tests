@@ -360,6 +360,31 @@ test "a pinch that won't fit holds up no splash, whether it's asked for or her o
   expect heard.count(it => it.ends_with("splash")) >= 2 and tasting.waiting == [:pinch]
 }
 
+test "a turner's answer comes with her pinch, and is of the dough as it is by then" {
+  var duet = as_role(:turner)
+  duet.ask_for(:splash)
+  _ = duet.run(20)
+  for move in [Move.splash, :pinch] { duet.ask_for(move) }
+  expect duet.run(280) == ["155 splash"] and duet.answer is none
+  expect duet.run(5) == ["305 pinch"] and duet.answer == Answer { at: 305, verdict: :too_wet }
+}
+
+test "while Ama is listening for a beat, the answer comes at once and her hand stays out" {
+  var duet = as_role(each(Role.pounder, Role.listener))
+  for move in [Move.splash, :pinch] { duet.ask_for(move) }
+  expect duet.run(5) == [] and duet.answer == Answer { at: 5, verdict: :just_enough }
+  expect duet.waiting == [:splash] and duet.mortar.hand is none
+}
+
+test "a taste that's waiting is answered as Ama loses the beat" {
+  var duet = Duet()
+  _ = duet.play([800, 800, 700])
+  duet.ask_for(:pinch)
+  expect duet.run(900) == [] and duet.answer is none
+  expect duet.run(5000) == [] and duet.answer?.at == 3205 and duet.waiting.is_empty()
+  expect duet.play([800, 800, 800]).last() == "10205 turn"
+}
+
 test "a second pestle joins and leaves" {
   var duet = Duet()
   duet.set_second(true)
