@@ -43,7 +43,9 @@ test "each pad plays once, by pointer, by its key or by Enter" {
   tab = open_tab("/")
   tab.click("I turn")
   way = each("pointer", "key", "enter")
-  for (label, key) in [("Turn", "space"), ("Quick turn", "j"), ("Splash", "k"), ("Rim tap", "l")] {
+  for (label, key) in [
+    ("Turn", "space"), ("Quick turn", "j"), ("Splash", "k"), ("Rim tap", "l"), ("Taste", "t"),
+  ] {
     match way {
       "pointer" => tab.click(label)
       "key" => tab.press(key)
@@ -53,7 +55,7 @@ test "each pad plays once, by pointer, by its key or by Enter" {
     wait(210ms)
   }
 
-  expect Speaker.heard.filter(it => it != "krak") == ["pa", "pata", "plish", "tik"]
+  expect Speaker.heard.filter(it => it != "krak") == ["pa", "pata", "plish", "tik", "nip"]
 }
 
 test "the partner holds the pestle until the turner lets go, however that happens" {

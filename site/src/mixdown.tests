@@ -15,6 +15,24 @@ fn peak(file: [u8], from: Int, until: Int) -> Int {
   loudest
 }
 
+test "tasting, 5: Ama's nip is in the saved sound, and a press of T meanwhile isn't" {
+  set_time_limit(120s)
+  tab = open_tab("/")
+  tab.set_frame_rate(10)
+  tab.press_in("Just listen", "enter")
+  wait(3300ms)
+  tab.press("t")
+  wait(2300ms)
+  tab.press_in("Listen back", "enter")
+  tab.press("t")
+  tab.press_in("Save sound", "enter")
+  expect becomes_true(10s, () => tab.downloads().size == 1)
+  file = tab.downloads()[0].body
+
+  // The blow before it has died away, and a turn's slap would be louder.
+  expect peak(file, 3200, 3238) < 500 and 4000 < peak(file, 3240, 3260) < 8000
+}
+
 test "5: two taps that were far apart are saved three seconds apart, with the sound off" {
   set_time_limit(120s)
   tab = open_tab("/")

@@ -1,4 +1,4 @@
-.pads { grid-area: pads; display: grid; grid-template-columns: 2.2fr 1fr 1fr 1fr; gap: 0.6rem }
+.pads { grid-area: pads; display: grid; grid-template-columns: 2.2fr repeat(4, 1fr); gap: 0.6rem }
 
 .pad {
   display: flex;
@@ -11,6 +11,7 @@
   background: #452a1b;
   box-shadow: 0 4px 0 #120906;
   color: var(--cream);
+  text-align: center;
   touch-action: none;
   user-select: none;
   -webkit-user-select: none;
@@ -24,7 +25,7 @@
 kbd { padding: 0 0.45rem; border: 0; background: rgb(0 0 0 / 0.16); box-shadow: none; color: inherit; font-size: 0.72rem }
 
 @media (max-width: 52rem) {
-  .pads { grid-template-columns: repeat(3, 1fr) }
+  .pads { grid-template-columns: repeat(4, 1fr) }
   .pad { min-height: 3.4rem }
   .pad.main { grid-column: 1 / -1; min-height: 5.25rem }
 }

@@ -17,6 +17,7 @@ pub view Pads() {
     <PadButton pad={:fill(:quick_turn)} label="Quick turn" key_name="J"/>
     <PadButton pad={:fill(:splash)} label="Splash" key_name="K"/>
     <PadButton pad={:rim} label="Rim tap" key_name="L"/>
+    <PadButton pad={:fill(:pinch)} label="Taste" key_name="T"/>
   </div>
 }
 
@@ -75,6 +76,7 @@ fn pad_for(key: Str) -> Pad? {
     "j" | "J" => :fill(:quick_turn)
     "k" | "K" => :fill(:splash)
     "l" | "L" => :rim
+    "t" | "T" => :fill(:pinch)
     else => none
   }
 }

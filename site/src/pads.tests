@@ -58,13 +58,13 @@ test "a pounder's swipe from a picture strikes one blow, and one from the advice
 test "in each role, a swipe from anywhere either plays or scrolls, and never both" {
   set_time_limit(180s)
   (role, playing) = each(
-    ("I pound", ".scene .top-view .pad:last-child .pad.main"),
-    ("I turn", ".scene .pad:last-child .pad.main"),
-    ("Just listen", ".pad:last-child .pad.main"),
+    ("I pound", ".scene .top-view [aria-keyshortcuts=L] .pad.main"),
+    ("I turn", ".scene [aria-keyshortcuts=L] .pad.main"),
+    ("Just listen", "[aria-keyshortcuts=L] .pad.main"),
   )
 
   tab = phone(role)
-  for place in ".scene .top-view .advice .lane .last-blow .pad:last-child .pad.main".words() {
+  for place in ".scene .top-view .advice .lane .last-blow [aria-keyshortcuts=L] .pad.main".words() {
     // Starting over clears the mortar, and keeps the partners quiet.
     tab.press_in("Start over", "enter")
     wait(200ms)
@@ -128,6 +128,22 @@ test "8: the playback fits a phone, where the slider drags in silence and the pi
   }
 
   expect Speaker.heard.size == played
+}
+
+test "tasting, 6: all five pads fit a phone, and a touch on Taste plays without scrolling" {
+  tab = phone("I turn")
+  expect tab.texts(css(".pad strong")) == ["Turn", "Quick turn", "Splash", "Rim tap", "Taste"]
+  expect is_on_screen(tab, ".pad")
+  labels = tab.bounding_boxes(css(".pad strong"))
+  for i, pad in tab.bounding_boxes(css(".pad")) {
+    label = labels[i]
+    expect pad.x < label.x and label.x + label.width < pad.x + pad.width
+    expect pad.y < label.y and label.y + label.height < pad.y + pad.height
+  }
+
+  expect not slide_up(tab, "[aria-label=Taste]")
+  tab.finger_up()
+  expect Speaker.heard == ["nip"]
 }
 
 fn is_on_screen(tab: BrowserTab, selector: Str) -> Bool {
