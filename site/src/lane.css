@@ -21,4 +21,5 @@ svg { width: 100%; height: 72px; mask-image: linear-gradient(to right, transpare
 .blow { stroke: var(--panel); stroke-width: 1.5 }
 .planned { opacity: 0.5 }
 .splash { fill: var(--water) }
+.pinch { fill: var(--cream) }
 .tap { stroke-width: 3; stroke-linecap: round }

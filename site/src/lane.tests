@@ -46,3 +46,11 @@ test "a hand that lingers is one long bar, and a tap is a tick" {
   expect tab.attribute(css(".stay"), "fill") == cast.Person.you.color
   expect tab.attribute(css(".lane .blow"), "fill") == cast.Person.ama.color
 }
+
+test "a pinch is a bar of its own kind, as long as a turn's" {
+  tab = open_tab("/")
+  tab.click("I turn")
+  tab.press("t")
+  wait(600ms)
+  expect is_at(number(tab, ".stay.pinch", "x"), 65.0) and number(tab, ".stay", "width") == 3.33
+}

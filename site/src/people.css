@@ -23,6 +23,7 @@ path { stroke-linecap: round; stroke-linejoin: round }
 .pole { fill: #e2b579 }
 .pole-shade { fill: #b98549 }
 .fibers { fill: #c99a5c }
+.morsel { fill: var(--cream) }
 .stool { fill: #40200f }
 .shadow { fill: #2a0f08; opacity: 0.3 }
 

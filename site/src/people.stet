@@ -48,6 +48,8 @@ pub view PestleInHand(person: Person, stance: Pounding) {
 
 // She sits on a low stool and faces left, and steadies the mortar with her other hand.
 pub view Turner(person: Person, stance: Turning) {
+  live at_hand = "translate({stance.hand.xy()}) rotate({stance.twist.to_fixed(1)})"
+
   <g style.color={person.color}>
     <ellipse class="shadow" cx="660" cy="456" rx="82" ry="11"/>
     <path
@@ -62,10 +64,11 @@ pub view Turner(person: Person, stance: Turning) {
     </g>
     <Torso hip={spot(688.0, 380.0)} shoulder={stance.shoulder}/>
     <Cloth outline="M 708 354 Q 738 410 696 416 Q 664 418 644 408 L 640 428 Q 618 434 599 426 L 601 382 Q 604 360 630 366 L 656 372 Q 686 372 708 354"/>
-    <Arm shoulder={stance.shoulder} hand={spot(stance.hand.x + 12.0, stance.hand.y - 2.0)}/>
+    <Arm shoulder={stance.shoulder} hand={stance.wrist()}/>
+    if stance.has_morsel { <circle class="morsel" transform={@at_hand} cx="-18" cy="11" r="7"/> }
     <path
       class="palm"
-      transform="translate({stance.hand.xy()})"
+      transform={@at_hand}
       d="M 16 -9 Q 0 -14 -14 -5 Q -25 3 -21 9 Q -16 10 -9 4 Q -8 13 0 10 L 17 5 Z"
     />
   </g>

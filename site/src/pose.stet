@@ -49,22 +49,41 @@ pub fn pounding(pestle: Pestle, facing: F64) -> Pounding {
   }
 }
 
-pub data Turning { hand: Spot, shoulder: Spot, lean: F64 }
+// The hand turns by `twist` degrees as it goes up to the mouth.
+pub data Turning { hand: Spot, shoulder: Spot, lean: F64, twist: F64, has_morsel: Bool }
+
+// Where the arm joins the hand.
+pub fn Turning.wrist(self) -> Spot {
+  (sin, cos) = (@twist.to_radians().sin(), @twist.to_radians().cos())
+  spot(@hand.x + 12.0 * cos + 2.0 * sin, @hand.y + 12.0 * sin - 2.0 * cos)
+}
 
 const resting_hand = Spot { x: 572.0, y: 338.0 }
+const eating_hand = Spot { x: 611.0, y: 305.0 }
+
+// A morsel takes this long to reach her mouth, where the hand stays for as long again.
+const eating_ms = 160
 
 // The hand is over the dough only during its reach. `since_tap` is the time since she tapped the
-// rim.
-pub fn turning(reach: Reach?, since_tap: Int?, now: Int) -> Turning {
+// rim, and `since_pinch` since her hand came out with a pinch, which is negative until it has.
+pub fn turning(reach: Reach?, since_tap: Int?, since_pinch: Int?, now: Int) -> Turning {
   lean = reach.map(it => depth(it, now)) else 0.0
   tapping = since_tap.map(ms => max(1.0 - F64(ms) / 140.0, 0.0)) else 0.0
-  outside = resting_hand.toward(spot(562.0, 366.0), tapping)
+  eating = since_pinch.map(ms => raised(ms)) else 0.0
+  outside = resting_hand.toward(eating_hand, eating).toward(spot(562.0, 366.0), tapping)
   inside = reach.map(it => working_hand(it, now)) else outside
   Turning {
     hand: outside.toward(inside, lean),
     shoulder: spot(650.0, 308.0).toward(spot(612.0, 314.0), lean),
     lean,
+    twist: 110.0 * eating * (1.0 - tapping) * (1.0 - lean),
+    has_morsel: since_pinch is some(ms) and -mortar.withdraw_ms <= ms < 2 * eating_ms,
   }
+}
+
+// How far the hand has gone toward her mouth, from 0 to 1.
+fn raised(since_pinch: Int) -> F64 {
+  (F64(min(since_pinch, 3 * eating_ms - since_pinch)) / F64(eating_ms)).clamp(0.0, 1.0)
 }
 
 fn depth(reach: Reach, now: Int) -> F64 {
@@ -75,6 +94,7 @@ fn depth(reach: Reach, now: Int) -> F64 {
 
 fn working_hand(reach: Reach, now: Int) -> Spot {
   if reach.move == :splash { return spot(500.0, floor.y - 18.0) }
+  if reach.move == :pinch { return spot(496.0, floor.y - 4.0) }
   angle = F64(now - reach.since) / 70.0
   spot(488.0 - 12.0 * angle.sin(), floor.y + 7.0 * angle.cos())
 }
@@ -100,6 +120,6 @@ test "a pestle that's clear of a hand is drawn above it" (
   now: u8,
 ) {
   pestle = Pestle { height: mortar.clearance, aim: point.inside(F64(x), F64(y)) }
-  hand = turning(Reach { move, since: 0, until: 1000 }, none, 30 + Int(now)).hand
+  hand = turning(Reach { move, since: 0, until: 1000 }, none, none, 30 + Int(now)).hand
   expect pounding(pestle, each(1.0, -1.0)).foot.y < hand.y - 15.0
 }

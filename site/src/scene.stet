@@ -17,7 +17,14 @@ live second = pose.pounding(session.duet.mortar.second, -1.0)
 live last_tap =
   session.score.entries.last_where(it => it.note.sound is :tap and it.note.part == :turner)
 
-live turning = pose.turning(session.duet.mortar.hand, @last_tap.map(it => @now - it.note.at), @now)
+live last_pinch = session.score.stays.last_where(it => it.move == :pinch)
+
+live turning = pose.turning(
+  session.duet.mortar.hand,
+  @last_tap.map(it => @now - it.note.at),
+  @last_pinch.map(it => @now - it.until),
+  @now,
+)
 
 const mirror = "translate(900 0) scale(-1 1)"
 

@@ -47,3 +47,16 @@ test "the pestle stays up while the hand is drawn in the dough" {
   wait(100ms)
   expect place(tab, ".palm") == "572.0 338.0" and place(tab, ".pestle") != "424.0 260.0"
 }
+
+test "a pinch is taken from the dough, carried to the mouth and eaten" {
+  tab = open_tab("/")
+  tab.click("I turn")
+  tab.press("t")
+  wait(100ms)
+  expect place(tab, ".palm") == "496.0 364.0" and tab.count(css(".morsel")) == 0
+  expect tab.texts(css(".echo")) == ["nip"]
+  wait(320ms)
+  expect place(tab, ".palm") == "611.0 305.0" and place(tab, ".morsel") == "611.0 305.0"
+  wait(300ms)
+  expect place(tab, ".palm") == "572.0 338.0" and tab.count(css(".morsel")) == 0
+}
