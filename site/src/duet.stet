@@ -102,6 +102,17 @@ pub type Duet {
     }
   }
 
+  // Each answer is true of the dough at the moment when it's given.
+  claim every method {
+    if @answer is some(it) and @answer != old @answer {
+      it.at == @now and it.verdict.is_true_of(@mortar.dough)
+    }
+  }
+
+  // Only one taste waits at a time, and Ama never plans one herself.
+  claim @waiting.count(move => move == :pinch) <= 1
+  claim every cue in @plan { cue.act != :reach(:pinch) }
+
   // A partner's swing that's under way can't land too soon. A hand can only make it later.
   claim every which: Which {
     if @is_partners(which)
@@ -127,6 +138,7 @@ pub fn Duet.new() -> Duet { Duet { mortar: Mortar(), rhythm: Rhythm() } }
 pub fn Duet.take_role(edit self, role: Role) {
   claim @role == role and identical(@mortar.dough, old @mortar.dough)
   claim every which: Which { @landed(which) == old @landed(which) }
+  claim if role != old @role { @waiting.is_empty() and @answer is none }
 
   if role != @role { @begin_again(role) }
 }
@@ -140,12 +152,15 @@ pub fn Duet.carry_on(edit self) {
   claim @rhythm.last_beat is none and @waiting.is_empty() and not @is_lingering
   claim @mortar.first.swing is none and @mortar.second.swing is none
   claim (@mortar.hand?.until else @now) <= @now + 60
+  claim @answer is none
 
   @begin_again(@role)
 }
 
 // The same people begin again, with fresh chunks.
 pub fn Duet.start_batch(edit self) {
+  claim @waiting.is_empty() and @answer is none
+
   @begin_again(@role)
   @mortar.refill()
 }
@@ -198,6 +213,10 @@ pub fn Duet.ask_for(edit self, move: Move) {
       and identical(@rhythm, heard else old @rhythm)
       and (heard is not none or identical(@plan, old @plan))
   }
+
+  // Asking does nothing to the dough, and a taste waits only if it's asked for.
+  claim identical(@mortar, old @mortar)
+  claim @waiting.has(:pinch) == (move == :pinch or old @waiting.has(:pinch))
 
   // Pressing again adds nothing while that move is waiting, so the hand never falls far behind.
   // Each turn may have its own fills after it, but only one taste waits at a time.
@@ -314,6 +333,22 @@ pub fn Duet.tick(edit self) -> List<Note> {
   claim identical(@rhythm, old @rhythm)
     or result.any(note => note.sound is :blow(blow) and blow.pestle == :first)
 
+  // A pinch leaves every portion just as it was.
+  claim if result.all(note => note.sound is :hand(:pinch, _) | :tap) {
+    identical(@mortar.dough, old @mortar.dough)
+  }
+
+  // A taste waits until there's a pinch, or Ama is listening for a beat, and is then answered.
+  // There's no pinch or answer without one.
+  spec is_pinched = result.any(note => note.sound is :hand(:pinch, _))
+  claim if not old @waiting.has(:pinch) {
+    not is_pinched and not @waiting.has(:pinch) and @answer == old @answer
+  } else if is_pinched or (@role != :turner and @rhythm.current(@now) is none) {
+    not @waiting.has(:pinch) and @answer?.at == @now
+  } else {
+    @waiting.has(:pinch) and @answer == old @answer
+  }
+
   is_second_waiting = @give_way()
   @now += tick_ms
   if @role == :turner and @is_lingering and @waiting.is_empty() { @mortar.linger(@now) }
@@ -329,6 +364,9 @@ pub fn Duet.tick(edit self) -> List<Note> {
 // A pinch gives the answer. While Ama is listening for a beat she can't risk her hand, so a taste
 // is answered without one.
 fn Duet.answer_taste(edit self, notes: [Note]) {
+  claim identical(self, Duet { ..old self, waiting: @waiting, answer: @answer })
+  claim if @role == :turner { identical(@waiting, old @waiting) }
+
   has_no_beat = @role != :turner and @waiting.has(:pinch) and @rhythm.current(@now) is none
   if has_no_beat { @waiting.retain(move => move != :pinch) }
   if has_no_beat or notes.any(note => note.sound is :hand(:pinch, _)) {
@@ -423,6 +461,8 @@ fn Duet.hear_blow(edit self, blow: Blow) -> Note {
 }
 
 fn Duet.make_players_move(edit self) -> Note? {
+  claim @keeps_taste(old self, result)
+
   if @role != :turner { return none }
   move = try @waiting.first()
   if not @mortar.reach(move, @now) { return none }
@@ -435,6 +475,15 @@ fn Duet.make_players_move(edit self) -> Note? {
 
   @last_move = move
   @hand_note(move)
+}
+
+// Whether a taste is waiting just as it was before, unless that note is its pinch.
+spec fn Duet.keeps_taste(self, before: Duet, played: Note?) -> Bool {
+  if played?.sound is some(:hand(:pinch, _)) {
+    before.waiting.has(:pinch) and not @waiting.has(:pinch)
+  } else {
+    @waiting.has(:pinch) == before.waiting.has(:pinch)
+  }
 }
 
 fn Duet.hand_note(self, move: Move) -> Note {
@@ -460,6 +509,8 @@ fn Duet.follow_plan(edit self) -> Note? {
       and @now + 150 <= it.from + it.gap - it.doubt {
     @mortar.hand is some(reach) and result?.sound is some(:hand(move, _)) and move == reach.move
   }
+
+  claim @keeps_taste(old self, result)
 
   cue = @plan.remove(try @plan.find_where(cue => @is_due(cue)))
   tap = Note { at: @now, part: :turner, sound: :tap }
@@ -492,6 +543,17 @@ fn Duet.is_due(self, cue: Cue) -> Bool {
 }
 
 fn Duet.make_partners_move(edit self, planned: Move) -> Note? {
+  proved require planned != :pinch
+
+  // Her move is a pinch just if that's the first that's waiting, and there's room for it. With less
+  // room, a taste doesn't keep a splash from dry dough.
+  claim if result?.sound is some(:hand(move, _)) and @rhythm.forecast() is some(it) {
+    (move == :pinch) == (old @waiting.first() == :pinch and @now + 240 <= it.earliest())
+      and if old (@waiting == [:pinch] and @mortar.dough.is_dry()) and @now + 190 <= it.earliest() {
+        move is :pinch | :splash
+      }
+  }
+
   forecast = try @rhythm.forecast()
   if @mortar.first.swing is not none or @mortar.second.swing is not none { return none }
 

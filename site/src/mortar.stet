@@ -94,6 +94,7 @@ pub fn Mortar.reach(edit self, move: Move, now: Int) -> Bool {
   }
 
   claim if not result { identical(self, old self) }
+  claim if move == :pinch { identical(@dough, old @dough) }
 
   if not @is_open() { return false }
   @hand = Reach { move, since: now, until: now + move.length }

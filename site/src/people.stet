@@ -65,7 +65,9 @@ pub view Turner(person: Person, stance: Turning) {
     <Torso hip={spot(688.0, 380.0)} shoulder={stance.shoulder}/>
     <Cloth outline="M 708 354 Q 738 410 696 416 Q 664 418 644 408 L 640 428 Q 618 434 599 426 L 601 382 Q 604 360 630 366 L 656 372 Q 686 372 708 354"/>
     <Arm shoulder={stance.shoulder} hand={stance.wrist()}/>
-    if stance.has_morsel { <circle class="morsel" transform={@at_hand} cx="-18" cy="11" r="7"/> }
+    if stance.has_morsel {
+      <circle class="morsel" transform={@at_hand} cx="-18" cy="11" r="7"/>
+    }
     <path
       class="palm"
       transform={@at_hand}

@@ -11,7 +11,21 @@ pub table Verdict | words: Str {
 // `at` is when it was given, in milliseconds.
 pub data Answer { at: Int, verdict: Verdict }
 
-pub fn verdict_on(dough: Dough) -> Verdict { verdict_for(dough.feel().water) }
+// This goes by the portions themselves, so that it doesn't follow a slip in how they're averaged.
+pub spec fn Verdict.is_true_of(self, dough: Dough) -> Bool {
+  water = dough.portions.sum(it => it.water)
+  match self {
+    :too_dry => water < 20 * 24
+    :just_enough => 20 * 24 <= water < 66 * 24
+    :too_wet => water >= 66 * 24
+  }
+}
+
+pub fn verdict_on(dough: Dough) -> Verdict {
+  claim result.is_true_of(dough)
+
+  verdict_for(dough.feel().water)
+}
 
 table verdict_for(water: Percent) -> Verdict {
   0..=19   => :too_dry
