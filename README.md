@@ -39,6 +39,7 @@ It's written in Stet, whose pages are experimental. It has only been tried in Ch
   Pressing one again while it waits adds nothing, unless you've pressed a full turn in between.
   A pinch differs in both, as Tasting says.
 - A late fill can run into your next turn, which is then hurried so that the next blow is on time.
+  A pinch is so long that this blow can still be up to 70 ms late, in gaps of about 0.7 s or less.
 - A blow that's held into your next turn lands as soon as your hand is out, unless Kofi has to give
   way. It takes the place of that pestle's next blow, if that's due within a quarter of a second.
 - Without turning, the pestle soon reaches bare wood. Without water, the dough is slow to stretch.
@@ -180,6 +181,19 @@ away stretch or changes an ingredient, and does some work on each unfinished por
 batch or going back to an earlier moment does (duet.stet).
 Where a turn puts them, and that the dough does get finished, are only tested.
 
+**Each answer is true of the dough at the moment when it's given.** That's proved, from the water of
+the 24 portions (taste.stet, duet.stet). It's also proved that one taste waits at most, that it's
+answered just when there's a pinch or Ama is listening for a beat, and that a change of role, a new
+batch or carrying on drops it and clears the answer. Which words the advice shows, and for how long,
+is only tested, by the ticket's cases and against a model.
+
+**Tasting never makes the dough wetter, drier, or more or less ready.** It's proved that asking for a
+taste, the pinch and the answer each leave every portion just as it was (mortar.stet, duet.stet).
+Ama's pinch does take the place of one of her moves, and yours may be a beat that she answers. It's
+proved that a move of hers is a pinch just if that's the first that's waiting and there's room for
+it, and that there's no pinch or answer unless you've asked for one. That a taste which won't fit
+changes none of her moves, and that a batch with no taste plays as it always did, are only tested.
+
 **Each strike's sound comes from the portions it hits.** It's proved that each blow that's played
 carries the feel of just the portions under its pestle, as they were when it landed, and that
 striking them leaves the others alone (mortar.stet, duet.stet). Those are the portions within 62 mm
@@ -234,7 +248,7 @@ It's all in site/src, apart from the scripts in test.
 
 | | |
 |-|-|
-| The dough | point, portion, dough |
+| The dough | point, portion, dough, taste |
 | The people | mortar (the hand and pestles), rhythm (the forecast), ear (fills and beats), partner (her plans), duet (all of them together) |
 | The proofs over a run of moves | promises/duet, promises/ear, which the page never calls |
 | The sound | note, voice (what each sound is made of), synth (samples), speaker (Web Audio) |
