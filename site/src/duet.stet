@@ -113,6 +113,13 @@ pub type Duet {
   claim @waiting.count(move => move == :pinch) <= 1
   claim every cue in @plan { cue.act != :reach(:pinch) }
 
+  // There's no taste or answer that the player hasn't asked for. `answer_taste` trusts the notes
+  // that it's given, so it's covered as a part of `tick`.
+  claim every method except [ask_for, answer_taste] {
+    old @waiting.has(:pinch)
+      or (not @waiting.has(:pinch) and (@answer is none or @answer == old @answer))
+  }
+
   // A partner's swing that's under way can't land too soon. A hand can only make it later.
   claim every which: Which {
     if @is_partners(which)
