@@ -116,23 +116,26 @@ pictures scroll, and the roles, **Second pestle**, **Start over** and **Serve it
 
 ## The rules
 
+Each rule says which parts of it are proved, and in which files, and which are only tested.
+
 **The partner holds the pestle whenever a hand is in the mortar.** It's proved that while a hand is
 in, both pestles are at least 80 mm above the dough and no blow is played (mortar.stet, duet.stet).
 That goes for your pestle too: if you strike too soon, your blow waits while Ama snatches her hand
 away. It's also proved that a hand never vanishes, but stays until it's due out or has had 60 ms to
 be snatched away, even if you change your role or start over.
 
-**A held pestle does land.** It's proved that, unless you play again meanwhile, your blow lands where
-you aimed within 65 ms of your press, and any pestle that has been swung lands within 125 ms of when
-the hand is due out, once you've let go and have no move waiting (promises/duet.stet). The one
-exception is a blow on which Kofi gives way.
+**A held pestle does land.** Two things are proved, unless you play again meanwhile
+(promises/duet.stet).
+
+- Your blow lands where you aimed, within 65 ms of your press.
+- Once you've let go and have no move waiting, any pestle that has been swung lands within 125 ms of
+  when the hand is due out. The one exception is a blow on which Kofi gives way.
 
 **The partner reaches in only when the predicted gap is long enough.** It's proved that her hand is
-only ever in when there's a forecast of the next blow, and is due out at least 40 ms before the
-earliest time that the forecast allows. The one exception is before the first blow, when a hand may be
-in if it's due out within 60 ms, as it is when you've just changed your role or started over. It's
-also proved that a hand is out by the time that it's due, and that she does reach in on her cue if
-the pestles are at rest and there's room (duet.stet).
+only ever in when she has a **forecast** of your next blow, and that it's out at least 40 ms before
+the earliest that she expects that blow. The one exception is just after you change your role, start
+over or carry on, when a hand has 60 ms to get out. It's also proved that she does reach in when she
+planned to, if the pestles are at rest and there's room (duet.stet).
 
 **Ama does answer you.** Two things are proved, if the hand is out and the pestles are at rest as you
 play, and you then wait (promises/duet.stet). Each is true to within 5 ms.
@@ -147,60 +150,75 @@ them, her fills, and the three blows with which she keeps the beat after you sto
 
 **A partner's pestle never lands twice within a quarter of a second.** That's proved, for Ama, Kofi
 and Esi. If her next blow would come too soon, as it may after one that was held, she leaves it out.
-It's proved that she begins the swing for every other blow that comes due in her plan (duet.stet).
-You can pound as fast as you like.
+It's proved that she otherwise begins each swing in her plan when it comes due (duet.stet). You can
+pound as fast as you like.
 
 **Two partners' pestles never land less than 0.1 s apart, and Kofi never lands less than 0.1 s after
-you.** That's proved, even through a change of role or a new batch. Your own blow may come straight
-after his. It's also proved that he gives way only if his blow would be within 0.1 s of the first
-pestle's last, or of the next that he expects, and that he then waits just if that leaves 0.1 s of his
-gap (duet.stet). When he expects that next blow, which gap is his, and that he lands 0.1 s after the
-blow that he waited for, are only tested. So is that giving way holds up neither Ama nor a steady
-turner's hand. He can't give way once he has landed, so Ama plans no new blow for the 0.1 s after his.
+you.** That's proved, even through a change of role or a new batch (duet.stet). Your own blow may
+come straight after his. He can't give way once he has landed, so Ama plans no new blow for the 0.1 s
+after his.
 
-**The forecast comes from what you played.** It's proved that working it out never panics or hangs,
-that there's one from the third beat of a rhythm on, that it counts from your last beat, and that its
-gap is one of your last 16. If those are all alike, it's exact (rhythm.stet). When you pound, each
-blow adds one beat, at the time of your press, and nothing else that's played adds any (duet.stet,
-promises/duet.stet). Two presses while one blow is held make one beat, at the later. Which gap it
-picks from an uneven rhythm, and how much it allows for your coming early, are only tested.
+- Also proved: he gives way only to a blow within 0.1 s of his own, which has landed or which he
+  expects. He then waits if that leaves 0.1 s of his gap, and not otherwise.
+- Only tested: when he expects a blow, which gap is his, that he lands 0.1 s after the blow that he
+  waited for, and that giving way holds up neither Ama nor a steady turner's hand.
 
-**A fill between your steady turns never changes the beat that Ama follows.** It's proved that if you
-begin with evenly spaced turns, up to 2.5 s apart, her forecast from the third on is exactly your
-beat, whatever fills you add. In any rhythm, fills leave no trace if your next turn comes within
-2.5 s of the last, and is late by at most half of your shortest recent gap (promises/ear.stet). It's
-also proved that a full turn is always heard as a beat, as is any move over 2.5 s after the last
-turn, and that Ama follows just what's heard (ear.stet, duet.stet). That each fill is played, that
-the blows of the next gap are on time, and how the beat goes on through a rest or after a move that
-stands in for a turn, are only tested.
+**The forecast comes from what you played.**
 
-**Pounding and turning never change the number of portions.** It's proved that there are always 24,
-that a turn only moves them, that a splash only wets them, and that a blow never adds lumps, takes
-away stretch or changes an ingredient, and does some work on each unfinished portion that it hits
-(dough.stet, mortar.stet). Nothing that's played adds lumps or takes away stretch, so only a new
-batch or going back to an earlier moment does (duet.stet).
-Where a turn puts them, and that the dough does get finished, are only tested.
+- Proved: there's one from the third beat of a rhythm on, and working it out never panics or hangs.
+  It counts from your last beat, and its gap is one of your last 16. If those are all alike, it's
+  exact (rhythm.stet).
+- Proved: when you pound, each blow adds one beat, at the time of your press, and nothing else adds
+  any. Two presses while one blow is held make one beat, at the later (duet.stet, promises/duet.stet).
+- Only tested: which gap it picks from an uneven rhythm, how much it allows for your coming early, and
+  when Ama has lost your beat and is listening for one.
 
-**Each answer is true of the dough at the moment when it's given.** That's proved, from the water of
-the 24 portions (taste.stet, duet.stet). It's also proved that one taste waits at most, that it's
-answered just when there's a pinch or Ama is listening for a beat, and that a change of role, a new
-batch or carrying on drops it and clears the answer. Which words the advice shows, and for how long,
-is only tested, by the ticket's cases and against a model.
+**A fill between your steady turns never changes the beat that Ama follows.**
+
+- Proved: if you begin with evenly spaced turns, up to 2.5 s apart, her forecast from the third on is
+  exactly your beat, whatever fills you add (promises/ear.stet).
+- Proved: in any rhythm, she forgets your fills at your next turn, if that comes within 2.5 s of the
+  last, and is late by at most half of your shortest recent gap (promises/ear.stet).
+- Proved: a full turn is always a beat, as is any move over 2.5 s after the last turn, and Ama follows
+  just the beats that she hears (ear.stet, duet.stet).
+- Only tested: that each fill is played, how late one fill can make the next gap's blows, and how the
+  beat goes on through a rest or after a move that stands in for a turn. Two late fills in one gap
+  can make her next blow much later than one can.
+
+**Pounding and turning never change the number of portions.** It's proved that there are always 24.
+
+- Also proved: a blow does some work on each unfinished portion that it hits, and never changes an
+  ingredient. Turning the dough only moves portions, and splashing it only wets them (dough.stet,
+  mortar.stet).
+- Also proved: nothing that's played adds lumps or takes away stretch, so only a new batch or going
+  back to an earlier moment does (duet.stet).
+- Only tested: that a turn of the hand is what turns the dough and a splash is what wets it, where a
+  turn puts the portions, and that the dough does get finished.
+
+**Each answer to a taste is true of the dough at the moment when it's given.** That's proved, from the
+water of the 24 portions (taste.stet, duet.stet).
+
+- Also proved: there's no pinch or answer unless you've asked for one, and one taste waits at most.
+  Each pinch brings an answer. The only other answer is the one that Ama gives, when she's the turner,
+  while she's listening for a beat.
+- Also proved: Ama's move is a pinch if a taste is first in line and there's room for it, and not
+  otherwise. A change of role, a new batch or carrying on drops a waiting taste and clears the answer.
+- Only tested: that your own pinch does get its turn, which words the advice shows, and for how long.
+- An answer isn't promised. Ama gives none for as long as you keep up a beat with no room for a pinch.
 
 **Tasting never makes the dough wetter, drier, or more or less ready.** It's proved that asking for a
 taste, the pinch and the answer each leave every portion just as it was (mortar.stet, duet.stet).
-Ama's pinch does take the place of one of her moves, and yours may be a beat that she answers. It's
-proved that a move of hers is a pinch just if that's the first that's waiting and there's room for
-it, and that there's no pinch or answer unless you've asked for one. That a taste which won't fit
-changes none of her moves, and that a batch with no taste plays as it always did, are only tested.
+A taste can still change what's played next: Ama's pinch takes the place of a turn or a splash, and
+yours may be a beat, which she answers with blows. It's only tested that a taste which won't fit
+changes none of her moves, and that a batch with no taste plays as it always did.
 
-**Each strike's sound comes from the portions it hits.** It's proved that each blow that's played
-carries the feel of just the portions under its pestle, as they were when it landed, and that
-striking them leaves the others alone (mortar.stet, duet.stet). Those are the portions within 62 mm
-of its aim, and their feel is their average, with an eighth less bare wood for each (portion.stet).
-It's proved that a blow's samples depend on that feel alone (voice.stet). What they sound like is
-only tested: tests measure that they get deeper and longer, and that wood, lumps and water each
-change them.
+**Each strike's sound comes from the portions it hits.** A blow's **feel** is the average lumps, water
+and stretch of the portions within 62 mm of its aim, with an eighth less bare wood for each portion.
+
+- Proved: each blow that's played has the feel of just those portions, as they were when it landed,
+  and leaves the others alone (portion.stet, mortar.stet, duet.stet). Its samples depend on that feel
+  alone (voice.stet).
+- Only tested: that blows get deeper and longer, and that wood, lumps and water each change them.
 
 **Each note is heard.** That's only tested. On its way out a blow is panned to where it landed, and
 Kofi's lighter pestle is pitched a fourth higher. Two links of the chain are proved: that a note
@@ -213,32 +231,42 @@ a fake speaker is given. Three scripts, which need Python 3 and Chromium, listen
 - test/backlog.py checks that notes don't pile up while the browser keeps the page silent. Before the
   sound has started only the latest note waits, and during an interruption they're dropped.
 
-**The playback and the saved sound have just the take's notes.** It's proved that the take adds each
-note that it's given, with its sound, until one comes after five minutes, and leaves the earlier
-ones alone. Its notes are in order from 0, at most three seconds apart, and the stretches that the
-playback asks for have each of them once (recording.stet). That the page gives it every note, at the
-right time, and what's then heard or saved, are only tested. test/playback.py checks that the built
-page plays back the same sounds in the same rhythm, and that the file matches what was heard sample
-by sample, to within half a percent. It also saves the longest take, which mustn't clip, and makes a
-save fail.
+**The playback and the saved sound have just the take's notes.**
 
-**After you carry on, every portion is exactly as it was at that moment.** It's proved that the
-portions, tally, kept blows, role and second pestle are those that were last recorded before that
-place, that just the notes before it are left, and that a tick with no note changes none of those
-(recording.stet, work.stet). It's also proved that the beat is forgotten, swings are called off and a
-hand is due out within 60 ms (duet.stet). That the page records after each note and control is only
-tested, as is where the pictures show the hand and pestles.
+- Proved: until it's full, the take adds each note that it's given, with its sound, and leaves the
+  earlier ones alone. Its notes are in order and at most three seconds apart. However the playback
+  cuts it into stretches, they have each note once (recording.stet).
+- Only tested: that the page gives it every note, that it keeps their rhythm and so is full after five
+  minutes of play, and what's then heard or saved.
+
+test/playback.py checks that the built page plays back the same sounds in the same rhythm, and that
+the file matches what was heard sample by sample, to within half a percent. It also saves the longest
+take, which mustn't clip, and makes a save fail.
+
+**After you carry on, every portion is exactly as it was at that moment.**
+
+- Proved: the portions, tally, kept blows, role and second pestle are those that were last recorded
+  before that place, and time that passes without a note changes none of them. Just the notes before
+  that place are left (recording.stet, work.stet).
+- Proved: the step that stops everyone forgets the beat, calls off the swings and has a hand out
+  within 60 ms (duet.stet).
+- Only tested: that carrying on takes that step, that the page records after each note and control,
+  and where the pictures show the hand and pestles.
 
 **Listening back and saving never change the batch.** That's only tested, apart from a proof that a
 pad plays nothing meanwhile (session.stet).
 
-**Where the proofs stop.** They're about calls that return, and apart from the forecast it's only
-tested that nothing panics. Their times are on the duet's own clock, which moves in ticks of 5 ms.
-That it keeps up with the real one is only tested, as are the controls (including whether you're
-still holding a pad or the picture, and what scrolls), the advice, the drawings and the figures on
-the page.
-The claims in session.stet and speaker.stet rest on Stet's experimental model of a page.
-No test says whether it sounds good.
+**Where the proofs stop.** They're about the rules behind the page, whose own clock moves in ticks of
+5 ms. These are only tested:
+
+- That each key, pad and button calls on the right rule, whether you're still holding a pad or the
+  picture, and what scrolls.
+- That the rules' clock keeps up with the real one.
+- The advice, the drawings and the figures on the page.
+- That nothing panics, apart from the forecast. A proof says nothing of a step that panics.
+
+The claims in session.stet and speaker.stet rest on Stet's experimental model of a page. No test says
+whether it sounds good.
 
     stet prove --thorough && stet test --thorough --scripts
 
