@@ -1,5 +1,5 @@
 // What a click does and doesn't do, beside the keys. The numbered cases are the owner's.
-import test_tabs { BrowserTab, css, open_tab, wait }
+import test_tabs { BoundingBox, BrowserTab, css, open_tab, wait }
 import ./helpers { FakeSpeaker, is_blow, keep_beat }
 import ./speaker { Speaker }
 
@@ -74,4 +74,62 @@ test "2: backing out of Carry on from here or Make another leaves the take, and 
   wait(4s)
   expect tab.count(css("dialog")) == 1
   expect Speaker.heard[before..] == tab.texts(css(".keepsakes em"))
+}
+
+type Screen = mortar | playback | paused | dialog
+
+// The partners have made a batch, and everything is still unless the test waits.
+fn showing(screen: Screen) -> BrowserTab {
+  tab = open_tab("/")
+  tab.set_frame_rate(4)
+  for label in ["Second pestle", "Just listen"] { tab.click(label) }
+  wait(30s)
+  match screen {
+    :mortar => {}
+    :playback | :paused => tab.click("Listen back")
+    :dialog => tab.click("Serve it")
+  }
+
+  if screen == :paused { tab.click("Pause") }
+  tab
+}
+
+// These are found on the page, so a button that's added later is tried too.
+fn buttons_of(tab: BrowserTab, screen: Screen) -> List<BoundingBox> {
+  tab.bounding_boxes(css(if screen == :dialog { "dialog button" } else { "button:not(.pad)" }))
+}
+
+// The focus says what Space and Enter will do.
+fn state(tab: BrowserTab) -> (Text, List<Text>, Int) {
+  (tab.screen(), tab.texts(css(":focus")), Speaker.heard.size)
+}
+
+test "an unfinished click on any button changes nothing, wherever the focus is" {
+  set_time_limit(300s)
+  screen = each(Screen.all)
+  tab = showing(screen)
+  page = css("main")
+  for has_tabbed in [false, true] {
+    if has_tabbed {
+      reach_by_tab(tab, if screen == :dialog { "Play on" } else { "Sound" })
+    }
+
+    before = state(tab)
+    for box in buttons_of(tab, screen) {
+      (x, y) = (box.x + box.width / 2.0, box.y + box.height / 2.0)
+
+      // The mouse comes up on a neighbor, on what's round the button, or far away.
+      for end_x in [box.x - 14.0, box.x - 1.0, 5.0] {
+        tab.point_at(page, x, y)
+        tab.pointer_down()
+        tab.point_at(page, end_x, y)
+        tab.pointer_up()
+        expect state(tab) == before
+      }
+
+      tab.point_at(page, x, y)
+      tab.right_click(page)
+      expect state(tab) == before
+    }
+  }
 }
