@@ -76,6 +76,26 @@ test "2: backing out of Carry on from here or Make another leaves the take, and 
   expect Speaker.heard[before..] == tab.texts(css(".keepsakes em"))
 }
 
+test "3: a beat during a click is played, and the click counts, whichever comes up first" {
+  set_time_limit(120s)
+  (role, is_space_first) = (each("I pound", "I turn"), each(false, true))
+  tab = open_tab("/")
+  tab.set_frame_rate(20)
+  tab.click(role)
+  keep_beat(tab, 5, 600ms)
+  keep_beat(tab, 1, 570ms)
+  press_mouse_on(tab, "Second pestle")
+  wait(30ms)
+  tab.key_down("space")
+  wait(30ms)
+  if is_space_first { tab.key_up("space") }
+  wait(30ms)
+  tab.pointer_up()
+  expect Speaker.heard.count(it => if role == "I pound" { is_blow(it) } else { it == "pa" }) == 7
+  if not is_space_first { tab.key_up("space") }
+  expect tab.attribute("Second pestle", "aria-pressed") == "true"
+}
+
 type Screen = mortar | playback | paused | dialog
 
 // The partners have made a batch, and everything is still unless the test waits.
