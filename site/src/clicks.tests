@@ -153,3 +153,43 @@ test "an unfinished click on any button changes nothing, wherever the focus is" 
     }
   }
 }
+
+const play_or_pause = css(".play")
+
+// Each click leaves the page ready for the next.
+const tour: List<Text> = [
+  "Second pestle",
+  "I turn",
+  "Sound",
+  "Just listen",
+  "I pound",
+  "Listen back",
+  "Sound",
+  play_or_pause,
+  "Back to the mortar",
+  "Start over",
+]
+
+test "Space during a click on a button is just Space and then the click, wherever the focus is" {
+  set_time_limit(300s)
+  (focus, is_space_first) = (each("main pad", "same button", "other button"), each(false, true))
+  (tab, model) = (open_tab("/"), open_tab("/"))
+  for it in [tab, model] { it.set_frame_rate(4) }
+  for button in tour {
+    model.press("space")
+    model.click(button)
+
+    other = if tab.is_visible("Save sound") { "Back to the mortar" } else { "Start over" }
+    if focus != "main pad" {
+      tab.focus(if focus == "same button" { button } else { other })
+    }
+
+    press_mouse_on(tab, button)
+    tab.key_down("space")
+    if is_space_first { tab.key_up("space") }
+    tab.pointer_up()
+    if not is_space_first { tab.key_up("space") }
+    wait(750ms)
+    expect (tab.screen(), tab.texts(css(":focus"))) == (model.screen(), model.texts(css(":focus")))
+  }
+}
