@@ -37,6 +37,8 @@
   color: var(--cream);
 }
 
+.no-ring :focus-visible { outline: none }
+
 .page > header {
   grid-area: header;
   display: flex;

@@ -1,6 +1,7 @@
 // A page on which two or three people make fufu, and music.
 import widgets/toasts
 import ./bowl
+import ./clicks
 import ./coach
 import ./lane
 import ./pads
@@ -21,6 +22,8 @@ view Page() {
   // A finger is only allowed to start the sound as it lifts.
   <main
     class="page dark"
+    class.no-ring={clicks.is_ring_hidden}
+    on.mount={clicks.watch()}
     on.keydown={if session.is_listening { transport.key_down(event) } else { pads.key_down(event) }}
     on.keyup={pads.key_up(event)}
     on.pointerup={Speaker.wake()}

@@ -96,6 +96,14 @@ test "3: a beat during a click is played, and the click counts, whichever comes 
   expect tab.attribute("Second pestle", "aria-pressed") == "true"
 }
 
+test "the ring round the focus is hidden from a click until the next key" {
+  tab = open_tab("/")
+  tab.click("Sound")
+  expect tab.count(css(".no-ring :focus")) == 1
+  tab.press("tab")
+  expect tab.count(css(".no-ring")) == 0
+}
+
 type Screen = mortar | playback | paused | dialog
 
 // The partners have made a batch, and everything is still unless the test waits.
@@ -128,7 +136,8 @@ test "an unfinished click on any button changes nothing, wherever the focus is" 
   set_time_limit(300s)
   screen = each(Screen.all)
   tab = showing(screen)
-  page = css("main")
+  page = css(if screen == :dialog { "dialog" } else { "main" })
+  corner = tab.bounding_box(page)
   for has_tabbed in [false, true] {
     if has_tabbed {
       reach_by_tab(tab, if screen == :dialog { "Play on" } else { "Sound" })
@@ -136,10 +145,11 @@ test "an unfinished click on any button changes nothing, wherever the focus is" 
 
     before = state(tab)
     for box in buttons_of(tab, screen) {
-      (x, y) = (box.x + box.width / 2.0, box.y + box.height / 2.0)
+      left = box.x - corner.x
+      (x, y) = (left + box.width / 2.0, box.y - corner.y + box.height / 2.0)
 
       // The mouse comes up on a neighbor, on what's round the button, or far away.
-      for end_x in [box.x - 14.0, box.x - 1.0, 5.0] {
+      for end_x in [left - 14.0, left - 1.0, 5.0 - corner.x] {
         tab.point_at(page, x, y)
         tab.pointer_down()
         tab.point_at(page, end_x, y)
