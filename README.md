@@ -54,6 +54,8 @@ It's written in Stet, whose pages are experimental. It has only been tried in Ch
   fufu is ready, and goes when he lands or leaves, or when your next turn is a whole gap overdue.
 - **Backing out of a click changes nothing,** not even what Space or Enter does next. Apart from the
   pads, a button takes the focus only from a finished click or from the keyboard.
+- Space plays while the mouse is down on a button, even if you had reached one by keyboard, and the
+  click still counts once. In the dialog, where there's no beat to play, it presses the focused button.
 - After **Play on**, Space plays the main pad. So it does after Escape or a click outside the dialog,
   unless you pressed **Serve it** by keyboard, in which case you keep your place.
 - A hand may take 60 ms to get out after a change of role.

@@ -164,6 +164,27 @@ test "an unfinished click on any button changes nothing, wherever the focus is" 
   }
 }
 
+test "a Space that's held past a cancelled click never presses the button that has the focus" {
+  set_time_limit(120s)
+  tab = open_tab("/")
+  keep_beat(tab, 2, 600ms)
+  button = each("Start over", "Back to the mortar")
+  if button == "Back to the mortar" { tab.click("Listen back") }
+  tab.focus(button)
+  press_mouse_on(tab, "Sound")
+  tab.key_down("space")
+  tab.point_at("Sound", -60.0, 120.0)
+  tab.pointer_up()
+  before = tab.screen()
+  tab.key_repeat("space")
+  tab.key_up("space")
+  expect tab.screen() == before
+
+  // The next one does press it.
+  tab.press("space")
+  expect if button == "Start over" { readiness(tab) == 0 } else { tab.is_visible("Pound") }
+}
+
 const play_or_pause = css(".play")
 
 // Each click leaves the page ready for the next.

@@ -1,4 +1,5 @@
 // The pads that the player drums on, and their keys.
+import ./clicks
 import ./duet { Role }
 import ./session { Pad }
 
@@ -56,11 +57,17 @@ pub fn pointer_down(pad: Pad, event: PointerEvent) {
 pub fn pointer_up(pad: Pad, event: PointerEvent) { session.release(pad, :pointer(event.id)) }
 
 // Holds buttons that aren't pads. Someone who clicks one expects Space to go on playing, but
-// someone who came to it by the keyboard keeps their place, and presses it with Space.
+// someone who came to it by the keyboard keeps their place, and presses it with Space. While
+// the mouse is down on any button, Space plays all the same, and goes on doing so as it repeats.
 pub view Controls(children: view(), ...div) {
   <div
     role="presentation"
-    on.keydown={if event.key == " " { event.stop_propagation() }}
+    on.keydown={
+      if event.key == " " and not event.repeat and not clicks.is_button_down {
+        event.stop_propagation()
+      }
+    }
+    on.keyup={if event.key == " " and clicks.is_button_down { event.prevent_default() }}
     on.click={if event.click_count > 0 { focus_main_pad() }}
     ...
   >
