@@ -181,3 +181,46 @@ test "a change of role, a new batch or carrying on drops a waiting taste and cle
 
   expect not Speaker.heard.has("nip")
 }
+
+// Pounds that many times, and presses T 0.1 s after the last blow.
+fn taste_after(tab: BrowserTab, blows: Int, gap: Duration) {
+  keep_beat(tab, blows - 1, gap)
+  keep_beat(tab, 1, 100ms)
+  tab.press("t")
+}
+
+// Keeps that beat up from one time after T until another. They're in milliseconds.
+fn pound_on(tab: BrowserTab, gap: Int, from: Int, until: Int) {
+  for time in from..until by 50 {
+    if (time + 100) % gap == 0 { tab.press("space") }
+    wait(50ms)
+  }
+}
+
+test "after three seconds, a taste that has no room asks for a longer gap, and hides nothing" {
+  set_time_limit(180s)
+  tab = open_tab("/")
+  tab.set_frame_rate(20)
+  taste_after(tab, 11, 450ms)
+  pound_on(tab, 450, 0, 2000)
+  tab.press("t")
+  pound_on(tab, 450, 2000, 2900)
+  expect advice(tab) == promise
+  pound_on(tab, 450, 2900, 3100)
+  expect advice(tab) == "Ama needs a longer gap to taste it. Slow down."
+  pound_on(tab, 450, 3100, 40_400)
+  expect advice(tab) == "The fufu is ready. Serve it, or play on." and not Speaker.heard.has("nip")
+  wait(1s)
+  expect advice(tab) == just_enough
+}
+
+test "after three seconds, a taste doesn't hide that Ama has no room beside Kofi" {
+  tab = open_tab("/")
+  tab.set_frame_rate(20)
+  tab.click("Second pestle")
+  taste_after(tab, 11, 400ms)
+  pound_on(tab, 400, 0, 2900)
+  expect advice(tab) == promise
+  pound_on(tab, 400, 2900, 3100)
+  expect advice(tab) == "Ama won't risk her hand in those gaps. Slow down, or keep a steadier beat."
+}
