@@ -13,6 +13,12 @@ const answer_ms = 3000
 const crowded_beats = 4
 
 pub fn advice(duet: Duet, score: Score) -> Str {
+  // Ama's promise is made of a taste that has waited under three seconds, and of no other. It gives
+  // way only to an answer.
+  spec is_answered = duet.answer is some(it) and duet.now - it.at < 3000
+  spec is_new = duet.waiting.has(:pinch) and duet.now - duet.taste_asked < 3000
+  claim (result == "Ama will taste it.") == (is_new and duet.role != :turner and not is_answered)
+
   if duet.answer is some(answer) and duet.now - answer.at < answer_ms {
     return answer.verdict.words
   }

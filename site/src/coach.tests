@@ -239,7 +239,7 @@ const answers: List<Text> = [
 ]
 
 // A slow model of tasting, from the ticket's words.
-data Taster { is_waiting: Bool = false, answer: Text = "", until: Int = 0 }
+data Taster { is_waiting: Bool = false, asked: Int = 0, answer: Text = "", until: Int = 0 }
 
 fn Taster.watch(edit self, players: Duet, notes: [note.Note]) {
   has_nipped = notes.any(it => it.sound is :hand(:pinch, _))
@@ -263,7 +263,10 @@ test "whatever the player does, the advice on a taste is that of a model" (
       taster = Taster {}
     }
 
-    if step is :taste | :ask_for(:pinch) { taster.is_waiting = true }
+    if step is :taste | :ask_for(:pinch) and not taster.is_waiting {
+      taster = Taster { ..taster, is_waiting: true, asked: playing.duet.now }
+    }
+
     match step {
       :pound => playing.duet.pound(point.middle)
       :ask_for(move) => playing.duet.ask_for(move)
@@ -279,10 +282,57 @@ test "whatever the player does, the advice on a taste is that of a model" (
           expect said == taster.answer
         } else {
           expect not answers.has(said)
-          expect (said == "Ama will taste it.")
-            == (taster.is_waiting and playing.duet.role != :turner)
+          is_new = taster.is_waiting and playing.duet.now < taster.asked + 3000
+          expect (said == "Ama will taste it.") == (is_new and playing.duet.role != :turner)
         }
       }
+    }
+  }
+}
+
+// Gaps of 0.25 to 0.55 s, in ticks. Most have no room for a pinch, and some have none for any move.
+type QuickGap = Int where 50 <= it <= 110
+
+// What the pounder does on one beat, beside pounding.
+type Beat = plain | ask_for(Move) | aim(i8, i8) | come_early
+
+test "after three seconds, the advice is that of a batch in which no taste was asked for" (
+  gap: QuickGap,
+  has_second: Bool,
+  beats: [Beat; 24],
+) {
+  var tasting = Work {}
+  tasting.duet.set_second(has_second)
+  for _ in 0..4 {
+    tasting.duet.pound(point.middle)
+    for _ in 0..gap { _ = tasting.tick() }
+  }
+
+  var plain = copy tasting
+  asked = tasting.duet.now
+  tasting.duet.ask_for(:pinch)
+  for beat in beats {
+    aim = if beat is :aim(x, y) { point.inside(F64(x), F64(y)) } else { point.middle }
+    tasting.duet.pound(aim)
+    plain.duet.pound(aim)
+    if beat is :ask_for(move) {
+      tasting.duet.ask_for(move)
+      if move != :pinch { plain.duet.ask_for(move) }
+    }
+
+    for _ in 0..if beat == :come_early { gap * 3 / 4 } else { gap } {
+      _ = (tasting.tick(), plain.tick())
+      if tasting.duet.answer is not none { return }
+      usual = advice(plain.duet, plain.score)
+      expected = if tasting.duet.now < asked + 3000 {
+        "Ama will taste it."
+      } else if usual.starts_with("Ama has your beat") {
+        "Ama needs a longer gap to taste it. Slow down."
+      } else {
+        usual
+      }
+
+      expect advice(tasting.duet, tasting.score) == expected
     }
   }
 }

@@ -33,6 +33,9 @@ pub type Duet {
   // The moves that the player has asked for, which her hand or Ama's has yet to get in.
   pub readonly waiting: List<Move> = [],
 
+  // When the taste that's waiting was first asked for.
+  pub readonly taste_asked: Int = 0,
+
   // What the latest taste said.
   pub readonly answer: Answer? = none,
 
@@ -112,6 +115,13 @@ pub type Duet {
   // Only one taste waits at a time, and Ama never plans one herself.
   claim @waiting.count(move => move == :pinch) <= 1
   claim every cue in @plan { cue.act != :reach(:pinch) }
+
+  // A taste's wait counts from the press that began it, whatever is played or pressed meanwhile.
+  claim every method {
+    if @waiting.has(:pinch) {
+      @taste_asked == if old @waiting.has(:pinch) { old @taste_asked } else { @now }
+    }
+  }
 
   // There's no taste or answer that the player hasn't asked for. `answer_taste` trusts the notes
   // that it's given, so it's covered as a part of `tick`.
@@ -224,6 +234,8 @@ pub fn Duet.ask_for(edit self, move: Move) {
   // Asking does nothing to the dough, and a taste waits only if it's asked for.
   claim identical(@mortar, old @mortar)
   claim @waiting.has(:pinch) == (move == :pinch or old @waiting.has(:pinch))
+
+  if move == :pinch and not @waiting.has(:pinch) { @taste_asked = @now }
 
   // Pressing again adds nothing while that move is waiting, so the hand never falls far behind.
   // Each turn may have its own fills after it, but only one taste waits at a time.
