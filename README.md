@@ -76,8 +76,10 @@ full turn, with a soft "nip". It leaves the dough just as it was, and the tally 
 - The answer is given as the hand goes in. It takes the place of any other advice for three seconds
   of play, or until there's a newer one.
 - In **I turn**, your pinch is a fill or a beat, and waits its turn, as a splash does.
-- Otherwise Ama takes it in place of her next move, after any that you've already asked for. Until
-  then the advice is "Ama will taste it.", which gives way only to an answer.
+- Otherwise Ama takes it in place of her next move, after any that you've already asked for. For up to
+  three seconds of play, the advice is "Ama will taste it.", which gives way only to an answer.
+- After that it's what it would be with no taste waiting, except that "Ama has your beat…" becomes
+  "Ama needs a longer gap to taste it. Slow down." Pressing T again doesn't restart those seconds.
 - **She still reaches in only when the gap is long enough.** While there's no room for a full turn,
   the taste waits, and she makes the moves that she would without it, even those you ask for later.
 - **While she's listening for a beat,** you get the answer at once, as you do if she loses your beat
@@ -207,7 +209,9 @@ water of the 24 portions (taste.stet, duet.stet).
   while she's listening for a beat.
 - Also proved: Ama's move is a pinch if a taste is first in line and there's room for it, and not
   otherwise. A change of role, a new batch or carrying on drops a waiting taste and clears the answer.
-- Only tested: that your own pinch does get its turn, which words the advice shows, and for how long.
+- Also proved: the advice is "Ama will taste it." just while a taste of hers has waited under three
+  seconds from its first press, and no answer is showing (coach.stet, duet.stet).
+- Only tested: that your own pinch does get its turn, what else the advice says, and for how long.
 - An answer isn't promised. Ama gives none for as long as you keep up a beat with no room for a pinch.
 
 **Tasting never makes the dough wetter, drier, or more or less ready.** It's proved that asking for a
@@ -266,7 +270,7 @@ pad plays nothing meanwhile (session.stet).
 - That each key, pad and button calls on the right rule, whether you're still holding a pad or the
   picture, and what scrolls.
 - That the rules' clock keeps up with the real one.
-- The advice, the drawings and the figures on the page.
+- The advice, apart from Ama's promise of a taste, and the drawings and the figures on the page.
 - That nothing panics, apart from the forecast. A proof says nothing of a step that panics.
 
 The claims in session.stet and speaker.stet rest on Stet's experimental model of a page. No test says

@@ -9,6 +9,9 @@ const remark_ms = 1800
 // The answer to a taste stays for this long.
 const answer_ms = 3000
 
+// Ama's promise of a taste hides other advice for this long at most.
+const promise_ms = 3000
+
 // After this many beats in a row with no answer, it's plain that the partner has no room.
 const crowded_beats = 4
 
@@ -25,16 +28,18 @@ pub fn advice(duet: Duet, score: Score) -> Str {
 
   was_held = score.last_hold is some(time) and duet.now - time < remark_ms
   is_ready = duet.mortar.dough.readiness() == 100
+  is_promised = duet.waiting.has(:pinch) and duet.now - duet.taste_asked < promise_ms
+  next_fill = duet.waiting.first_where(move => move != :pinch)
   match duet.role {
-    :pounder | :listener if duet.waiting.has(:pinch) => "Ama will taste it."
+    :pounder | :listener if is_promised => "Ama will taste it."
     :turner if is_kofi_crowded(duet, score) and not is_ready =>
       "There's no room for Kofi. Slow down, or take your hand out sooner."
     :turner if is_crowded(duet, score, :turner) => "There's no room for a blow. Slow down."
     :turner if was_held => "Ama holds the pestle for as long as your hand is in the mortar."
     :pounder if was_held => "Too soon! Your blow had to wait while Ama snatched her hand away."
-    :pounder | :listener if duet.waiting.first() == :splash =>
+    :pounder | :listener if next_fill == :splash =>
       "Ama will splash in the next gap that's long enough."
-    :pounder | :listener if duet.waiting.first() == :quick_turn =>
+    :pounder | :listener if next_fill == :quick_turn =>
       "Ama will make a quick turn in the next gap that's long enough."
     _ if is_ready => "The fufu is ready. Serve it, or play on."
     :listener => "Esi pounds and Ama turns. Call for a fill, or take the pestle yourself."
@@ -57,6 +62,7 @@ fn for_pounder(duet: Duet, score: Score) -> Str {
     return "That was bare wood. Aim where the dough is."
   }
 
+  if duet.waiting.has(:pinch) { return "Ama needs a longer gap to taste it. Slow down." }
   "Ama has your beat. Try a new tempo, a long-short rhythm or a fill."
 }
 

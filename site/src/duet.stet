@@ -116,12 +116,8 @@ pub type Duet {
   claim @waiting.count(move => move == :pinch) <= 1
   claim every cue in @plan { cue.act != :reach(:pinch) }
 
-  // A taste's wait counts from the press that began it, whatever is played or pressed meanwhile.
-  claim every method {
-    if @waiting.has(:pinch) {
-      @taste_asked == if old @waiting.has(:pinch) { old @taste_asked } else { @now }
-    }
-  }
+  // Nothing but a press starts a taste's wait again.
+  claim every method except [ask_for] { @taste_asked == old @taste_asked or @waiting.is_empty() }
 
   // There's no taste or answer that the player hasn't asked for. `answer_taste` trusts the notes
   // that it's given, so it's covered as a part of `tick`.
@@ -234,6 +230,11 @@ pub fn Duet.ask_for(edit self, move: Move) {
   // Asking does nothing to the dough, and a taste waits only if it's asked for.
   claim identical(@mortar, old @mortar)
   claim @waiting.has(:pinch) == (move == :pinch or old @waiting.has(:pinch))
+
+  // A taste's wait counts from the press that began it, and not from any later one.
+  claim if @waiting.has(:pinch) {
+    @taste_asked == if old @waiting.has(:pinch) { old @taste_asked } else { @now }
+  }
 
   if move == :pinch and not @waiting.has(:pinch) { @taste_asked = @now }
 
