@@ -1,4 +1,4 @@
-import test_tabs { BrowserTab, css, open_blank_tab, open_tab, wait }
+import test_tabs { BoundingBox, BrowserTab, css, open_blank_tab, open_tab, wait }
 import ./helpers { FakeSpeaker, is_blow }
 import ./speaker { Speaker }
 
@@ -148,4 +148,37 @@ test "however the dialog is opened and left, Space plays, unless a keyboard user
   tab.click("Serve it")
   tab.click("Make another")
   expect does_space_pound(tab)
+}
+
+const choices: List<Text> = ["Hear it come together", "Listen back", "Make another", "Play on"]
+
+fn is_within(box: BoundingBox, frame: BoundingBox) -> Bool {
+  frame.x <= box.x
+    and box.x + box.width <= frame.x + frame.width
+    and frame.y <= box.y
+    and box.y + box.height <= frame.y + frame.height
+}
+
+// The choices that are cut off by the dialog's edge, or by the screen's.
+fn out_of_sight(tab: BrowserTab, width: Int, height: Int) -> List<Text> {
+  screen = BoundingBox { x: 0.0, y: 0.0, width: F64(width), height: F64(height) }
+  frame = tab.bounding_box(css("dialog"))
+  choices.filter(choice => {
+    box = tab.bounding_box(css("dialog button", text: choice))
+    not (is_within(box, frame) and is_within(box, screen))
+  })
+}
+
+test "on a phone, either way up, the dialog opens with all four choices in sight" {
+  set_time_limit(180s)
+  (width, height) = each((844, 390), (667, 375), (568, 320), (320, 568))
+  tab = open_blank_tab()
+  tab.add_touch_screen()
+  tab.resize(width, height)
+  tab.visit("/")
+  tab.set_frame_rate(4)
+  tab.tap("Just listen")
+  wait(80s)
+  tab.tap("Serve it")
+  expect out_of_sight(tab, width, height) == []
 }
