@@ -182,3 +182,26 @@ test "on a phone, either way up, the dialog opens with all four choices in sight
   tab.tap("Serve it")
   expect out_of_sight(tab, width, height) == []
 }
+
+test "at any size from 320 by 568, the choices are in sight, and the rest can be reached" {
+  set_time_limit(300s)
+  tab = open_blank_tab()
+  if each(false, true) { tab.add_touch_screen() }
+  tab.visit("/")
+  finish_batch(tab)
+  for short in [320, 360, 430, 481, 568] {
+    for long in [568, 640, 932] {
+      for (width, height) in [(short, long), (long, short)] {
+        tab.resize(width, height)
+        tab.press_in("Serve it", "enter")
+        expect (width, height, out_of_sight(tab, width, height)) == (width, height, [])
+
+        // A click fails if something covers its button.
+        before = Speaker.heard.size
+        tab.click("Hear sound 6")
+        expect Speaker.heard[before..] == ["dumm"] and out_of_sight(tab, width, height) == []
+        tab.press("escape")
+      }
+    }
+  }
+}
