@@ -56,6 +56,8 @@ It's written in Stet, whose pages are experimental. It has only been tried in Ch
   pads, a button takes the focus only from a finished click or from the keyboard.
 - Space plays while the mouse is down on a button, even if you had reached one by keyboard, and the
   click still counts once. In the dialog, where there's no beat to play, it presses the focused button.
+- The serving dialog opens with its four choices in sight, on screens down to 320 by 568, either way
+  up. The rest of it may scroll.
 - After **Play on**, Space plays the main pad. So it does after Escape or a click outside the dialog,
   unless you pressed **Serve it** by keyboard, in which case you keep your place.
 - A hand may take 60 ms to get out after a change of role.

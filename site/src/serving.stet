@@ -76,22 +76,24 @@ pub view Serving() {
   }
 
   <dialog.Dialog class="serving dark" aria-label="Your fufu is ready" on.close={back_out()}>
-    <SoupBowl/>
-    <h2>"You're invited. " <span>"Let's eat."</span></h2>
-    <p class="tally">{tally(session.batch)}</p>
-    <div class="keepsakes" role="group" aria-label="Blows from the first to the last">
-      for i, blow in session.batch.keepsakes key i {
-        <button
-          type="button"
-          class="plain"
-          class.playing={@playing == i}
-          aria-label="Hear sound {i + 1}"
-          on.click={replay(i, i + 1)}
-        >
-          <Waveform blow={blow}/>
-          <em>{voice.syllable(:blow(blow))}</em>
-        </button>
-      }
+    <div class="story">
+      <SoupBowl/>
+      <h2>"You're invited. " <span>"Let's eat."</span></h2>
+      <p class="tally">{tally(session.batch)}</p>
+      <div class="keepsakes" role="group" aria-label="Blows from the first to the last">
+        for i, blow in session.batch.keepsakes key i {
+          <button
+            type="button"
+            class="plain"
+            class.playing={@playing == i}
+            aria-label="Hear sound {i + 1}"
+            on.click={replay(i, i + 1)}
+          >
+            <Waveform blow={blow}/>
+            <em>{voice.syllable(:blow(blow))}</em>
+          </button>
+        }
+      </div>
     </div>
     <footer>
       <button
