@@ -224,3 +224,48 @@ test "Space during a click on a button is just Space and then the click, whereve
     expect (tab.screen(), tab.texts(css(":focus"))) == (model.screen(), model.texts(css(":focus")))
   }
 }
+
+fn listening_to_four_turns() -> BrowserTab {
+  tab = open_tab("/")
+  tab.set_frame_rate(10)
+  tab.click("I turn")
+  keep_beat(tab, 4, 800ms)
+  wait(5s)
+  tab.click("Listen back")
+  tab
+}
+
+fn click_here(tab: BrowserTab) {
+  tab.pointer_down()
+  tab.pointer_up()
+}
+
+test "7: a double click on Back to the mortar plays nothing, but a later click does" {
+  set_time_limit(120s)
+  tab = listening_to_four_turns()
+  before = Speaker.heard.size
+  tab.hover("Back to the mortar")
+  click_here(tab)
+  wait(120ms)
+  dough = tab.texts(css(".bowl"))
+  click_here(tab)
+  wait(480ms)
+  expect Speaker.heard[before..] == [] and tab.texts(css(".bowl")) == dough
+  click_here(tab)
+  expect Speaker.heard[before..] == ["plish"]
+}
+
+test "8: a double click on Carry on from here taps no rim, and Space turns at once" {
+  set_time_limit(120s)
+  tab = listening_to_four_turns()
+  tab.click("Pause")
+  tab.press("end")
+  before = Speaker.heard.size
+  tab.hover("Carry on from here")
+  click_here(tab)
+  wait(120ms)
+  click_here(tab)
+  wait(80ms)
+  tab.press("space")
+  expect Speaker.heard[before..] == ["pa"]
+}
