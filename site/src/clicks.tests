@@ -269,3 +269,70 @@ test "8: a double click on Carry on from here taps no rim, and Space turns at on
   tab.press("space")
   expect Speaker.heard[before..] == ["pa"]
 }
+
+// Clicks or taps at that place in the window, whatever is there.
+fn press_at(tab: BrowserTab, x: F64, y: F64, is_touch: Bool) {
+  page = css(if tab.count(css("dialog")) == 1 { "dialog" } else { "main" })
+  corner = tab.bounding_box(page)
+  if is_touch {
+    tab.finger_down(page, x - corner.x, y - corner.y)
+    tab.finger_up()
+  } else {
+    tab.point_at(page, x - corner.x, y - corner.y)
+    click_here(tab)
+  }
+}
+
+// Returns the middle of the button, where it was pressed.
+fn press_button(tab: BrowserTab, button: Str, is_touch: Bool) -> (F64, F64) {
+  tab.focus(button)
+  box = tab.bounding_box(button)
+  (x, y) = ((box.x + box.width / 2.0).round(), (box.y + box.height / 2.0).round())
+  press_at(tab, x, y, is_touch)
+  (x, y)
+}
+
+test "whatever takes a button's place, a second press near it does nothing" {
+  set_time_limit(300s)
+  (width, height, is_touch) =
+    each((1280, 800, false), (900, 600, false), (390, 740, true), (568, 320, true))
+  tab = showing(:mortar)
+  tab.resize(width, height)
+  for button in [
+    "Serve it", css("dialog .listen-back"), "Back to the mortar", "Play on", "Listen back",
+    "Carry on from here", "Serve it", "Make another", "Start over",
+  ] {
+    if button == "Carry on from here" { tab.press("end") }
+    wait(750ms)
+    (x, y) = press_button(tab, button, is_touch)
+    before = (state(tab), tab.bounding_box(css("main")))
+    for (right, down) in [(0.0, 0.0), (-12.0, -16.0), (16.0, 12.0)] {
+      press_at(tab, x + right, y + down, is_touch)
+      expect (button, (state(tab), tab.bounding_box(css("main")))) == (button, before)
+    }
+  }
+}
+
+test "a press is played if it's over half a second or 20 pixels from such a click" {
+  set_time_limit(180s)
+  is_touch = each(false, true)
+  tab = listening_to_four_turns()
+  for (later, right, down, is_played) in [
+    (495ms, 0.0, 0.0, false), (505ms, 0.0, 0.0, true), (100ms, -20.0, 0.0, false),
+    (100ms, -21.0, 0.0, true), (100ms, 14.0, 14.0, false), (100ms, 15.0, 15.0, true),
+  ] {
+    (x, y) = press_button(tab, "Back to the mortar", is_touch)
+    before = Speaker.heard.size
+    wait(later)
+    press_at(tab, x + right, y + down, is_touch)
+    expect Speaker.heard[before..] == if is_played { ["plish"] } else { [] }
+    wait(4s)
+    tab.click("Listen back")
+  }
+}
+
+test "a button that stays takes both clicks of a double click" {
+  tab = open_tab("/")
+  tab.double_click("Second pestle")
+  expect tab.attribute("Second pestle", "aria-pressed") == "false"
+}
