@@ -56,6 +56,9 @@ It's written in Stet, whose pages are experimental. It has only been tried in Ch
   pads, a button takes the focus only from a finished click or from the keyboard.
 - Space plays while the mouse is down on a button, even if you had reached one by keyboard, and the
   click still counts once. In the dialog, where there's no beat to play, it presses the focused button.
+- When a click or tap takes its own button away, another press within half a second and 20 pixels of
+  it does nothing. That includes a button that the dialog covers, or that the page scrolls away from.
+  Keys work as usual.
 - The serving dialog opens with its four choices in sight, on screens down to 320 by 568, either way
   up. The rest of it may scroll.
 - After **Play on**, Space plays the main pad. So it does after Escape or a click outside the dialog,
@@ -292,6 +295,7 @@ It's all in site/src, apart from the scripts in test.
 | The sound | note, voice (what each sound is made of), synth (samples), speaker (Web Audio) |
 | The take | work (one moment), recording (all of them), playback, mixdown and wav (the file) |
 | The state | session, which has the clock, with score, batch, cast and coach |
+| The mouse and fingers | clicks, which hears each press before the views do |
 | The views | app, toolbar, pads, transport, lane, bowl, waveform, serving, and the scene with its courtyard, people, pose and dough_picture |
 
 It uses Stet's look, icons, dialog and toasts. It leaves out widgets/shortcuts, which runs commands

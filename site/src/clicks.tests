@@ -285,7 +285,6 @@ fn press_at(tab: BrowserTab, x: F64, y: F64, is_touch: Bool) {
 
 // Returns the middle of the button, where it was pressed.
 fn press_button(tab: BrowserTab, button: Str, is_touch: Bool) -> (F64, F64) {
-  tab.focus(button)
   box = tab.bounding_box(button)
   (x, y) = ((box.x + box.width / 2.0).round(), (box.y + box.height / 2.0).round())
   press_at(tab, x, y, is_touch)
@@ -304,8 +303,13 @@ test "whatever takes a button's place, a second press near it does nothing" {
   ] {
     if button == "Carry on from here" { tab.press("end") }
     wait(750ms)
+    tab.focus(button)
+    page = tab.bounding_box(css("main"))
     (x, y) = press_button(tab, button, is_touch)
     before = (state(tab), tab.bounding_box(css("main")))
+
+    // These two stay, unless the page scrolls to bring the main pad into sight.
+    if button is "Listen back" | "Start over" and before.1 == page { continue }
     for (right, down) in [(0.0, 0.0), (-12.0, -16.0), (16.0, 12.0)] {
       press_at(tab, x + right, y + down, is_touch)
       expect (button, (state(tab), tab.bounding_box(css("main")))) == (button, before)
@@ -325,7 +329,8 @@ test "a press is played if it's over half a second or 20 pixels from such a clic
     before = Speaker.heard.size
     wait(later)
     press_at(tab, x + right, y + down, is_touch)
-    expect Speaker.heard[before..] == if is_played { ["plish"] } else { [] }
+    expected: List<Text> = if is_played { ["plish"] } else { [] }
+    expect Speaker.heard[before..] == expected
     wait(4s)
     tab.click("Listen back")
   }

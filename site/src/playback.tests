@@ -64,6 +64,7 @@ test "1: four blows are played back in time, twice, and a new batch discards the
   expect plays(seven_notes, 4s, () => tab.click("Play"))
   expect Speaker.cued.map(it => it.sound) == Speaker.sounds + Speaker.sounds
   tab.click("Back to the mortar")
+  wait(600ms)
   tab.click("Start over")
   expect tab.is_disabled("Listen back") and Speaker.heard.size == 7
 }
