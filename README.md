@@ -21,6 +21,7 @@ It's written in Stet, whose pages are experimental. It has only been tried in Ch
 | T | Ask Ama to taste the dough | Taste it |
 | Arrow keys | Aim. Pressing the mortar's top view aims and pounds | |
 
+- J, K, L and T go by the letter, and not by the key's place, so they need a layout that has them.
 - Your hand stays in for as long as Space, the mouse or any finger is holding the pad or the picture.
   A finger holds it until it lifts, however far it slides.
 - A touch either plays or scrolls, and never both. The pads always play, the courtyard plays in
@@ -36,10 +37,11 @@ It's written in Stet, whose pages are experimental. It has only been tried in Ch
   follows within half a gap and takes its place. After 2.5 s with no full turn, every move is a beat.
 - Your beat is when you press, even if your hand or your blow has to wait.
 - Moves that wait are played in order, though Ama makes a quick turn first if a splash won't fit.
-  Pressing one again while it waits adds nothing, unless you've pressed a full turn in between.
+  Pressing one again while it waits adds no move, unless you've pressed a full turn in between.
   A pinch differs in both, as Tasting says.
 - A late fill can run into your next turn, which is then hurried so that the next blow is on time.
   A pinch is so long that this blow can still be up to 70 ms late, in gaps of about 0.7 s or less.
+  That's for one fill. Two late fills delay Ama's blow more than one.
 - A blow that's held into your next turn lands as soon as your hand is out, unless Kofi has to give
   way. It takes the place of that pestle's next blow, if that's due within a quarter of a second.
 - Without turning, the pestle soon reaches bare wood. Without water, the dough is slow to stretch.
@@ -64,7 +66,7 @@ It's written in Stet, whose pages are experimental. It has only been tried in Ch
 - After **Play on**, Space plays the main pad. So it does after Escape or a click outside the dialog,
   unless you pressed **Serve it** by keyboard, in which case you keep your place.
 - A hand may take 60 ms to get out after a change of role.
-- A batch takes about a minute, so **Start over** doesn't ask, and a reload keeps nothing.
+- **Start over**, **Make another** and **Carry on from here** don't ask, and a reload keeps nothing.
 - A hidden tab pauses, and goes on when it's shown again.
 
 ## Tasting
@@ -85,12 +87,13 @@ full turn, with a soft "nip". It leaves the dough just as it was, and the tally 
   three seconds of play, the advice is "Ama will taste it.", which gives way only to an answer.
 - After that it's what it would be with no taste waiting, except that "Ama has your beat…" becomes
   "Ama needs a longer gap to taste it. Slow down." Pressing T again doesn't restart those seconds.
+- Her pinch may cost her both quick turns of a gap.
 - **She still reaches in only when the gap is long enough.** While there's no room for a full turn,
   the taste waits, and she makes the moves that she would without it, even those you ask for later.
 - **While she's listening for a beat,** you get the answer at once, as you do if she loses your beat
   while a taste is waiting. Her hand stays out, so there's no nip, and nothing is added to the take.
 - Only one taste waits at a time, even if you press a full turn in between. As with a splash, a
-  turner's second press can still be a beat.
+  turner's second T can still be a beat.
 - A change of role, a new batch or carrying on drops a waiting taste, and clears the answer.
 
 ## Listening back
@@ -101,7 +104,8 @@ sound on or off. A new batch or a reload discards it. **Hear it come together** 
 - It begins at the first note, and ends a second after the last. Time in the serving dialog, in a
   hidden tab or listening back doesn't count.
 - Over three seconds between notes is shortened to three. The pictures show the first three.
-- It holds the notes of its first five minutes. Once a note has been left out, the playback says so.
+- It holds the notes of its first five minutes. That a note has been left out is said only when you
+  listen back, and carrying on from the end of a full take drops what came after.
 - Its last second may run past what was kept. The people then go on as they would have, and stand
   still just short of their next note.
 
@@ -118,7 +122,10 @@ pictures scroll, and the roles, **Second pestle**, **Start over** and **Serve it
 | **Save sound** | | Downloads the whole take as fufu.wav, in 16-bit stereo at 44,100 samples a second |
 
 - Those keys work wherever the focus is, except that Space presses a button that you've reached by
-  keyboard. The playback waits while a finger or the mouse holds the slider.
+  keyboard. The playback waits while a finger or the mouse holds the slider, but Space starts a
+  paused one even then.
+- If Space starts the playback during a click on **Carry on from here**, that button is disabled, and
+  the click does nothing.
 - Carrying on brings back that moment's dough, role, second pestle, tally and kept blows, and the aim
   and lane that were shown. As after a change of role, the beat is forgotten, swings are called off,
   and a hand has 60 ms to get out. The promises below then count from that moment.
@@ -214,14 +221,14 @@ water of the 24 portions (taste.stet, duet.stet).
   while she's listening for a beat.
 - Also proved: Ama's move is a pinch if a taste is first in line and there's room for it, and not
   otherwise. A change of role, a new batch or carrying on drops a waiting taste and clears the answer.
-- Also proved: the advice is "Ama will taste it." just while a taste of hers has waited under three
-  seconds from its first press, and no answer is showing (coach.stet, duet.stet).
+- Also proved: as you play, the advice is "Ama will taste it." just while she has a taste to take that
+  you first asked for under three seconds ago, and no answer is showing (coach.stet, duet.stet).
 - Only tested: that your own pinch does get its turn, what else the advice says, and for how long.
 - An answer isn't promised. Ama gives none for as long as you keep up a beat with no room for a pinch.
 
 **Tasting never makes the dough wetter, drier, or more or less ready.** It's proved that asking for a
 taste, the pinch and the answer each leave every portion just as it was (mortar.stet, duet.stet).
-A taste can still change what's played next: Ama's pinch takes the place of a turn or a splash, and
+A taste can still change what's played next: Ama's pinch takes the place of one move or two, and
 yours may be a beat, which she answers with blows. It's only tested that a taste which won't fit
 changes none of her moves, and that a batch with no taste plays as it always did.
 
@@ -269,13 +276,18 @@ take, which mustn't clip, and makes a save fail.
 **Listening back and saving never change the batch.** That's only tested, apart from a proof that a
 pad plays nothing meanwhile (session.stet).
 
+**No button discards your batch or take unless you finish clicking it, or reach it and press it by
+keyboard. Using the mouse on a button never costs you a beat that you play with Space.** Both are only
+tested, with real mouse and key events in Chromium. So are double clicks, and what the dialog shows on
+a small screen. A change of role or a new batch still calls off a blow or a turn that's having to wait.
+
 **Where the proofs stop.** They're about the rules behind the page, whose own clock moves in ticks of
 5 ms. These are only tested:
 
 - That each key, pad and button calls on the right rule, whether you're still holding a pad or the
   picture, and what scrolls.
 - That the rules' clock keeps up with the real one.
-- The advice, apart from Ama's promise of a taste, and the drawings and the figures on the page.
+- The drawings, the figures on the page, and the advice, apart from when Ama promises a taste.
 - That nothing panics, apart from the forecast. A proof says nothing of a step that panics.
 
 The claims in session.stet and speaker.stet rest on Stet's experimental model of a page. No test says
