@@ -60,7 +60,8 @@ It's written in Stet, whose pages are experimental. It has only been tried in Ch
   click still counts once. In the dialog, where there's no beat to play, it presses the focused button.
 - When a click or tap takes its own button away, another press within half a second and 20 pixels of
   it does nothing. That includes a button that the dialog covers, or that the page scrolls away from.
-  Keys work as usual.
+  Keys work as usual. A click outside the dialog isn't on a button, so the second half of a double
+  click there can play a pad.
 - The serving dialog opens with its four choices in sight, on screens down to 320 by 568, either way
   up. The rest of it may scroll.
 - After **Play on**, Space plays the main pad. So it does after Escape or a click outside the dialog,
