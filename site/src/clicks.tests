@@ -1,6 +1,6 @@
 // What a click does and doesn't do, beside the keys. The numbered cases are the owner's.
 import test_tabs { BoundingBox, BrowserTab, css, open_tab, wait }
-import ./helpers { FakeSpeaker, is_blow, keep_beat }
+import ./helpers { FakeSpeaker, finish_batch, is_blow, keep_beat, number, time_on }
 import ./speaker { Speaker }
 
 with test_tabs, Speaker = FakeSpeaker {}
@@ -25,11 +25,7 @@ fn reach_by_tab(tab: BrowserTab, button: Str) {
   panic("Tab doesn't reach {button}")
 }
 
-fn readiness(tab: BrowserTab) -> Int {
-  helpers.number(tab, "progress", "value").to_int_clamped(0, 100)
-}
-
-fn time(tab: BrowserTab) -> Text { tab.texts(css(".time"))[0] }
+fn readiness(tab: BrowserTab) -> Int { number(tab, "progress", "value").to_int_clamped(0, 100) }
 
 test "1: Space pounds after backing out of Start over, and presses it once it's reached by Tab" {
   set_time_limit(120s)
@@ -60,11 +56,11 @@ test "2: backing out of Carry on from here or Make another leaves the take, and 
   tab.click("Listen back")
   wait(2500ms)
   tab.click("Pause")
-  expect time(tab) == "0:02 / 1:25"
+  expect time_on(tab) == "0:02 / 1:25"
   back_out_of(tab, "Carry on from here")
   tab.press("space")
   wait(1s)
-  expect tab.is_visible("Pause") and time(tab) == "0:03 / 1:25"
+  expect tab.is_visible("Pause") and time_on(tab) == "0:03 / 1:25"
 
   tab.click("Back to the mortar")
   tab.click("Serve it")
@@ -109,9 +105,7 @@ type Screen = mortar | playback | paused | dialog
 // The partners have made a batch, and everything is still unless the test waits.
 fn showing(screen: Screen) -> BrowserTab {
   tab = open_tab("/")
-  tab.set_frame_rate(4)
-  for label in ["Second pestle", "Just listen"] { tab.click(label) }
-  wait(30s)
+  finish_batch(tab)
   match screen {
     :mortar => {}
     :playback | :paused => tab.click("Listen back")

@@ -1,5 +1,5 @@
 import test_tabs { BrowserTab, css, open_tab, wait }
-import ./helpers { FakeSpeaker, keep_beat }
+import ./helpers { FakeSpeaker, advice_on, keep_beat, playing }
 import ./point
 import ./speaker { Speaker }
 import ./work { Work }
@@ -8,18 +8,16 @@ import ./duet { Role }
 
 with test_tabs, Speaker = FakeSpeaker {}
 
-fn says(tab: BrowserTab, words: Str) -> Bool { tab.has_text(css(".advice"), words) }
-
 test "a pounder is told how to begin, and when Ama has her beat or can't follow it" {
   tab = open_tab("/")
   keep_beat(tab, 2, 250ms)
-  expect says(tab, "Pound in a steady beat.")
+  expect advice_on(tab).contains("Pound in a steady beat.")
   keep_beat(tab, 3, 250ms)
-  expect says(tab, "Ama won't risk her hand") and Speaker.heard.last() == "tik"
+  expect advice_on(tab).contains("Ama won't risk her hand") and Speaker.heard.last() == "tik"
   keep_beat(tab, 5, 800ms)
-  expect says(tab, "Ama has your beat.")
+  expect advice_on(tab).contains("Ama has your beat.")
   wait(2s)
-  expect says(tab, "Pound in a steady beat.")
+  expect advice_on(tab).contains("Pound in a steady beat.")
 }
 
 test "a blow that comes too soon is remarked on for a while" {
@@ -27,11 +25,11 @@ test "a blow that comes too soon is remarked on for a while" {
   keep_beat(tab, 2, 800ms)
   keep_beat(tab, 1, 450ms)
   tab.press("space")
-  expect says(tab, "Too soon!") and Speaker.heard.last() == "pa"
+  expect advice_on(tab).contains("Too soon!") and Speaker.heard.last() == "pa"
   wait(100ms)
   expect Speaker.heard.last() == "krak"
   wait(2s)
-  expect not says(tab, "Too soon!")
+  expect not advice_on(tab).contains("Too soon!")
 }
 
 test "a pounder who hits bare wood is still told so after Kofi's blow" {
@@ -40,9 +38,9 @@ test "a pounder who hits bare wood is still told so after Kofi's blow" {
   tab.focus("Pound")
   keep_beat(tab, 2, 800ms)
   keep_beat(tab, 1, 100ms)
-  expect says(tab, "That was bare wood.")
+  expect advice_on(tab).contains("That was bare wood.")
   wait(300ms)
-  expect Speaker.heard.size == 4 and says(tab, "That was bare wood.")
+  expect Speaker.heard.size == 4 and advice_on(tab).contains("That was bare wood.")
 }
 
 test "Ama keeps her promise of a fill" {
@@ -50,31 +48,31 @@ test "Ama keeps her promise of a fill" {
     each(("Splash", "will splash", "plish"), ("Quick turn", "will make a quick turn", "pata"))
   tab = open_tab("/")
   tab.click(pad)
-  expect says(tab, promise) and Speaker.heard == []
+  expect advice_on(tab).contains(promise) and Speaker.heard == []
   keep_beat(tab, 3, 800ms)
-  expect not says(tab, promise) and Speaker.heard.last() == syllable
+  expect not advice_on(tab).contains(promise) and Speaker.heard.last() == syllable
 }
 
 test "Ama keeps her promise of a splash when she's asked for a quick turn too" {
   tab = open_tab("/")
   tab.press("k")
   tab.press("j")
-  expect says(tab, "will splash")
+  expect advice_on(tab).contains("will splash")
   keep_beat(tab, 3, 800ms)
-  expect Speaker.heard.last() == "plish" and says(tab, "will make a quick turn")
+  expect Speaker.heard.last() == "plish" and advice_on(tab).contains("will make a quick turn")
   keep_beat(tab, 1, 500ms)
-  expect Speaker.heard.last() == "pata" and not says(tab, "Ama will")
+  expect Speaker.heard.last() == "pata" and not advice_on(tab).contains("Ama will")
 }
 
 test "a turner is told when she's crowding the pestle, and when it's being held" {
   tab = open_tab("/")
   tab.click("I turn")
-  expect says(tab, "Turn in a steady beat")
+  expect advice_on(tab).contains("Turn in a steady beat")
   keep_beat(tab, 5, 260ms)
-  expect says(tab, "There's no room") and Speaker.heard.all(it => it == "pa")
+  expect advice_on(tab).contains("There's no room") and Speaker.heard.all(it => it == "pa")
   tab.key_down("space")
   wait(3s)
-  expect says(tab, "Ama holds the pestle")
+  expect advice_on(tab).contains("Ama holds the pestle")
 }
 
 const no_room_for_kofi = "There's no room for Kofi. Slow down, or take your hand out sooner."
@@ -91,11 +89,11 @@ test "a turner is told why Kofi is silent, until she switches him off" {
     wait(300ms)
 
     // He lands in the first two gaps, which Ama takes to be 0.7 s long.
-    expect says(tab, no_room_for_kofi) == (turns >= 7)
+    expect advice_on(tab).contains(no_room_for_kofi) == (turns >= 7)
   }
 
   tab.click("Second pestle")
-  expect says(tab, "Ama holds the pestle")
+  expect advice_on(tab).contains("Ama holds the pestle")
 }
 
 data Turning { players: Duet, played: Score = Score {} }
@@ -166,18 +164,15 @@ test "a turner is told when the dough needs water, until she gives it some" {
   tab.set_frame_rate(10)
   tab.click("I turn")
   keep_beat(tab, 3, 800ms)
-  expect says(tab, "Ama has your beat.")
+  expect advice_on(tab).contains("Ama has your beat.")
   keep_beat(tab, 9, 800ms)
-  expect says(tab, "The dough is dry")
+  expect advice_on(tab).contains("The dough is dry")
   tab.click("Splash")
-  expect says(tab, "Ama has your beat.")
+  expect advice_on(tab).contains("Ama has your beat.")
 }
 
 test "a run of fills isn't taken for a beat that leaves no room" {
-  tab = open_tab("/")
-  tab.set_frame_rate(20)
-  tab.press_in("I turn", "enter")
-  tab.focus("Turn")
+  tab = playing("I turn", frame_rate: 20)
   keep_beat(tab, 2, 1400ms)
   keep_beat(tab, 1, 810ms)
   for _ in 0..3 {
@@ -188,7 +183,7 @@ test "a run of fills isn't taken for a beat that leaves no room" {
   wait(260ms)
   keep_beat(tab, 1, 100ms)
   expect Speaker.heard[Speaker.heard.size - 4..] == ["pata", "pata", "pata", "pa"]
-  expect says(tab, "Ama has your beat.")
+  expect advice_on(tab).contains("Ama has your beat.")
 }
 
 // A gap of 1.2 s, in ticks, has room for a blow however three fills are placed.
@@ -255,35 +250,35 @@ test "whatever the player does, the advice on a taste is that of a model" (
   role: Role,
   steps: List<Step>,
 ) {
-  var playing = Work {}, taster = Taster {}
-  playing.take_role(role)
+  var work = Work {}, taster = Taster {}
+  work.take_role(role)
   beat: List<Step> = [:pound, :wait(120)]
   for step in beat + beat + beat + steps + List.filled(3, Step.wait(255)) {
-    if step is :start_over | :carry_on or (step is :become(it) and it != playing.duet.role) {
+    if step is :start_over | :carry_on or (step is :become(it) and it != work.duet.role) {
       taster = Taster {}
     }
 
     if step is :taste | :ask_for(:pinch) and not taster.is_waiting {
-      taster = Taster { ..taster, is_waiting: true, asked: playing.duet.now }
+      taster = Taster { ..taster, is_waiting: true, asked: work.duet.now }
     }
 
     match step {
-      :pound => playing.duet.pound(point.middle)
-      :ask_for(move) => playing.duet.ask_for(move)
-      :taste => playing.duet.ask_for(:pinch)
-      :become(other) => playing.take_role(other)
-      :start_over => playing.start_batch()
-      :carry_on => playing.carry_on()
+      :pound => work.duet.pound(point.middle)
+      :ask_for(move) => work.duet.ask_for(move)
+      :taste => work.duet.ask_for(:pinch)
+      :become(other) => work.take_role(other)
+      :start_over => work.start_batch()
+      :carry_on => work.carry_on()
       :wait(ticks) => for _ in 0..ticks {
-        notes = playing.tick()
-        taster.watch(playing.duet, notes)
-        said = advice(playing.duet, playing.score)
-        if playing.duet.now < taster.until {
+        notes = work.tick()
+        taster.watch(work.duet, notes)
+        said = advice(work.duet, work.score)
+        if work.duet.now < taster.until {
           expect said == taster.answer
         } else {
           expect not answers.has(said)
-          is_new = taster.is_waiting and playing.duet.now < taster.asked + 3000
-          expect (said == "Ama will taste it.") == (is_new and playing.duet.role != :turner)
+          is_new = taster.is_waiting and work.duet.now < taster.asked + 3000
+          expect (said == "Ama will taste it.") == (is_new and work.duet.role != :turner)
         }
       }
     }

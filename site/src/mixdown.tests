@@ -1,5 +1,5 @@
 import test_tabs { BrowserTab, becomes_true, css, open_tab, wait }
-import ./helpers { FakeSpeaker, keep_beat }
+import ./helpers { FakeSpeaker, keep_beat, time_on }
 import ./speaker { Speaker }
 
 with test_tabs, Speaker = FakeSpeaker {}
@@ -44,7 +44,7 @@ test "5: two taps that were far apart are saved three seconds apart, with the so
   tab.click("Listen back")
   wait(5s)
   expect Speaker.cued.map(it => (it.sound, it.place)) == [(:tap, 0), (:tap, 3000)]
-  expect tab.texts(css(".time")) == ["0:04 / 0:04"]
+  expect time_on(tab) == "0:04 / 0:04"
   tab.click("Sound")
   tab.click("Save sound")
   expect becomes_true(10s, () => tab.downloads().size == 1)

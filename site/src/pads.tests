@@ -1,6 +1,6 @@
 // What a finger does on a phone, to the pads and to the pictures that play like them.
 import test_tabs { BrowserTab, css, open_blank_tab, wait }
-import ./helpers { FakeSpeaker }
+import ./helpers { FakeSpeaker, time_on }
 import ./speaker { Speaker }
 
 with test_tabs, Speaker = FakeSpeaker {}
@@ -118,7 +118,7 @@ test "8: the playback fits a phone, where the slider drags in silence and the pi
   }
 
   tab.finger_up()
-  expect tab.texts(css(".time")) == ["0:03 / 0:03"] and scrolled(tab) == 0.0
+  expect time_on(tab) == "0:03 / 0:03" and scrolled(tab) == 0.0
   expect Speaker.cued.all(it => it.place == 0)
 
   played = Speaker.heard.size

@@ -1,6 +1,6 @@
 // What the player hears and sees as she listens back. The numbered cases are the owner's.
-import test_tabs { BrowserTab, css, open_blank_tab, open_tab, wait }
-import ./helpers { Cued, FakeSpeaker, is_blow, keep_beat }
+import test_tabs { BrowserTab, css, open_tab, wait }
+import ./helpers { FakeSpeaker, keep_beat, position, served, time_on }
 import ./voice
 
 with test_tabs, Speaker = FakeSpeaker {}
@@ -47,8 +47,6 @@ fn carry_on_from(tab: BrowserTab, place: Int) {
   tab.press_in("Carry on from here", "enter")
 }
 
-fn time(tab: BrowserTab) -> Text { tab.texts(css(".time"))[0] }
-
 fn report(tab: BrowserTab) -> List<Text> { tab.texts(css(".readiness span, .last-blow p")) }
 
 test "1: four blows are played back in time, twice, and a new batch discards them" {
@@ -60,7 +58,7 @@ test "1: four blows are played back in time, twice, and a new batch discards the
     for key in ["j", "k", "l"] { tab.press(key) }
   })
 
-  expect time(tab) == "0:03 / 0:03" and tab.texts(css(".advice")) == ["Listening back."]
+  expect time_on(tab) == "0:03 / 0:03" and tab.texts(css(".advice")) == ["Listening back."]
   expect plays(seven_notes, 4s, () => tab.click("Play"))
   expect Speaker.cued.map(it => it.sound) == Speaker.sounds + Speaker.sounds
   tab.click("Back to the mortar")
@@ -104,7 +102,7 @@ test "no note is lost or doubled by a pause, or by a page that stands still" {
     }
   }
 
-  expect Speaker.cued.map(it => it.sound) == Speaker.sounds and time(tab) == "0:03 / 0:03"
+  expect Speaker.cued.map(it => it.sound) == Speaker.sounds and time_on(tab) == "0:03 / 0:03"
 }
 
 test "Space pauses and plays, and so does hiding the tab and showing it" {
@@ -117,7 +115,7 @@ test "Space pauses and plays, and so does hiding the tab and showing it" {
     if is_hidden { tab.hide() } else { tab.press("space") }
   })
 
-  expect time(tab) == "0:01 / 0:03"
+  expect time_on(tab) == "0:01 / 0:03"
   rest = seven_notes[2..].map(it => (it.0, it.1 - 1300))
   expect plays(rest, 3s, () => if is_hidden { tab.show() } else { tab.press("space") })
 }
@@ -203,7 +201,7 @@ test "the keys move the slider by a second, or to its ends" {
   tab = four_blows()
   hear_again(tab)
   pause_at(tab, 1999)
-  expect time(tab) == "0:01 / 0:03" and tab.attribute(slider, "aria-valuetext") == time(tab)
+  expect time_on(tab) == "0:01 / 0:03" and tab.attribute(slider, "aria-valuetext") == time_on(tab)
   tab.focus(each(slider, "Play", "Back to the mortar"))
   for (key, place) in [
     ("right", "2999"), ("right", "3625"), ("left", "2625"), ("home", "0"), ("left", "0"),
@@ -289,25 +287,18 @@ test "4: carrying on brings back the role, gets the hand out and calls off the s
   tab.press_in("I pound", "enter")
   expect plays([("pa", 0), ("krak", 1670), ("krak", 2450)], 3s, () => hear_again(tab))
   pause_at(tab, 1000)
-  expect tab.texts(css(".name-tag")) == ["Ama", "You"] and place_of(tab, ".palm").0 <= 500.0
-  expect place_of(tab, ".pestle") == (424.0, 260.0)
+  expect tab.texts(css(".name-tag")) == ["Ama", "You"] and position(tab, ".palm").0 <= 500.0
+  expect position(tab, ".pestle") == (424.0, 260.0)
   tab.click("Carry on from here")
   expect tab.attribute("I turn", "aria-pressed") == "true" and report(tab)[0] == "0%"
 
   // That's 60 ms, and a frame to show it.
   wait(77ms)
-  expect place_of(tab, ".palm") == (572.0, 338.0)
+  expect position(tab, ".palm") == (572.0, 338.0)
   wait(5s)
   expect Speaker.heard.size == 3
   tab.press("space")
   expect Speaker.heard[3..] == ["pa"]
-}
-
-fn place_of(tab: BrowserTab, selector: Str) -> (F64, F64) {
-  transform = tab.attribute(css(selector), "transform") else panic("{selector} has no transform")
-  numbers =
-    transform.cut(')').0.replace("translate(", "").words().list().filter_map(it => it.to_float())
-  (numbers[0], numbers[1])
 }
 
 test "7: only the first five minutes are kept" {
@@ -317,20 +308,11 @@ test "7: only the first five minutes are kept" {
   tab.press_in("Just listen", "enter")
   wait(6m)
   hear_again(tab)
-  expect time(tab) == "0:00 / 5:00" and tab.is_visible("Only the first five minutes were kept.")
+  expect time_on(tab) == "0:00 / 5:00" and tab.is_visible("Only the first five minutes were kept.")
   carry_on_from(tab, 10_000)
   hear_again(tab)
-  expect time(tab) == "0:00 / 0:10" and not tab.is_visible("Only the first five minutes were kept.")
-}
-
-// The partners make a batch, which is served by keyboard.
-fn served() -> BrowserTab {
-  tab = open_tab("/")
-  tab.set_frame_rate(4)
-  for label in ["Second pestle", "Just listen"] { tab.press_in(label, "enter") }
-  wait(32s)
-  tab.press_in("Serve it", "enter")
-  tab
+  expect time_on(tab) == "0:00 / 0:10"
+    and not tab.is_visible("Only the first five minutes were kept.")
 }
 
 test "the dialog's own sounds aren't in the take, and stop for it" {
@@ -340,7 +322,7 @@ test "the dialog's own sounds aren't in the take, and stop for it" {
   tab.press_in("Hear it come together", "enter")
   wait(1s)
   tab.click("Listen back")
-  expect time(tab) == "0:00 / 0:32"
+  expect time_on(tab) == "0:00 / 0:30"
   expect tab.count(css("dialog")) == 0 and tab.is_focused("Pause")
   wait(34s)
   expect Speaker.cued.map(it => it.sound) == played and Speaker.sounds.size == played.size + 2

@@ -1,14 +1,8 @@
-import test_tabs { BrowserTab, css, open_tab, wait }
-import ./helpers { FakeSpeaker }
+import test_tabs { css, open_tab, wait }
+import ./helpers { FakeSpeaker, position }
 import ./speaker { Speaker }
 
 with test_tabs, Speaker = FakeSpeaker {}
-
-// The place in a transform that begins "translate(X Y)".
-fn place(tab: BrowserTab, selector: Str) -> Text {
-  transform = tab.attribute(css(selector), "transform") else panic("{selector} has no transform")
-  transform.cut(')').0.replace("translate(", "")
-}
 
 test "the people are named by their roles" {
   tab = open_tab("/")
@@ -22,30 +16,30 @@ test "the people are named by their roles" {
 
 test "the pestle lands where it's aimed, its sound is written in the air, and it's lifted again" {
   tab = open_tab("/")
-  expect place(tab, ".pestle") == "424.0 260.0"
+  expect position(tab, ".pestle") == (424.0, 260.0)
   for key in ["right", "down", "space"] { tab.press(key) }
 
   // That's 30 mm across and 30 mm in from (450, 368).
-  expect place(tab, ".pestle") == "468.6 376.7"
+  expect position(tab, ".pestle") == (468.6, 376.7)
   expect tab.texts(css(".echo")) == Speaker.heard and Speaker.heard.size == 1
   wait(1s)
-  expect place(tab, ".pestle") == "424.0 260.0" and tab.count(css(".echo")) == 0
+  expect position(tab, ".pestle") == (424.0, 260.0) and tab.count(css(".echo")) == 0
 }
 
 test "the pestle stays up while the hand is drawn in the dough" {
   tab = open_tab("/")
   tab.click("I turn")
-  expect place(tab, ".palm") == "572.0 338.0"
+  expect position(tab, ".palm") == (572.0, 338.0)
   tab.key_down("space")
   for _ in 0..20 {
     wait(100ms)
-    expect place(tab, ".palm").cut(' ').0.to_float() is some(x) and x <= 500.0
-    expect place(tab, ".pestle") == "424.0 260.0"
+    expect position(tab, ".palm").0 <= 500.0
+    expect position(tab, ".pestle") == (424.0, 260.0)
   }
 
   tab.key_up("space")
   wait(100ms)
-  expect place(tab, ".palm") == "572.0 338.0" and place(tab, ".pestle") != "424.0 260.0"
+  expect position(tab, ".palm") == (572.0, 338.0) and position(tab, ".pestle") != (424.0, 260.0)
 }
 
 test "a pinch is taken from the dough, carried to the mouth and eaten" {
@@ -53,10 +47,10 @@ test "a pinch is taken from the dough, carried to the mouth and eaten" {
   tab.click("I turn")
   tab.press("t")
   wait(100ms)
-  expect place(tab, ".palm") == "496.0 364.0" and tab.count(css(".morsel")) == 0
+  expect position(tab, ".palm") == (496.0, 364.0) and tab.count(css(".morsel")) == 0
   expect tab.texts(css(".echo")) == ["nip"]
   wait(320ms)
-  expect place(tab, ".palm") == "611.0 305.0" and place(tab, ".morsel") == "611.0 305.0"
+  expect position(tab, ".palm") == (611.0, 305.0) and position(tab, ".morsel") == (611.0, 305.0)
   wait(300ms)
-  expect place(tab, ".palm") == "572.0 338.0" and tab.count(css(".morsel")) == 0
+  expect position(tab, ".palm") == (572.0, 338.0) and tab.count(css(".morsel")) == 0
 }

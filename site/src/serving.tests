@@ -1,25 +1,8 @@
 import test_tabs { BoundingBox, BrowserTab, css, open_blank_tab, open_tab, wait }
-import ./helpers { FakeSpeaker, is_blow }
+import ./helpers { FakeSpeaker, finish_batch, is_blow, served }
 import ./speaker { Speaker }
 
 with test_tabs, Speaker = FakeSpeaker {}
-
-// The partners make a batch.
-fn finish_batch(tab: BrowserTab) {
-  tab.set_frame_rate(4)
-  expect not tab.is_visible("Serve it")
-  tab.press_in("Second pestle", "enter")
-  tab.press_in("Just listen", "enter")
-  wait(30s)
-  expect tab.has_text(css(".advice"), "The fufu is ready.") and tab.is_visible("Serve it")
-}
-
-fn served() -> BrowserTab {
-  tab = open_tab("/")
-  finish_batch(tab)
-  tab.press_in("Serve it", "enter")
-  tab
-}
 
 // Presses Space, and says whether that played one blow and left the dialog shut.
 fn does_space_pound(tab: BrowserTab) -> Bool {

@@ -1,22 +1,14 @@
 // What a player who's turning hears and reads, as she plays through the keys.
-import test_tabs { BrowserTab, css, open_tab, wait }
-import ./helpers { FakeSpeaker, is_blow, keep_beat }
+import test_tabs { BrowserTab, css, wait }
+import ./helpers { FakeSpeaker, advice_on, is_blow, keep_beat, playing }
 import ./speaker { Speaker }
 
 with test_tabs, Speaker = FakeSpeaker {}
 
-fn turning() -> BrowserTab {
-  tab = open_tab("/")
-  tab.set_frame_rate(20)
-  tab.press_in("I turn", "enter")
-  tab.focus("Turn")
-  tab
-}
-
 fn blows_so_far() -> Int { Speaker.heard.count(it => is_blow(it)) }
 
 test "a pestle that was held lands once, and Ama keeps the beat after the next" {
-  tab = turning()
+  tab = playing("I turn", frame_rate: 20)
   keep_beat(tab, 4, 800ms)
   tab.key_down("space")
   wait(1s)
@@ -31,7 +23,7 @@ test "a pestle that was held lands once, and Ama keeps the beat after the next" 
 }
 
 test "a hand that Space keeps in stays there when the mouse slides off Splash onto the picture" {
-  tab = turning()
+  tab = playing("I turn", frame_rate: 20)
   tab.key_down("space")
   tab.point_at("Splash", 20.0, 20.0)
   tab.pointer_down()
@@ -87,8 +79,7 @@ fn is_kept_in_by(tab: BrowserTab, device: Device) -> Bool {
 test "however the hand is kept in, it stays whatever else is pressed and let go" {
   set_time_limit(180s)
   (device, target) = holds[each(0..holds.size)]
-  tab = turning()
-  tab.set_frame_rate(5)
+  tab = playing("I turn", frame_rate: 5)
   for (other, others_target) in holds {
     if other == device and device != :finger { continue }
     hold(tab, device, target, 1)
@@ -105,7 +96,7 @@ test "however the hand is kept in, it stays whatever else is pressed and let go"
 }
 
 test "turns that are slower than Ama's easy pulse get one blow each" {
-  tab = turning()
+  tab = playing("I turn", frame_rate: 20)
   for turns in 1..=8 {
     keep_beat(tab, 1, 1s)
     expect blows_so_far() == turns
@@ -120,14 +111,14 @@ const at_100: List<Text> = ["100 beats a minute", "Ama expects a gap of 0.60 s"]
 test "a fill in each bar leaves the tempo as it was, and every gap has its blow" {
   set_time_limit(120s)
   (key, syllable) = each(("j", "pata"), ("k", "plish"))
-  tab = turning()
+  tab = playing("I turn", frame_rate: 20)
   for turns in 1..=16 {
     tab.press("space")
     for quarter in 1..=4 {
       wait(200ms)
       if turns % 4 == 0 and quarter == 3 { tab.press(key) }
       if turns >= 3 { expect tempo(tab) == at_75 }
-      expect not tab.has_text(css(".advice"), "no room")
+      expect not advice_on(tab).contains("no room")
     }
 
     expect blows_so_far() == turns
@@ -138,7 +129,7 @@ test "a fill in each bar leaves the tempo as it was, and every gap has its blow"
 
 test "a fill that meets the pestle waits for it, and leaves the tempo as it was" {
   set_time_limit(120s)
-  tab = turning()
+  tab = playing("I turn", frame_rate: 20)
   for bar in 1..=8 {
     for turns in 1..=3 {
       keep_beat(tab, 1, 600ms)
@@ -155,7 +146,7 @@ test "a fill that meets the pestle waits for it, and leaves the tempo as it was"
 
 test "a splash in place of a turn is that beat" {
   set_time_limit(120s)
-  tab = turning()
+  tab = playing("I turn", frame_rate: 20)
   for beats in 1..=16 {
     tab.press(if beats % 4 == 0 { "k" } else { "space" })
     wait(800ms)
@@ -165,7 +156,7 @@ test "a splash in place of a turn is that beat" {
 }
 
 test "quick turns alone keep a beat" {
-  tab = turning()
+  tab = playing("I turn", frame_rate: 20)
   for beats in 1..=12 {
     tab.press("j")
     wait(600ms)

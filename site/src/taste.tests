@@ -1,6 +1,6 @@
 // What the player hears and reads as she tastes. The numbered cases are the owner's.
 import test_tabs { BrowserTab, css, open_tab, wait }
-import ./helpers { FakeSpeaker, is_blow, keep_beat }
+import ./helpers { FakeSpeaker, advice_on, keep_beat, playing }
 import ./speaker { Speaker }
 import ./voice
 
@@ -10,15 +10,6 @@ const too_dry = "Too dry. It needs a splash."
 const just_enough = "Just enough water."
 const too_wet = "Too wet. No more water for now."
 const promise = "Ama will taste it."
-
-fn playing(role: Str) -> BrowserTab {
-  tab = open_tab("/")
-  tab.press_in(role, "enter")
-  tab.focus(css(".pad.main"))
-  tab
-}
-
-fn advice(tab: BrowserTab) -> Text { tab.texts(css(".advice"))[0] }
 
 // The water of the whole dough at the last note, which has to be a nip.
 fn tasted_water() -> Int {
@@ -47,15 +38,15 @@ test "1: a turner's pinch is heard and answered at once, and leaves the dough as
   tab = playing("I turn")
   before = top_view(tab)
   tab.press("t")
-  expect Speaker.heard == ["nip"] and advice(tab) == just_enough
+  expect Speaker.heard == ["nip"] and advice_on(tab) == just_enough
   wait(340ms)
   expect top_view(tab) == before
   wait(60ms)
   expect top_view(tab) != before
   wait(2500ms)
-  expect advice(tab) == just_enough
+  expect advice_on(tab) == just_enough
   wait(200ms)
-  expect advice(tab).starts_with("Turn in a steady beat")
+  expect advice_on(tab).starts_with("Turn in a steady beat")
   expect played_back(tab, 0, 1000) == ["nip 0", "blow 350"]
 }
 
@@ -68,9 +59,9 @@ test "2: one splash is just enough and two are too many, until the role changes"
   }
 
   tab.press("t")
-  expect tasted_water() == water and advice(tab) == answer
+  expect tasted_water() == water and advice_on(tab) == answer
   tab.click("I pound")
-  expect advice(tab).starts_with("Pound in a steady beat")
+  expect advice_on(tab).starts_with("Pound in a steady beat")
 }
 
 test "3: five turns leave just enough water and six too little, and the pinch is the next beat" {
@@ -78,7 +69,7 @@ test "3: five turns leave just enough water and six too little, and the pinch is
   tab = playing("I turn")
   keep_beat(tab, turns, 800ms)
   tab.press("t")
-  expect tasted_water() == water and advice(tab) == answer
+  expect tasted_water() == water and advice_on(tab) == answer
   wait(500ms)
   beat = 800 * turns
   expect played_back(tab, beat, beat + 800) == ["nip {beat}", "blow {beat + 400}"]
@@ -90,14 +81,14 @@ test "4: Ama tastes once for two presses, in place of her next turn" {
   keep_beat(tab, 1, 100ms)
   for _ in 0..2 {
     tab.press("t")
-    expect advice(tab) == promise
+    expect advice_on(tab) == promise
     wait(100ms)
   }
 
   wait(90ms)
-  expect advice(tab) == promise
+  expect advice_on(tab) == promise
   wait(40ms)
-  expect Speaker.heard.last() == "nip" and advice(tab) == just_enough
+  expect Speaker.heard.last() == "nip" and advice_on(tab) == just_enough
   wait(370ms)
   keep_beat(tab, 2, 800ms)
   expect played_back(tab, 3200, 4900)
@@ -109,30 +100,30 @@ test "5: a listener's taste is in the take, and T does nothing while she listens
   wait(3300ms)
   tab.press("t")
   wait(230ms)
-  expect not Speaker.heard.has("nip") and advice(tab) == promise
+  expect not Speaker.heard.has("nip") and advice_on(tab) == promise
   wait(40ms)
-  expect Speaker.heard.last() == "nip" and advice(tab) == just_enough
+  expect Speaker.heard.last() == "nip" and advice_on(tab) == just_enough
   wait(2s)
   played = copy Speaker.sounds
-  expect played_back(tab, 3000, 3500) == ["nip 3240"] and advice(tab) == "Listening back."
+  expect played_back(tab, 3000, 3500) == ["nip 3240"] and advice_on(tab) == "Listening back."
   tab.press("t")
   wait(3s)
-  expect advice(tab) == "Listening back."
+  expect advice_on(tab) == "Listening back."
   expect Speaker.cued.map(it => it.sound) == played and Speaker.sounds == played
 
   // The answer has a second left, and no other taste is waiting.
   tab.press("escape")
   wait(900ms)
-  expect advice(tab) == just_enough
+  expect advice_on(tab) == just_enough
   wait(2s)
-  expect advice(tab).starts_with("Esi pounds") and Speaker.heard.count(it => it == "nip") == 1
+  expect advice_on(tab).starts_with("Esi pounds") and Speaker.heard.count(it => it == "nip") == 1
 }
 
 test "while Ama is listening for a beat, the answer comes at once, with no note" {
   tab = playing(each("I pound", "Just listen"))
   tab.press("k")
   tab.press("shift+t")
-  expect tab.is_visible("Ama is listening for a beat") and advice(tab) == just_enough
+  expect tab.is_visible("Ama is listening for a beat") and advice_on(tab) == just_enough
   expect Speaker.heard == [] and tab.is_disabled("Listen back")
 }
 
@@ -148,13 +139,13 @@ test "a newer answer takes the place of the last, and has its own three seconds"
   }
 
   tab.press("t")
-  expect advice(tab) == just_enough
+  expect advice_on(tab) == just_enough
   keep_beat(tab, 1, 500ms)
-  expect advice(tab) == too_wet
+  expect advice_on(tab) == too_wet
   wait(2800ms)
-  expect advice(tab) == too_wet
+  expect advice_on(tab) == too_wet
   wait(200ms)
-  expect advice(tab).starts_with("Pound in a steady beat")
+  expect advice_on(tab).starts_with("Pound in a steady beat")
 }
 
 test "a change of role, a new batch or carrying on drops a waiting taste and clears the answer" {
@@ -163,7 +154,7 @@ test "a change of role, a new batch or carrying on drops a waiting taste and cle
   tab.press("t")
   keep_beat(tab, 1, 100ms)
   tab.press("t")
-  expect advice(tab) == just_enough
+  expect advice_on(tab) == just_enough
   way = each("I turn", "Start over", "Carry on from here")
   if way == "Carry on from here" {
     tab.press_in("Listen back", "enter")
@@ -175,7 +166,7 @@ test "a change of role, a new batch or carrying on drops a waiting taste and cle
   tab.focus(css(".pad.main"))
   for _ in 0..4 {
     keep_beat(tab, 1, 50ms)
-    expect advice(tab) != just_enough and advice(tab) != promise
+    expect advice_on(tab) != just_enough and advice_on(tab) != promise
     wait(750ms)
   }
 
@@ -205,13 +196,14 @@ test "after three seconds, a taste that has no room asks for a longer gap, and h
   pound_on(tab, 450, 0, 2000)
   tab.press("t")
   pound_on(tab, 450, 2000, 2900)
-  expect advice(tab) == promise
+  expect advice_on(tab) == promise
   pound_on(tab, 450, 2900, 3100)
-  expect advice(tab) == "Ama needs a longer gap to taste it. Slow down."
+  expect advice_on(tab) == "Ama needs a longer gap to taste it. Slow down."
   pound_on(tab, 450, 3100, 40_400)
-  expect advice(tab) == "The fufu is ready. Serve it, or play on." and not Speaker.heard.has("nip")
+  expect advice_on(tab) == "The fufu is ready. Serve it, or play on."
+    and not Speaker.heard.has("nip")
   wait(1s)
-  expect advice(tab) == just_enough
+  expect advice_on(tab) == just_enough
 }
 
 test "after three seconds, a taste doesn't hide that Ama has no room beside Kofi" {
@@ -220,7 +212,8 @@ test "after three seconds, a taste doesn't hide that Ama has no room beside Kofi
   tab.click("Second pestle")
   taste_after(tab, 11, 400ms)
   pound_on(tab, 400, 0, 2900)
-  expect advice(tab) == promise
+  expect advice_on(tab) == promise
   pound_on(tab, 400, 2900, 3100)
-  expect advice(tab) == "Ama won't risk her hand in those gaps. Slow down, or keep a steadier beat."
+  expect advice_on(tab)
+    == "Ama won't risk her hand in those gaps. Slow down, or keep a steadier beat."
 }
