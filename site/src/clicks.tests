@@ -1,4 +1,4 @@
-// What a click does and doesn't do, beside the keys. The numbered cases are the owner's.
+// What a click does and doesn't do, beside the keys.
 import test_tabs { BoundingBox, BrowserTab, css, open_tab, wait }
 import ./helpers { FakeSpeaker, finish_batch, is_blow, keep_beat, number, time_on }
 import ./speaker { Speaker }
@@ -27,7 +27,7 @@ fn reach_by_tab(tab: BrowserTab, button: Str) {
 
 fn readiness(tab: BrowserTab) -> Int { number(tab, "progress", "value").to_int_clamped(0, 100) }
 
-test "1: Space pounds after backing out of Start over, and presses it once it's reached by Tab" {
+test "Space pounds after backing out of Start over, and presses it once it's reached by Tab" {
   set_time_limit(120s)
   tab = open_tab("/")
   tab.set_frame_rate(10)
@@ -47,7 +47,7 @@ test "1: Space pounds after backing out of Start over, and presses it once it's 
   expect readiness(tab) == 0
 }
 
-test "2: backing out of Carry on from here or Make another leaves the take, and Space as it was" {
+test "backing out of Carry on from here or Make another leaves the take, and Space as it was" {
   set_time_limit(180s)
   tab = open_tab("/")
   tab.set_frame_rate(4)
@@ -72,7 +72,7 @@ test "2: backing out of Carry on from here or Make another leaves the take, and 
   expect Speaker.heard[before..] == tab.texts(css(".keepsakes em"))
 }
 
-test "3: a beat during a click is played, and the click counts, whichever comes up first" {
+test "a beat during a click is played, and the click counts, whichever comes up first" {
   set_time_limit(120s)
   (role, is_space_first) = (each("I pound", "I turn"), each(false, true))
   tab = open_tab("/")
@@ -234,7 +234,7 @@ fn click_here(tab: BrowserTab) {
   tab.pointer_up()
 }
 
-test "7: a double click on Back to the mortar plays nothing, but a later click does" {
+test "a double click on Back to the mortar plays nothing, but a later click does" {
   set_time_limit(120s)
   tab = listening_to_four_turns()
   before = Speaker.heard.size
@@ -249,7 +249,7 @@ test "7: a double click on Back to the mortar plays nothing, but a later click d
   expect Speaker.heard[before..] == ["plish"]
 }
 
-test "8: a double click on Carry on from here taps no rim, and Space turns at once" {
+test "a double click on Carry on from here taps no rim, and Space turns at once" {
   set_time_limit(120s)
   tab = listening_to_four_turns()
   tab.click("Pause")

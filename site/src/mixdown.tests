@@ -15,7 +15,7 @@ fn peak(file: [u8], from: Int, until: Int) -> Int {
   loudest
 }
 
-test "tasting, 5: Ama's nip is in the saved sound, and a press of T meanwhile isn't" {
+test "Ama's nip is in the saved sound, and a press of T meanwhile isn't" {
   set_time_limit(120s)
   tab = open_tab("/")
   tab.set_frame_rate(10)
@@ -33,7 +33,7 @@ test "tasting, 5: Ama's nip is in the saved sound, and a press of T meanwhile is
   expect peak(file, 3200, 3238) < 500 and 4000 < peak(file, 3240, 3260) < 8000
 }
 
-test "5: two taps that were far apart are saved three seconds apart, with the sound off" {
+test "two taps that were far apart are saved three seconds apart, with the sound off" {
   set_time_limit(120s)
   tab = open_tab("/")
   tab.set_frame_rate(4)

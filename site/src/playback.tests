@@ -1,4 +1,4 @@
-// What the player hears and sees as she listens back. The numbered cases are the owner's.
+// What the player hears and sees as she listens back.
 import test_tabs { BrowserTab, css, open_tab, wait }
 import ./helpers { FakeSpeaker, keep_beat, position, served, time_on }
 import ./voice
@@ -49,7 +49,7 @@ fn carry_on_from(tab: BrowserTab, place: Int) {
 
 fn report(tab: BrowserTab) -> List<Text> { tab.texts(css(".readiness span, .last-blow p")) }
 
-test "1: four blows are played back in time, twice, and a new batch discards them" {
+test "four blows are played back in time, twice, and a new batch discards them" {
   set_time_limit(120s)
   expect open_tab("/").is_disabled("Listen back")
   tab = four_blows()
@@ -67,7 +67,7 @@ test "1: four blows are played back in time, twice, and a new batch discards the
   expect tab.is_disabled("Listen back") and Speaker.heard.size == 7
 }
 
-test "1: pressing either picture meanwhile adds nothing" {
+test "pressing either picture during the playback adds nothing" {
   tab = four_blows()
   tab.set_frame_rate(10)
   tab.click("Listen back")
@@ -175,7 +175,7 @@ test "only the playback and the Sound switch can be used meanwhile, and the aim 
   expect ["cx", "cy"].map(it => tab.attribute(css(".target"), it)) == [some("0"), some("-30")]
 }
 
-test "2: the slider is silent, the pictures follow it, and going back finds the batch as it was" {
+test "the slider is silent, the pictures follow it, and going back finds the batch as it was" {
   set_time_limit(120s)
   tab = four_blows()
   hear_again(tab)
@@ -258,7 +258,7 @@ test "the pictures show each moment as it was, through changes of aim and role" 
   }
 }
 
-test "3: carrying on drops the rest of the take, forgets the beat and runs the clock on" {
+test "carrying on drops the rest of the take, forgets the beat and runs the clock on" {
   set_time_limit(120s)
   tab = four_blows()
   hear_again(tab)
@@ -276,7 +276,7 @@ test "3: carrying on drops the rest of the take, forgets the beat and runs the c
   expect tab.is_disabled("Listen back")
 }
 
-test "4: carrying on brings back the role, gets the hand out and calls off the swing" {
+test "carrying on brings back the role, gets the hand out and calls off the swing" {
   set_time_limit(120s)
   tab = open_tab("/")
   tab.click("I turn")
@@ -301,7 +301,7 @@ test "4: carrying on brings back the role, gets the hand out and calls off the s
   expect Speaker.heard[3..] == ["pa"]
 }
 
-test "7: only the first five minutes are kept" {
+test "only the first five minutes are kept" {
   set_time_limit(180s)
   tab = open_tab("/")
   tab.set_frame_rate(4)
@@ -335,7 +335,7 @@ test "the dialog's own sounds aren't in the take, and stop for it" {
   expect tab.is_focused("Serve it")
 }
 
-test "6: the dialog is gone back to, but not carried on into" {
+test "the dialog is gone back to, but not carried on into" {
   set_time_limit(120s)
   tab = served()
   dialog = tab.texts(css(".tally, .keepsakes"))

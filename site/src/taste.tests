@@ -1,4 +1,4 @@
-// What the player hears and reads as she tastes. The numbered cases are the owner's.
+// What the player hears and reads as she tastes.
 import test_tabs { BrowserTab, css, open_tab, wait }
 import ./helpers { FakeSpeaker, advice_on, keep_beat, playing }
 import ./speaker { Speaker }
@@ -33,7 +33,7 @@ fn top_view(tab: BrowserTab) -> List<Text?> {
   })
 }
 
-test "1: a turner's pinch is heard and answered at once, and leaves the dough as it was" {
+test "a turner's pinch is heard and answered at once, and leaves the dough as it was" {
   set_time_limit(120s)
   tab = playing("I turn")
   before = top_view(tab)
@@ -50,7 +50,7 @@ test "1: a turner's pinch is heard and answered at once, and leaves the dough as
   expect played_back(tab, 0, 1000) == ["nip 0", "blow 350"]
 }
 
-test "2: one splash is just enough and two are too many, until the role changes" {
+test "one splash is just enough and two are too many, until the role changes" {
   (splashes, water, answer) = each((1, 65, just_enough), (2, 100, too_wet))
   tab = playing("I turn")
   for _ in 0..splashes {
@@ -64,7 +64,7 @@ test "2: one splash is just enough and two are too many, until the role changes"
   expect advice_on(tab).starts_with("Pound in a steady beat")
 }
 
-test "3: five turns leave just enough water and six too little, and the pinch is the next beat" {
+test "five turns leave just enough water and six too little, and the pinch is the next beat" {
   (turns, water, answer) = each((5, 20, just_enough), (6, 18, too_dry))
   tab = playing("I turn")
   keep_beat(tab, turns, 800ms)
@@ -75,7 +75,7 @@ test "3: five turns leave just enough water and six too little, and the pinch is
   expect played_back(tab, beat, beat + 800) == ["nip {beat}", "blow {beat + 400}"]
 }
 
-test "4: Ama tastes once for two presses, in place of her next turn" {
+test "Ama tastes once for two presses, in place of her next turn" {
   tab = open_tab("/")
   keep_beat(tab, 4, 800ms)
   keep_beat(tab, 1, 100ms)
@@ -95,7 +95,7 @@ test "4: Ama tastes once for two presses, in place of her next turn" {
     == ["blow 3200", "nip 3600", "blow 4000", "pa 4400", "blow 4800"]
 }
 
-test "5: a listener's taste is in the take, and T does nothing while she listens back" {
+test "a listener's taste is in the take, and T does nothing while she listens back" {
   tab = playing("Just listen")
   wait(3300ms)
   tab.press("t")

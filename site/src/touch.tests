@@ -98,7 +98,7 @@ test "a finger keeps the hand in however far it slides, and whatever another fin
   expect Speaker.heard == ["pa", "krak"]
 }
 
-test "8: the playback fits a phone, where the slider drags in silence and the pictures scroll" {
+test "the playback fits a phone, where the slider drags in silence and the pictures scroll" {
   set_time_limit(120s)
   tab = phone("I pound")
   for _ in 0..4 {
@@ -130,7 +130,7 @@ test "8: the playback fits a phone, where the slider drags in silence and the pi
   expect Speaker.heard.size == played
 }
 
-test "tasting, 6: all five pads fit a phone, and a touch on Taste plays without scrolling" {
+test "all five pads fit a phone, and a touch on Taste plays without scrolling" {
   tab = phone("I turn")
   expect tab.texts(css(".pad strong")) == ["Turn", "Quick turn", "Splash", "Rim tap", "Taste"]
   expect is_on_screen(tab, ".pad")
