@@ -55,6 +55,15 @@ test "the arrow keys aim, as far as the wall, and only for a pounder" {
   expect target(tab) == (some("-130"), some("0"))
 }
 
+test "the aim lasts through a change of role, and a new batch puts it back in the middle" {
+  tab = open_tab("/")
+  for key in ["right", "right", "up"] { tab.press(key) }
+  for label in ["I turn", "I pound"] { tab.click(label) }
+  expect target(tab) == (some("60"), some("-30"))
+  tab.click("Start over")
+  expect target(tab) == (some("0"), some("0"))
+}
+
 test "a press on the mortar strikes that place" {
   tab = open_tab("/")
   tab.point_at(role(:img, "The mortar from above"), 76.0, -38.0)

@@ -1,6 +1,6 @@
 // What a click does and doesn't do, beside the keys.
 import test_tabs { BoundingBox, BrowserTab, css, open_tab, wait }
-import ./helpers { FakeSpeaker, finish_batch, is_blow, keep_beat, number, time_on }
+import ./helpers { FakeSpeaker, finish_batch, is_blow, keep_beat, number, playing, time_on }
 import ./speaker { Speaker }
 
 with test_tabs, Speaker = FakeSpeaker {}
@@ -277,10 +277,14 @@ fn press_at(tab: BrowserTab, x: F64, y: F64, is_touch: Bool) {
   }
 }
 
+fn middle_of(tab: BrowserTab, button: Str) -> (F64, F64) {
+  box = tab.bounding_box(button)
+  ((box.x + box.width / 2.0).round(), (box.y + box.height / 2.0).round())
+}
+
 // Returns the middle of the button, where it was pressed.
 fn press_button(tab: BrowserTab, button: Str, is_touch: Bool) -> (F64, F64) {
-  box = tab.bounding_box(button)
-  (x, y) = ((box.x + box.width / 2.0).round(), (box.y + box.height / 2.0).round())
+  (x, y) = middle_of(tab, button)
   press_at(tab, x, y, is_touch)
   (x, y)
 }
@@ -328,6 +332,22 @@ test "a press is played if it's over half a second or 20 pixels from such a clic
     wait(4s)
     tab.click("Listen back")
   }
+}
+
+test "a click outside the dialog isn't on a button, so a second one there can play a pad" {
+  set_time_limit(180s)
+  tab = playing("Just listen", frame_rate: 4)
+  wait(80s)
+  tab.click("I turn")
+  wait(1s)
+  (x, y) = middle_of(tab, "Turn")
+  tab.click("Serve it")
+  before = Speaker.heard.size
+  press_at(tab, x, y, false)
+  expect tab.count(css("dialog")) == 0 and Speaker.heard.size == before
+  wait(120ms)
+  press_at(tab, x, y, false)
+  expect Speaker.heard[before..] == ["pa"]
 }
 
 test "a button that stays takes both clicks of a double click" {

@@ -1,6 +1,6 @@
 // What the player hears and sees as she listens back.
 import test_tabs { BrowserTab, css, open_tab, wait }
-import ./helpers { FakeSpeaker, keep_beat, position, served, time_on }
+import ./helpers { FakeSpeaker, keep_beat, playing, position, served, time_on }
 import ./voice
 
 with test_tabs, Speaker = FakeSpeaker {}
@@ -210,6 +210,40 @@ test "the keys move the slider by a second, or to its ends" {
     tab.press(key)
     expect tab.value(slider) == place
   }
+}
+
+// Listens back to 12 s of the partners' work, and pauses at 0:02.
+fn paused() -> BrowserTab {
+  tab = playing("Just listen", frame_rate: 10)
+  wait(12s)
+  tab.click("Listen back")
+  wait(2500ms)
+  tab.click("Pause")
+  expect time_on(tab) == "0:02 / 0:12"
+  tab
+}
+
+test "Up and Down move the slider only while it has the focus" {
+  set_time_limit(120s)
+  tab = paused()
+  for key in ["home", "up"] { tab.press(key) }
+  expect time_on(tab) == "0:00 / 0:12"
+  tab.focus(slider)
+  for (key, time) in [("up", "0:01"), ("up", "0:02"), ("down", "0:01")] {
+    tab.press(key)
+    expect time_on(tab) == "{time} / 0:12"
+  }
+}
+
+test "a click on Carry on from here does nothing if Space starts the playback during it" {
+  set_time_limit(120s)
+  tab = paused()
+  tab.hover("Carry on from here")
+  tab.pointer_down()
+  tab.press("space")
+  tab.pointer_up()
+  wait(1s)
+  expect tab.is_visible("Pause") and time_on(tab) == "0:03 / 0:12"
 }
 
 test "the notes that the slider passes while it plays stay silent" {

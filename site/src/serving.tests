@@ -43,6 +43,20 @@ test "serving stops the work, counts what was heard, and plays it back from knoc
   expect tab.count(css("dialog")) == 0 and tab.texts(css(".readiness span")) == ["100%"]
 }
 
+test "a kept blow is heard once, even if the sound was off" {
+  set_time_limit(120s)
+  tab = open_tab("/")
+  tab.set_frame_rate(4)
+  for label in ["Sound", "Just listen"] { tab.click(label) }
+  wait(80s)
+  tab.click("Serve it")
+  wait(1s)
+  tab.click("Hear sound 1")
+  wait(2s)
+  expect tab.attribute(css("[aria-label=Sound]"), "aria-pressed") == "true"
+  expect Speaker.heard == ["krak"]
+}
+
 test "another batch begins with fresh chunks and the same people" {
   set_time_limit(120s)
   tab = served()

@@ -75,6 +75,37 @@ test "five turns leave just enough water and six too little, and the pinch is th
   expect played_back(tab, beat, beat + 800) == ["nip {beat}", "blow {beat + 400}"]
 }
 
+test "a turner's second T adds no pinch, but can still be a beat" {
+  is_twice = each(false, true)
+  tab = playing("I turn")
+  for key in (if is_twice { "k t t" } else { "k t" }).words() {
+    tab.press(key)
+    wait(60ms)
+  }
+
+  // The take begins with the splash, a tick after the K.
+  wait(4s)
+  expect played_back(tab, 0, 4000).join(", ")
+    == if is_twice {
+      "plish 0, nip 150, blow 530, blow 1230, blow 1930"
+    } else {
+      "plish 0, nip 150, blow 465, blow 1110, blow 1810, blow 2510"
+    }
+}
+
+test "Ama's pinch can cost her both quick turns of a gap, and leaves Esi's next blow on time" {
+  is_tasting = each(false, true)
+  tab = playing("Just listen")
+  wait(2500ms)
+  if is_tasting { tab.press("t") }
+  wait(1s)
+  expect (advice_on(tab) == just_enough) == is_tasting
+
+  // The take begins with Esi's first blow, 0.3 s after the role is chosen.
+  expect played_back(tab, 2200, 3000).join(", ")
+    == if is_tasting { "nip 2520, tik 2700, blow 2880" } else { "pata 2520, pata 2700, blow 2880" }
+}
+
 test "Ama tastes once for two presses, in place of her next turn" {
   tab = open_tab("/")
   keep_beat(tab, 4, 800ms)
@@ -182,9 +213,13 @@ fn taste_after(tab: BrowserTab, blows: Int, gap: Duration) {
 
 // Keeps that beat up from one time after T until another. They're in milliseconds.
 fn pound_on(tab: BrowserTab, gap: Int, from: Int, until: Int) {
-  for time in from..until by 50 {
-    if (time + 100) % gap == 0 { tab.press("space") }
-    wait(50ms)
+  var time = from
+  while time < until {
+    since_beat = (time + 100) % gap
+    if since_beat == 0 { tab.press("space") }
+    next = min(time - since_beat + gap, until)
+    wait((next - time) * 1ms)
+    time = next
   }
 }
 
@@ -216,4 +251,14 @@ test "after three seconds, a taste doesn't hide that Ama has no room beside Kofi
   pound_on(tab, 400, 2900, 3100)
   expect advice_on(tab)
     == "Ama won't risk her hand in those gaps. Slow down, or keep a steadier beat."
+}
+
+test "after three seconds, a taste doesn't hide the promise of a splash that was asked for later" {
+  tab = open_tab("/")
+  taste_after(tab, 11, 320ms)
+  tab.press("k")
+  pound_on(tab, 320, 0, 2900)
+  expect advice_on(tab) == promise
+  pound_on(tab, 320, 2900, 3100)
+  expect advice_on(tab) == "Ama will splash in the next gap that's long enough."
 }
