@@ -248,7 +248,7 @@ its buffer from that sound's samples (session.stet, speaker.stet). The page test
 a fake speaker is given. Three scripts, which need Python 3 and Chromium, listen to the built page:
 
 - test/audible.py meters the real audio, before and after the browser interrupts it.
-- test/recording.py renders it offline, and checks the samples, pan, pitch and start of twelve notes.
+- test/loudspeaker.py renders it offline, and checks the samples, pan, pitch and start of twelve notes.
 - test/backlog.py checks that notes don't pile up while the browser keeps the page silent. Before the
   sound has started only the latest note waits, and during an interruption they're dropped.
 

@@ -1,7 +1,6 @@
 #!/usr/bin/env python3
 """Checks that the built page plays back and saves just what was heard, and saves a full take."""
 import array
-import base64
 import os
 import sys
 import tempfile
@@ -10,23 +9,9 @@ import wave
 
 sys.dont_write_bytecode = True
 from support.chromium import open_site
+from support.offline import CLOCK, ENCODER, decode
 
 RATE = 44_100
-
-# The page's time only passes in `pass`, so everything is exact however busy the machine is.
-CLOCK = """
-let now = 0, draws = []
-performance.now = () => now
-Object.defineProperty(Event.prototype, "timeStamp", { get: () => now })
-window.requestAnimationFrame = draw => draws.push(draw)
-window.pass = async (ms, frame = 20) => {
-  for (const end = now + ms; now < end; ) {
-    now += frame
-    draws.splice(0).forEach(draw => draw(now))
-    await scheduler.yield()
-  }
-}
-"""
 
 # The loudspeaker renders offline, with its first sound at 2 s. Its clock wobbles as a real one does.
 RECORDER = f"const rate = {RATE}" + """
@@ -59,8 +44,7 @@ window.takeNotes = () => started.splice(0).map(it => ({
 }))
 window.finish = async () => {
   const recording = await speaker.startRendering()
-  return [0, 1].map(side => btoa(Array.from(new Uint8Array(recording.getChannelData(side).buffer),
-    byte => String.fromCharCode(byte)).join("")))
+  return [0, 1].map(side => encode(recording.getChannelData(side)))
 }
 """
 
@@ -97,13 +81,7 @@ def sounds(notes):
     return [it["sound"] for it in notes]
 
 
-# The take is long enough to be mixed in two pieces.
-with open_site(CLOCK + RECORDER) as tab:
-    listen_to_partners(tab, 12_000, 20)
-    live = tab.evaluate("takeNotes()")
-    heard = [array.array("f", base64.b64decode(it)) for it in tab.evaluate("finish()")]
-    assert len(live) > 40, "the partners didn't play"
-
+def check_playback_keeps_time(tab, live):
     tab.evaluate("wobble = true")
     tab.click("Listen back")
     tab.evaluate("pass(14_000, 100)")
@@ -112,6 +90,8 @@ with open_site(CLOCK + RECORDER) as tab:
     lags = [one["at"] - other["at"] for one, other in zip(again, live)]
     assert max(lags) - min(lags) < 0.0001, "the playback is out of time"
 
+
+def check_pauses_lose_nothing(tab, live):
     tab.click("Play")
     for _ in range(20):
         tab.evaluate("pass(500)")
@@ -120,17 +100,29 @@ with open_site(CLOCK + RECORDER) as tab:
     tab.evaluate("pass(4000)")
     assert sounds(tab.evaluate("takeNotes()")) == sounds(live), "a pause loses or doubles a note"
 
+
+def check_interruption_leaves_no_backlog(tab):
     # The audio's clock stops during an interruption.
     tab.evaluate("frozen = speaker.currentTime")
     tab.click("Play")
     tab.evaluate("pass(14_000)")
     assert len(tab.evaluate("takeNotes()")) <= 4, "notes pile up during an interruption"
 
-    tab.evaluate("mix = OfflineAudioContext.prototype.startRendering")
-    tab.evaluate("OfflineAudioContext.prototype.startRendering = () => Promise.reject(new DOMException())")
+
+def check_failed_save_is_reported(tab):
+    tab.evaluate("""
+      mix = OfflineAudioContext.prototype.startRendering
+      OfflineAudioContext.prototype.startRendering = () => Promise.reject(new DOMException())
+    """)
     tab.click("Save sound")
     tab.wait_until(shows("The sound couldn't be saved."), "the page doesn't say that saving failed")
+    tab.evaluate("OfflineAudioContext.prototype.startRendering = mix")
+
+
+def save_while_starting_over(tab):
+    """Holds the mixing back until a new batch has begun, and returns the two sides of the file."""
     tab.evaluate("""
+      mix = OfflineAudioContext.prototype.startRendering
       go = Promise.withResolvers()
       OfflineAudioContext.prototype.startRendering = function () { return go.promise.then(() => mix.call(this)) }
     """)
@@ -141,31 +133,56 @@ with open_site(CLOCK + RECORDER) as tab:
             tab.click(label)
         tab.evaluate("pass(1000).then(go.resolve)")
 
-    saved = save(tab, start_over)
+    return save(tab, start_over)
 
-length = live[-1]["at"] - live[0]["at"] + 1
-assert abs(len(saved[0]) - length * RATE) < 1, "the file isn't as long as the take"
-for side, wanted in zip(saved, heard):
-    # What was heard starts at 2 s, and the limiter holds it back by 6 ms.
-    worst = max(abs(x / 32_767 - y) for x, y in zip(side, wanted[2 * RATE + 264 :]))
-    assert worst < 0.005, f"the file differs from what was heard by {worst}"
 
-# The longest take, with each pad drummed as well.
-with open_site(CLOCK) as tab:
-    tab.evaluate("document.querySelector('[aria-label=Sound]').click()")
-    listen_to_partners(tab, 1000, 250)
-    tab.evaluate("""(async () => {
-      for (let beat = 0; beat < 360; beat++) {
-        document.querySelectorAll(".pad:not(.main)").forEach(it => it.click())
-        await pass(1000, 250)
-      }
-    })()""")
-    tab.click("Listen back")
-    tab.click("Pause")
-    assert tab.evaluate(shows("/ 5:00")) and tab.evaluate(shows("Only the first five minutes"))
-    began = time.monotonic()
-    left, right = save(tab)
-    print(f"five minutes were saved in {time.monotonic() - began:.1f} s")
+def check_file_is_what_was_heard(saved, live, heard):
+    length = live[-1]["at"] - live[0]["at"] + 1
+    assert abs(len(saved[0]) - length * RATE) < 1, "the file isn't as long as the take"
+    for side, wanted in zip(saved, heard):
+        # What was heard starts at 2 s, and the limiter holds it back by 6 ms.
+        worst = max(abs(x / 32_767 - y) for x, y in zip(side, wanted[2 * RATE + 264 :]))
+        assert worst < 0.005, f"the file differs from what was heard by {worst}"
+
+
+def check_short_take():
+    """It's long enough to be mixed in two pieces."""
+    with open_site(CLOCK + ENCODER + RECORDER) as tab:
+        listen_to_partners(tab, 12_000, 20)
+        live = tab.evaluate("takeNotes()")
+        heard = [decode(side) for side in tab.evaluate("finish()")]
+        assert len(live) > 40, "the partners didn't play"
+
+        check_playback_keeps_time(tab, live)
+        check_pauses_lose_nothing(tab, live)
+        check_interruption_leaves_no_backlog(tab)
+        check_failed_save_is_reported(tab)
+        saved = save_while_starting_over(tab)
+    check_file_is_what_was_heard(saved, live, heard)
+
+
+def check_longest_take():
+    """The partners play for six minutes, and each pad is drummed as well."""
+    with open_site(CLOCK) as tab:
+        tab.evaluate("document.querySelector('[aria-label=Sound]').click()")
+        listen_to_partners(tab, 1000, 250)
+        tab.evaluate("""(async () => {
+          for (let beat = 0; beat < 360; beat++) {
+            document.querySelectorAll(".pad:not(.main)").forEach(it => it.click())
+            await pass(1000, 250)
+          }
+        })()""")
+        tab.click("Listen back")
+        tab.click("Pause")
+        assert tab.evaluate(shows("/ 5:00")) and tab.evaluate(shows("Only the first five minutes"))
+        began = time.monotonic()
+        left, right = save(tab)
+        print(f"five minutes were saved in {time.monotonic() - began:.1f} s")
     assert len(left) // RATE == 300, "the file isn't five minutes long"
     for second in range(300):
         assert max(left[second * RATE : (second + 1) * RATE]) > 3000, f"second {second} is silent"
+
+
+if __name__ == "__main__":
+    check_short_take()
+    check_longest_take()

@@ -1,17 +1,19 @@
 #!/usr/bin/env python3
 """Records what the built page sends to the loudspeaker, and checks each sound in the recording."""
-import array
-import base64
 import math
 import operator
 import sys
 
 sys.dont_write_bytecode = True
 from support.chromium import open_site
+from support.offline import CLOCK, ENCODER, decode
 
 # The recording's rate isn't the page's, as on most devices.
 RATE, PAGES_RATE = 48_000, 44_100
 SLOT_SECONDS, SLOTS = 1.25, 16
+
+# A frame is this short so that a partner's note is always put off a little.
+FRAME_MS = 15
 
 # The page gets a context that renders offline, so the recording is exact however busy the machine
 # is. Its clock jumps as each sound starts, which gives every sound a slot of its own.
@@ -28,18 +30,6 @@ AudioBufferSourceNode.prototype.start = function (when, ...rest) {
   return start.call(this, when, ...rest)
 }
 
-// Every frame counts as 15 ms, however late it comes, so a partner's note is always put off a little.
-let now = 0, lastFrame
-const request = requestAnimationFrame
-window.requestAnimationFrame = draw => request(frame => {
-  if (frame != lastFrame) now += 15
-  lastFrame = frame
-  draw(now)
-})
-Object.defineProperty(Event.prototype, "timeStamp", { get: () => now })
-
-const encode = samples => btoa(Array.from(new Uint8Array(samples.slice().buffer),
-  byte => String.fromCharCode(byte)).join(""))
 window.finish = async () => {
   const recording = await recorder.startRendering()
   const side = (channel, i) => encode(
@@ -59,9 +49,7 @@ class Sound:
 
     def __init__(self, delay, samples, left, right):
         self.delay = delay
-        self.samples, self.left, self.right = (
-            array.array("f", base64.b64decode(it)) for it in [samples, left, right]
-        )
+        self.samples, self.left, self.right = map(decode, [samples, left, right])
         self.both = [a + b for a, b in zip(self.left, self.right)]
         assert max(map(abs, self.both)) > 0.2, "a sound is silent or faint"
         assert max(map(abs, self.left + self.right)) < 1, "a sound clips"
@@ -99,41 +87,67 @@ class Sound:
             assert abs(y + 100 * highest) <= 0.5, f"{name} doesn't have the samples that are drawn"
 
 
+def pass_frames(tab):
+    tab.evaluate(f"pass({10 * FRAME_MS}, {FRAME_MS})")
+
+
 def play(tab, keys, sounds):
     """Presses the keys, waits for that many more sounds, and returns the waveform that's drawn."""
     count = tab.evaluate("started.length") + sounds
     for key in keys:
         tab.press(key)
-    tab.wait_until(f"started.length == {count}", f"{keys} didn't start {sounds} sounds")
-    tab.evaluate("new Promise(done => requestAnimationFrame(() => requestAnimationFrame(done)))")
+    failure = f"{keys} didn't start {sounds} sounds"
+    tab.wait_until(f"started.length == {count}", failure, meanwhile=lambda: pass_frames(tab))
+    pass_frames(tab)
     return tab.evaluate("document.querySelector('.waveform path').getAttribute('d')")
 
 
-with open_site(RECORDER) as tab:
-    # Two blows are too few for Ama to join in.
-    drawn_right = play(tab, ["ArrowRight", "ArrowRight", " "], 1)
-    drawn_left = play(tab, ["ArrowLeft"] * 6 + [" "], 1)
-    play(tab, ["l"], 1)
+def record():
+    """Returns the player's four sounds, the partners' eight, and three waveforms that were drawn."""
+    with open_site(CLOCK + ENCODER + RECORDER) as tab:
+        # Two blows are too few for Ama to join in.
+        drawn_right = play(tab, ["ArrowRight", "ArrowRight", " "], 1)
+        drawn_left = play(tab, ["ArrowLeft"] * 6 + [" "], 1)
+        play(tab, ["l"], 1)
 
-    # Ama and Kofi each answer a quick turn with four blows, and then rest.
-    tab.click("I turn")
-    tab.click("Second pestle")
-    drawn_last = play(tab, ["j"], 9)
-    right, left, tap, turn, *answers = [Sound(**it) for it in tab.evaluate("finish()")]
+        # Ama and Kofi each answer a quick turn with four blows, and then rest.
+        tab.click("I turn")
+        tab.click("Second pestle")
+        drawn_last = play(tab, ["j"], 9)
+        sounds = [Sound(**it) for it in tab.evaluate("finish()")]
+    return sounds[:4], sounds[4:], [drawn_right, drawn_left, drawn_last]
 
-# A blow is panned by a 250th for each millimeter from the middle.
-right.expect("the blow at 60 mm", pitch=1, pans=[0.24])
-left.expect("the blow at -120 mm", pitch=1, pans=[-0.48])
-tap.expect("the rim tap", pitch=1, pans=[0.3])
-turn.expect("the quick turn", pitch=1, pans=[0.3])
-for amas, kofis in zip(answers[::2], answers[1::2]):
-    amas.expect("Ama's blow", pitch=1, pans=[-0.096, -0.16])
-    kofis.expect("Kofi's blow", pitch=4 / 3, pans=[0.096, 0.16])
 
-assert len({drawn_right, drawn_left, drawn_last}) == 3, "different dough has the same sound"
-right.expect_as_drawn("the blow at 60 mm", drawn_right)
-left.expect_as_drawn("the blow at -120 mm", drawn_left)
-answers[-1].expect_as_drawn("Kofi's last blow", drawn_last)
+def check_pitch_and_pan(players, partners):
+    # A blow is panned by a 250th for each millimeter from the middle.
+    right, left, tap, turn = players
+    right.expect("the blow at 60 mm", pitch=1, pans=[0.24])
+    left.expect("the blow at -120 mm", pitch=1, pans=[-0.48])
+    tap.expect("the rim tap", pitch=1, pans=[0.3])
+    turn.expect("the quick turn", pitch=1, pans=[0.3])
+    for amas, kofis in zip(partners[::2], partners[1::2]):
+        amas.expect("Ama's blow", pitch=1, pans=[-0.096, -0.16])
+        kofis.expect("Kofi's blow", pitch=4 / 3, pans=[0.096, 0.16])
 
-assert all(it.delay == 0 for it in [right, left, tap, turn]), "the player's note is put off"
-assert all(0.0049 < it.delay < 0.0201 for it in answers), "a partner's note isn't put off 5 to 20 ms"
+
+def check_waveforms(players, partners, drawn):
+    assert len(set(drawn)) == 3, "different dough has the same sound"
+    players[0].expect_as_drawn("the blow at 60 mm", drawn[0])
+    players[1].expect_as_drawn("the blow at -120 mm", drawn[1])
+    partners[-1].expect_as_drawn("Kofi's last blow", drawn[2])
+
+
+def check_delays(players, partners):
+    assert all(it.delay == 0 for it in players), "the player's note is put off"
+    assert all(0.0049 < it.delay < 0.0201 for it in partners), "a partner's note isn't put off 5 to 20 ms"
+
+
+def main():
+    players, partners, drawn = record()
+    check_pitch_and_pan(players, partners)
+    check_waveforms(players, partners, drawn)
+    check_delays(players, partners)
+
+
+if __name__ == "__main__":
+    main()
