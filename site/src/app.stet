@@ -15,7 +15,11 @@ import ./transport
 with Speaker = WebSpeaker {}
 
 live advice = Text(
-  if session.is_listening { "Listening back." } else { coach.advice(session.duet, session.score) }
+  if session.is_listening_back {
+    "Listening back."
+  } else {
+    coach.advice(session.duet, session.score)
+  }
 )
 
 view Page() {
@@ -24,7 +28,9 @@ view Page() {
     class="page dark"
     class.no-ring={clicks.is_ring_hidden}
     on.mount={clicks.watch()}
-    on.keydown={if session.is_listening { transport.key_down(event) } else { pads.key_down(event) }}
+    on.keydown={
+      if session.is_listening_back { transport.key_down(event) } else { pads.key_down(event) }
+    }
     on.keyup={pads.key_up(event)}
     on.pointerup={Speaker.wake()}
   >
@@ -42,9 +48,9 @@ view Page() {
       <p class="advice" role="status">{@advice}</p>
     </div>
     <lane.Lane/>
-    if session.is_listening { <transport.Transport/> } else { <pads.Pads/> }
+    if session.is_listening_back { <transport.Transport/> } else { <pads.Pads/> }
     <bowl.Bowl/>
-    if session.is_serving and not session.is_listening { <serving.Serving/> }
+    if session.is_serving and not session.is_listening_back { <serving.Serving/> }
     <toasts.ToastList/>
   </main>
 }

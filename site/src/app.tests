@@ -156,7 +156,7 @@ test "nothing is heard while the sound is off" {
   expect Speaker.heard == ["tik"]
 }
 
-test "a second pestle that's sent away while it's being held never lands" {
+test "Kofi's blow never lands if he's sent away while it's being held" {
   tab = open_tab("/")
   tab.click("I turn")
   tab.click("Second pestle")

@@ -11,7 +11,7 @@ import ./waveform { Waveform }
 // The picture reaches this many millimeters from the middle.
 const half_width = 190.0
 
-live can_aim = session.role == :pounder and not session.is_listening
+live can_aim = session.role == :pounder and not session.is_listening_back
 
 pub view Bowl() {
   <section class="bowl" aria-label="In the mortar">
@@ -25,7 +25,7 @@ pub view Bowl() {
       <button
         type="button"
         class="ghost"
-        disabled={session.is_listening}
+        disabled={session.is_listening_back}
         on.click={session.start_batch()}
       >
         "Start over"

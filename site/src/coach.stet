@@ -96,5 +96,5 @@ fn is_kofi_crowded(duet: Duet, score: Score) -> Bool {
     end = start
   }
 
-  duet.is_second_silent_since(end)
+  duet.is_kofi_silent_since(end)
 }

@@ -98,10 +98,10 @@ test "a turner is told why Kofi is silent, until she switches him off" {
 
 data Turning { players: Duet, played: Score = Score {} }
 
-fn Turning.new(has_second: Bool) -> Turning {
+fn Turning.new(has_kofi: Bool) -> Turning {
   var players = Duet()
   players.take_role(:turner)
-  players.set_second(has_second)
+  players.set_kofi(has_kofi)
   Turning { players }
 }
 
@@ -126,7 +126,7 @@ test "at any tempo, that advice comes after four whole gaps with Kofi there" (ti
   (gap, hold) = (5 * ticks, 5 * ticks - 300)
   var turning = Turning(false)
   expect not turning.turn(6, gap, hold)
-  turning.players.set_second(true)
+  turning.players.set_kofi(true)
   for turns in 1..=6 { expect turning.turn(1, gap, hold) == (turns >= 5) }
 
   // It lasts until the next beat is a whole gap overdue.
@@ -140,7 +140,7 @@ test "it goes when Kofi lands or leaves, or Ama misses a gap, and takes four mor
   expect turning.turn(8, 600, 300)
   match each("lands", "leaves", "misses") {
     "lands" => expect not turning.turn(1, 600, 0)
-    "leaves" => for is_there in [false, true] { turning.players.set_second(is_there) }
+    "leaves" => for is_there in [false, true] { turning.players.set_kofi(is_there) }
     else => expect turning.turn(1, 600, 600)
   }
 
@@ -209,9 +209,9 @@ test "a steady turner whose every gap has room is never told to slow down" (
   }
 }
 
-test "a pounder's aim is judged by her own last blow" (aims: [(i8, i8); 8], has_second: Bool) {
+test "a pounder's aim is judged by her own last blow" (aims: [(i8, i8); 8], has_kofi: Bool) {
   var players = Duet(), played = Score {}, was_bare = false
-  players.set_second(has_second)
+  players.set_kofi(has_kofi)
   for beat, (x, y) in aims {
     players.pound(point.inside(F64(x), F64(y)))
     for _ in 0..160 {
@@ -238,9 +238,9 @@ data Taster { is_waiting: Bool = false, asked: Int = 0, answer: Text = "", until
 
 fn Taster.watch(edit self, players: Duet, notes: [note.Note]) {
   has_nipped = notes.any(it => it.sound is :hand(:pinch, _))
-  is_listening = players.role != :turner and players.rhythm.current(players.now) is none
+  has_no_beat = players.role != :turner and players.rhythm.current(players.now) is none
   expect @is_waiting or not has_nipped
-  if not (has_nipped or (@is_waiting and is_listening)) { return }
+  if not (has_nipped or (@is_waiting and has_no_beat)) { return }
   water = players.mortar.dough.portions.sum(it => it.water) / 24
   answer = answers[if water < 20 { 0 } else if water <= 65 { 1 } else { 2 }]
   self = Taster { answer, until: players.now + 3000 }
@@ -293,11 +293,11 @@ type Beat = plain | ask_for(Move) | aim(i8, i8) | come_early
 
 test "after three seconds, the advice is that of a batch in which no taste was asked for" (
   gap: QuickGap,
-  has_second: Bool,
+  has_kofi: Bool,
   beats: [Beat; 24],
 ) {
   var tasting = Work {}
-  tasting.duet.set_second(has_second)
+  tasting.duet.set_kofi(has_kofi)
   for _ in 0..4 {
     tasting.duet.pound(point.middle)
     for _ in 0..gap { _ = tasting.tick() }

@@ -10,11 +10,11 @@ import ./portion
 
 part promises/duet
 
-// While the player listens, a stand-in pounds for her.
+// While the player listens, Esi pounds for her.
 pub type Role = pounder | turner | listener
 
 // A third of this is just long enough for a full turn.
-const stand_in_gap = 720
+const esis_gap = 720
 
 // A partner needs this long between two blows of her pestle.
 const recovery_ms = 250
@@ -25,7 +25,7 @@ const spacing_ms = 100
 pub type Duet {
   pub readonly now: Int = 0,
   pub readonly role: Role = :pounder,
-  pub readonly has_second: Bool = false,
+  pub readonly has_kofi: Bool = false,
   pub readonly mortar: Mortar,
   pub readonly rhythm: Rhythm,
   pub readonly plan: List<Cue> = [],
@@ -158,7 +158,7 @@ pub fn Duet.take_role(edit self, role: Role) {
 
 // Everyone stops, as for a change of role, but keeps their place.
 pub fn Duet.carry_on(edit self) {
-  claim @role == old @role and @has_second == old @has_second and @now == old @now
+  claim @role == old @role and @has_kofi == old @has_kofi and @now == old @now
   claim identical(@mortar.dough, old @mortar.dough)
 
   // The beat is forgotten, no swing is under way, and a hand is out within 60 ms.
@@ -184,7 +184,7 @@ fn Duet.begin_again(edit self, role: Role) {
   self = Duet {
     now: @now,
     role,
-    has_second: @has_second,
+    has_kofi: @has_kofi,
     mortar: @mortar,
     rhythm: Rhythm(),
     plan: if role == :listener { [Cue { at: @now + 300, act: :blow(:first) }] } else { [] },
@@ -195,19 +195,19 @@ fn Duet.begin_again(edit self, role: Role) {
   }
 }
 
-// The second pestle joins at the next beat, but leaves at once.
-pub fn Duet.set_second(edit self, has_second: Bool) {
-  if has_second and not @has_second { @second_joined = @now }
-  @has_second = has_second
-  if has_second { return }
+// Kofi joins at the next beat, but leaves at once.
+pub fn Duet.set_kofi(edit self, has_kofi: Bool) {
+  if has_kofi and not @has_kofi { @second_joined = @now }
+  @has_kofi = has_kofi
+  if has_kofi { return }
   @plan.retain(cue => cue.act != :blow(:second))
   @mortar.rest_second()
 }
 
 // Whether Kofi has been there since that time, and hasn't landed.
-pub fn Duet.is_second_silent_since(self, time: Int) -> Bool {
+pub fn Duet.is_kofi_silent_since(self, time: Int) -> Bool {
   has_landed = @second_landed is some(last) and last >= time
-  @has_second and @second_joined < time and not has_landed
+  @has_kofi and @second_joined < time and not has_landed
 }
 
 // If the player's blow comes while the partner's hand is in, it waits for the hand to get out.
@@ -247,7 +247,7 @@ pub fn Duet.ask_for(edit self, move: Move) {
   now = @now + tick_ms
   @rhythm = @ear.hear(move, now) else return
   forecast = @rhythm.forecast()
-  @plan = partner.pounding_plan(forecast?.from else now, move, forecast, @has_second)
+  @plan = partner.pounding_plan(forecast?.from else now, move, forecast, @has_kofi)
   @second_gap_end = none
 
   // A move that comes well after its beat makes a plan that's already under way. Kofi can't give
@@ -296,7 +296,7 @@ pub fn Duet.tick(edit self) -> List<Note> {
 
   // Nothing happens to the dough without a note, and nobody comes or goes.
   claim if result.is_empty() { identical(@mortar.dough, old @mortar.dough) }
-  claim @has_second == old @has_second
+  claim @has_kofi == old @has_kofi
 
   // No blow is heard while a hand is in the mortar, and a hand that lingers stays in.
   claim if @mortar.hand is not none {
@@ -398,7 +398,7 @@ fn Duet.answer_taste(edit self, notes: [Note]) {
 // leave him time to lift his pestle before his gap ends.
 fn Duet.give_way(edit self) -> Bool {
   claim result
-    == old (@blow_in_seconds_way() is some(other)
+    == old (@blow_in_kofis_way() is some(other)
       and @second_gap_end is some(end)
       and other + 100 <= end - 100)
 
@@ -407,7 +407,7 @@ fn Duet.give_way(edit self) -> Bool {
     and identical(@mortar.first, old @mortar.first)
     and identical(@mortar.hand, old @mortar.hand)
 
-  other = @blow_in_seconds_way() else return false
+  other = @blow_in_kofis_way() else return false
   has_time = @second_gap_end is some(end) and other + spacing_ms + partner.lift_ms <= end
   if not has_time { @mortar.rest_second() }
   has_time
@@ -415,7 +415,7 @@ fn Duet.give_way(edit self) -> Bool {
 
 // The time of the first pestle's blow that Kofi's swing would land too close to, if there is one.
 // While a hand is in, nobody can tell when either will land.
-fn Duet.blow_in_seconds_way(self) -> Int? {
+fn Duet.blow_in_kofis_way(self) -> Int? {
   // It's a blow that has landed or is to come, and it's less than 0.1 s from where his would land.
   claim if result is some(other) {
     @mortar.hand is none
@@ -469,13 +469,11 @@ fn Duet.hear_blow(edit self, blow: Blow) -> Note {
   } else {
     @second_gap_end = none
     @rhythm.hear(if @role == :pounder { @last_press } else { @now })
-    @plan = @rhythm.forecast().map(it => partner.turning_plan(it, @beat_count, @has_second)) else []
+    @plan = @rhythm.forecast().map(it => partner.turning_plan(it, @beat_count, @has_kofi)) else []
     @beat_count += 1
   }
 
-  if @role == :listener {
-    @plan.push(Cue { at: @now + stand_in_gap, act: :blow(:first) })
-  }
+  if @role == :listener { @plan.push(Cue { at: @now + esis_gap, act: :blow(:first) }) }
 
   Note { at: @now, part: :pounder, sound: :blow(blow) }
 }
@@ -549,7 +547,7 @@ fn Duet.follow_plan(edit self) -> Note? {
   }
 }
 
-// The stand-in's swing fits in the turner's margin, so a hand that's on time never delays her beat.
+// Esi's swing fits in Ama's margin, so a hand that's on time never delays her beat.
 fn Duet.swing_of(self, which: Which) -> mortar.Swing {
   if @role == :listener and which == :first { :brisk } else { :measured }
 }

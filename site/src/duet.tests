@@ -64,7 +64,7 @@ fn as_role(role: Role) -> Duet {
 
 fn with_kofi(role: Role) -> Duet {
   var duet = as_role(role)
-  duet.set_second(true)
+  duet.set_kofi(true)
   duet
 }
 
@@ -252,7 +252,7 @@ test "a hand that meets a pestle in the dough waits for it to be lifted" {
   expect duet.play([200]).notes == [(455, :turn)]
 }
 
-test "the player pounds as fast as she likes, and the second pestle leaves out what it must" {
+test "the player pounds as fast as she likes, and Kofi leaves out what he must" {
   var duet = with_kofi(:pounder), kofis = List<Int>()
   for _ in 0..12 {
     heard = duet.play([150])
@@ -290,7 +290,7 @@ test "a fill and a turn that wait together are both played" {
   var duet = with_kofi(:turner)
   _ = duet.play([600, 600, 600])
 
-  // The second pestle is down as she asks for the splash, and her next turn is a little early.
+  // Kofi's pestle is down as she asks for the splash, and her next turn is a little early.
   expect duet.play([550], fills: [(500, :splash)]).notes
     == [(1805, :turn), (2125, :first), (2265, :second)]
   expect duet.play([200]).notes == [(2365, :splash), (2515, :turn)]
@@ -392,30 +392,30 @@ test "a taste that's waiting is answered as Ama loses the beat" {
   expect duet.play([800, 800, 800]).notes.last() == (10205, :turn)
 }
 
-test "a second pestle joins and leaves" {
+test "Kofi joins and leaves" {
   var duet = with_kofi(:pounder)
   expect duet.play([900, 900, 900]).notes == [(1805, :first), (2105, :second), (2405, :turn)]
   _ = duet.play([50])
-  duet.set_second(false)
+  duet.set_kofi(false)
   expect duet.run(850).notes == [(3155, :quick_turn), (3380, :quick_turn)]
 }
 
 test "left to themselves, the partners finish the fufu in about a minute" {
   var duet = as_role(:listener)
-  duet.set_second(each(false, true))
+  duet.set_kofi(each(false, true))
   heard = duet.run(70_000)
   expect duet.mortar.dough.readiness() == 100
   expect [Kind.turn, :quick_turn, :splash, :tap].all(it => heard.kinds().has(it))
 }
 
-test "the stand-in keeps strict time through every fill" {
+test "Esi keeps strict time through every fill" {
   var duet = as_role(:listener)
-  duet.set_second(each(false, true))
+  duet.set_kofi(each(false, true))
   beats = duet.run(30_000).times(:first)
   expect beats == List.filled_by(42, i => 300 + 720 * i)
 }
 
-type Step = pound | ask(Move) | linger(Bool) | second(Bool) | become(Role) | start_over | wait(u8)
+type Step = pound | ask(Move) | linger(Bool) | set_kofi(Bool) | become(Role) | start_over | wait(u8)
 
 test "whatever the player does, a blow is never heard during a hand's move" (steps: List<Step>) {
   var duet = Duet(), busy_until = 0
@@ -425,7 +425,7 @@ test "whatever the player does, a blow is never heard during a hand's move" (ste
       :pound => duet.pound(point.middle)
       :ask(move) => duet.ask_for(move)
       :linger(is_on) => duet.set_lingering(is_on)
-      :second(is_on) => duet.set_second(is_on)
+      :set_kofi(is_on) => duet.set_kofi(is_on)
       :become(role) => duet.take_role(role)
       :start_over => duet.start_batch()
       :wait(ticks) => for _ in 0..ticks {
@@ -454,10 +454,10 @@ fn timed(fills: [Fill], gap: GapTicks) -> List<(Int, Move)> {
 test "wherever fills come between steady turns, Ama follows the beat that she would without them" (
   gap: GapTicks,
   gaps: [Fills; 6],
-  has_second: Bool,
+  has_kofi: Bool,
 ) {
   var plain = as_role(:turner)
-  plain.set_second(has_second)
+  plain.set_kofi(has_kofi)
   var filled = copy plain
   for earlier_turns, fills in gaps {
     _ = (plain.play([gap * tick_ms]), filled.play([tick_ms]))
@@ -480,10 +480,10 @@ type OneFillOrNone = Fills where it.size <= 1
 test "every turn and every fill is played, in the order that they were asked for" (
   gap: RoomyTicks,
   gaps: [OneFillOrNone; 6],
-  has_second: Bool,
+  has_kofi: Bool,
 ) {
   var duet = as_role(:turner), asked = List<Kind>(), heard = Heard { start: tick_ms }
-  duet.set_second(has_second)
+  duet.set_kofi(has_kofi)
   for fills in gaps {
     began = duet.now
     heard.notes.append(duet.play([gap * tick_ms], fills: timed(fills, gap)).notes)
@@ -504,10 +504,10 @@ test "every turn and every fill is played, in the order that they were asked for
 test "in any role, each fill that's asked for is played within three gaps" (
   role: Role,
   gaps: [Fills; 4],
-  has_second: Bool,
+  has_kofi: Bool,
 ) {
   var duet = as_role(role), owed = List<(Move, Int)>()
-  duet.set_second(has_second)
+  duet.set_kofi(has_kofi)
   for fills in List<Fills>() + [[], [], []] + gaps + [[], [], []] {
     for tick in 0..160 {
       if tick == 0 { duet.pound(point.middle) }
@@ -529,9 +529,9 @@ test "in any role, each fill that's asked for is played within three gaps" (
 test "wherever a fill comes, each blow of the next gap lands within two ticks of its time" (
   gap: RoomyTicks,
   fill: Fill,
-  has_second: Bool,
+  has_kofi: Bool,
 ) {
-  expect_next_gap_on_time(gap, fill, has_second)
+  expect_next_gap_on_time(gap, fill, has_kofi)
 }
 
 test "Kofi still gives way in the gap after a fill" {
@@ -539,10 +539,10 @@ test "Kofi still gives way in the gap after a fill" {
   expect_next_gap_on_time(gap, Fill { move: :splash, place }, true)
 }
 
-fn expect_next_gap_on_time(gap: RoomyTicks, fill: Fill, has_second: Bool) {
+fn expect_next_gap_on_time(gap: RoomyTicks, fill: Fill, has_kofi: Bool) {
   ms = gap * tick_ms
   var duet = as_role(:turner)
-  duet.set_second(has_second)
+  duet.set_kofi(has_kofi)
   _ = duet.play(List.filled(4, ms))
   _ = duet.play([ms], fills: timed([fill], gap))
 
@@ -553,7 +553,7 @@ fn expect_next_gap_on_time(gap: RoomyTicks, fill: Fill, has_second: Bool) {
   (hand_in, is_carried_over) = (duet.now, duet.mortar.is_holding(:second))
   heard = duet.run(steady.expected() - tick_ms - hand_in)
 
-  plan = partner.pounding_plan(steady.from, :turn, steady, has_second)
+  plan = partner.pounding_plan(steady.from, :turn, steady, has_kofi)
   cues = plan.filter(cue => cue.at < steady.expected())
 
   // However hurried the turn is, the hand has to get out and the pestle has to fall.
@@ -606,7 +606,7 @@ test "at any steady tempo and hold, Kofi lands when it's clear, waits or leaves 
   var alone = as_role(:turner)
   _ = alone.play(List.filled(12, gap))
   var joined = copy alone
-  joined.set_second(true)
+  joined.set_kofi(true)
   planned = on_a_tick((max(gap / 2, 320) + gap) / 2)
 
   for _ in 0..4 {
@@ -643,7 +643,7 @@ test "at any steady tempo, Ama keeps the beat three more times after the turns s
 // A proof says nothing of a run that panics, or of a start that real play never reaches.
 test "each promise's run comes to its end, from a start that's reached by playing" {
   var pounder = Duet(), turner = as_role(:turner)
-  turner.set_second(each(false, true))
+  turner.set_kofi(each(false, true))
   _ = pounder.play([800, 800, 800])
   _ = turner.play([800, 800, 800])
   expect pounder.mortar.is_open() and answers_blow(pounder, point.middle)
@@ -654,5 +654,5 @@ test "each promise's run comes to its end, from a start that's reached by playin
   _ = turner.play([1000], hold: 1000)
   turner.set_lingering(false)
   expect turner.mortar.is_holding(:first) and lands_after_hold(turner, :first)
-  if turner.has_second { expect lands_after_hold(turner, :second) }
+  if turner.has_kofi { expect lands_after_hold(turner, :second) }
 }

@@ -5,7 +5,7 @@ import ./rhythm { Rhythm, longest_gap }
 
 part promises/ear
 
-// A quick turn or a splash that came on the beat. It's that beat unless a full turn comes by
+// A quick turn, splash or pinch that came on the beat. It's that beat unless a full turn comes by
 // `until`, which shows that it was only a fill.
 data Substitute { at: Int, until: Int }
 

@@ -24,6 +24,7 @@ pub table Swing | fall_per_tick: Height {
 
 pub data Pestle { height: Height = top, aim: Point = point.middle, swing: Swing? = none }
 
+// The first pestle is the player's, Ama's or Esi's, as the roles have it. The second is Kofi's.
 pub type Which = first | second
 
 // The things that a hand can do inside the mortar, and how long each keeps it there.

@@ -6,8 +6,8 @@ import ./rhythm { Forecast }
 
 pub type Act = blow(Which) | reach(Move) | tap
 
-// Something that a partner means to do. For a blow, `at` is when it should land. A blow of the
-// second pestle may have to wait, so its cue also says when its gap is expected to end.
+// Something that a partner means to do. For a blow, `at` is when it should land. A blow of
+// Kofi's may have to wait, so its cue also says when its gap is expected to end.
 pub data Cue { at: Int, act: Act, gap_end: Int? = none }
 
 // The hand has to be out this long before the earliest that the next blow is expected.
@@ -29,12 +29,12 @@ pub fn move_that_fits(wanted: Move, room: Int) -> Move? {
 
 // The answer to the player's blow number `count`. Two people split the gap into halves, and three
 // into thirds. Every fourth gap has a fill.
-pub fn turning_plan(forecast: Forecast, count: Int, has_second: Bool) -> List<Cue> {
-  // Every gap has a cue for the hand, and one for the second pestle if he's there.
+pub fn turning_plan(forecast: Forecast, count: Int, has_kofi: Bool) -> List<Cue> {
+  // Every gap has a cue for the hand, and one for Kofi if he's there.
   claim result.any(cue => cue.act is :reach(_))
-  claim result.any(cue => cue.act == :blow(:second)) == has_second
+  claim result.any(cue => cue.act == :blow(:second)) == has_kofi
 
-  twelfths: List<(Int, Act)> = match (has_second, count % 8) {
+  twelfths: List<(Int, Act)> = match (has_kofi, count % 8) {
     (true, 3) => [(4, :blow(:second)), (6, :reach(:quick_turn)), (9, :reach(:quick_turn))]
     (true, 7) => [(2, :tap), (4, :blow(:second)), (6, :tap), (8, :reach(:turn))]
     (true, _) => [(4, :blow(:second)), (8, :reach(:turn))]
@@ -59,7 +59,7 @@ const unanswered_beats = 3
 
 // The answer to a beat that the player plays at `now`. A blow is left out if the pestle wouldn't
 // be clear again by the time that her hand is expected back.
-pub fn pounding_plan(now: Int, move: Move, forecast: Forecast?, has_second: Bool) -> List<Cue> {
+pub fn pounding_plan(now: Int, move: Move, forecast: Forecast?, has_kofi: Bool) -> List<Cue> {
   // It's all blows, and none of Ama's comes before the middle of this gap or the end of the move.
   spec expected_gap = forecast?.gap else 700
   claim every cue in result {
@@ -70,20 +70,20 @@ pub fn pounding_plan(now: Int, move: Move, forecast: Forecast?, has_second: Bool
 
   gap = forecast?.gap else easy_gap
   deadline = (forecast?.earliest() else now + gap) - lift_ms
-  var plan = blows(now, gap, move, has_second).filter(cue => cue.at <= deadline)
+  var plan = blows(now, gap, move, has_kofi).filter(cue => cue.at <= deadline)
 
   pulse = if plan.is_empty() { max(gap, easy_gap) } else { gap }
   for beat in 0..unanswered_beats {
-    plan.append(blows(now + gap + beat * pulse, pulse, move, has_second))
+    plan.append(blows(now + gap + beat * pulse, pulse, move, has_kofi))
   }
 
   plan
 }
 
-// The first pestle lands halfway through the gap, and the second halfway through what's left.
-fn blows(from: Int, gap: Int, move: Move, has_second: Bool) -> List<Cue> {
+// Ama lands halfway through the gap, and Kofi halfway through what's left.
+fn blows(from: Int, gap: Int, move: Move, has_kofi: Bool) -> List<Cue> {
   first = Cue { at: from + max(gap / 2, move.length + fall_ms), act: :blow(:first) }
-  if not has_second { return [first] }
+  if not has_kofi { return [first] }
   [first, Cue { at: (first.at + from + gap) / 2, act: :blow(:second), gap_end: from + gap }]
 }
 

@@ -30,7 +30,7 @@ pub data Pounding {
   bend: F64,
 }
 
-// The second pounder is drawn in a mirror, so `facing` is -1 for him, and otherwise 1.
+// Kofi is drawn in a mirror, so `facing` is -1 for him, and otherwise 1.
 pub fn pounding(pestle: Pestle, facing: F64) -> Pounding {
   // Like a bouncing ball, the pestle is slow at the top and fast at the bottom.
   lift = (F64(pestle.height) / F64(mortar.top) * pi / 2.0).sin()

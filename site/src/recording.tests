@@ -14,7 +14,7 @@ type Step =
   | tap
   | aim(x: i8)
   | take_role(Role)
-  | set_second(Bool)
+  | set_kofi(Bool)
   | go_back(ticks: u8)
 
 // Plays as the page does. Beside the take is a slow model of it, which keeps every moment whole.
@@ -54,7 +54,7 @@ fn Player.go_back(edit self, tick: Int) {
   // The dough and the tally are those of the last tick before that place.
   if @moments.last() is some(then) {
     expect @work.duet.mortar.dough == then.duet.mortar.dough and @work.batch == then.batch
-    expect @work.duet.role == then.duet.role and @work.duet.has_second == then.duet.has_second
+    expect @work.duet.role == then.duet.role and @work.duet.has_kofi == then.duet.has_kofi
   } else {
     expect @work.duet.mortar.dough == dough.Dough() and @work.batch == batch.Batch {}
   }
@@ -72,7 +72,7 @@ fn Player.play(edit self, step: Step) {
     :tap => played.push(@work.tap())
     :aim(x) => @work.aim = Point { x: Int(x) }
     :take_role(role) => @work.take_role(role)
-    :set_second(has_second) => @work.duet.set_second(has_second)
+    :set_kofi(has_kofi) => @work.duet.set_kofi(has_kofi)
   }
 
   @hear(played)

@@ -10,9 +10,9 @@ import ./session
 import ./voice
 
 live now = session.duet.now
-live has_second = session.duet.has_second
-live first = pose.pounding(session.duet.mortar.first, 1.0)
-live second = pose.pounding(session.duet.mortar.second, -1.0)
+live has_kofi = session.duet.has_kofi
+live pounders_stance = pose.pounding(session.duet.mortar.first, 1.0)
+live kofis_stance = pose.pounding(session.duet.mortar.second, -1.0)
 
 live last_tap =
   session.score.entries.last_where(it => it.note.sound is :tap and it.note.part == :turner)
@@ -36,7 +36,7 @@ fn who(part: Part) -> Person { cast.person(session.role, part) }
 // The picture is one more main pad. Its empty on.pointermove makes it follow a pointer that slides
 // off it, and it has no menu to take the pointer away, so it always hears that pointer lift.
 pub view Scene() {
-  live is_playable = session.role != :listener and not session.is_listening
+  live is_playable = session.role != :listener and not session.is_listening_back
 
   <svg
     class="scene"
@@ -53,20 +53,22 @@ pub view Scene() {
   >
     <defs><people.Print/></defs>
     <Courtyard/>
-    if @has_second {
-      <g class="newcomer" transform={mirror}><Pounder person={:kofi} stance={@second}/></g>
+    if @has_kofi {
+      <g class="newcomer" transform={mirror}><Pounder person={:kofi} stance={@kofis_stance}/></g>
     }
-    <Pounder person={who(:pounder)} stance={@first}/>
+    <Pounder person={who(:pounder)} stance={@pounders_stance}/>
     <WoodenMortar/>
-    if @has_second {
-      <g class="newcomer" transform={mirror}><PestleInHand person={:kofi} stance={@second}/></g>
+    if @has_kofi {
+      <g class="newcomer" transform={mirror}>
+        <PestleInHand person={:kofi} stance={@kofis_stance}/>
+      </g>
     }
-    <PestleInHand person={who(:pounder)} stance={@first}/>
+    <PestleInHand person={who(:pounder)} stance={@pounders_stance}/>
     <Turner person={who(:turner)} stance={@turning}/>
     <WaterBowl/>
     <NameTag person={who(:pounder)} x={290.0} y={471.0}/>
     <NameTag person={who(:turner)} x={690.0} y={474.0}/>
-    if @has_second { <NameTag person={:kofi} x={664.0} y={150.0}/> }
+    if @has_kofi { <NameTag person={:kofi} x={664.0} y={150.0}/> }
     for entry in session.score.entries {
       if @now - entry.note.at < echo_ms {
         <Echo note={entry.note} age={F64(@now - entry.note.at) / F64(echo_ms)}/>

@@ -21,7 +21,7 @@ pub view ServeButton() {
         type="button"
         id={serve_id}
         class="primary"
-        disabled={session.is_listening}
+        disabled={session.is_listening_back}
         on.click={
           @was_served_by_pointer = event.click_count > 0
           session.serve()
@@ -63,8 +63,8 @@ pub view Serving() {
     pads.focus_main_pad()
   }
 
-  // Someone who came by the keyboard and backs out keeps their place, even after listening back.
-  fn back_out() {
+  // Someone who came by the keyboard and dismisses it keeps their place, even after listening back.
+  fn dismiss() {
     if @was_served_by_pointer { return play_on() }
     close()
     Window.focus(serve_id)
@@ -75,7 +75,7 @@ pub view Serving() {
     session.start_batch()
   }
 
-  <dialog.Dialog class="serving dark" aria-label="Your fufu is ready" on.close={back_out()}>
+  <dialog.Dialog class="serving dark" aria-label="Your fufu is ready" on.close={dismiss()}>
     <div class="story">
       <SoupBowl/>
       <h2>"You're invited. " <span>"Let's eat."</span></h2>

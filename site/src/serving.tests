@@ -105,7 +105,7 @@ fn press_by(tab: BrowserTab, label: Str, way: Way) {
   }
 }
 
-test "however the dialog is opened and left, Space plays, unless a keyboard user backs out" {
+test "however the dialog is opened and left, Space plays, unless a keyboard user dismisses it" {
   set_time_limit(180s)
   tab = open_blank_tab()
   tab.add_touch_screen()

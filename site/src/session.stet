@@ -15,11 +15,11 @@ pub var is_sound_on = true
 var grips: List<Grip> = []
 
 // Where the player is in the take, while she listens back.
-pub var is_listening = false
+pub var is_listening_back = false
 pub var place = 0
 
 // The views draw the work as it is, or as it was at that place.
-live shown = if @is_listening { @recorded.work_at(@place) } else { @work }
+live shown = if @is_listening_back { @recorded.work_at(@place) } else { @work }
 pub live duet = @shown.duet
 pub live score = @shown.score
 pub live batch = @shown.batch
@@ -41,7 +41,7 @@ const longest_frame_ms = 250.0
 const partner_delay_ms = 20.0
 
 task keep_time {
-  run while tab.visible and not @is_serving and not @is_listening
+  run while tab.visible and not @is_serving and not @is_listening_back
 
   // No time passes for the work, or in the take, while it's paused.
   if @paused_at is some(time) {
@@ -79,7 +79,7 @@ fn play(note: Note, delay_ms: F64) {
 
 // A control changes the work through this, so that the take can show what it did.
 fn change(make_change: fn(edit Work)) {
-  if @is_listening { return }
+  if @is_listening_back { return }
   make_change(edit @work)
   @recorded.record(@work, [])
 }
@@ -95,14 +95,14 @@ data Grip { pad: Pad, holder: Holder }
 // `time` is when the player pressed it, on the frame clock.
 pub fn press(pad: Pad, holder: Holder, time: F64) {
   // While the player listens back, a pad plays nothing and leaves the work alone.
-  claim if old @is_listening {
+  claim if old @is_listening_back {
     Speaker.play never called
       and tick never called
       and change never called
       and Work.tap never called
   }
 
-  if @is_listening { return }
+  if @is_listening_back { return }
   Speaker.wake()
   catch_up(time)
   @grips.push(Grip { pad, holder })
@@ -163,7 +163,7 @@ pub fn take_role(chosen: Role) {
   change(it => it.take_role(chosen))
 }
 
-pub fn toggle_second() { change(it => it.duet.set_second(not it.duet.has_second)) }
+pub fn toggle_kofi() { change(it => it.duet.set_kofi(not it.duet.has_kofi)) }
 
 pub fn toggle_sound() { @is_sound_on = not @is_sound_on }
 
@@ -176,7 +176,7 @@ pub fn serve() {
 pub fn play_on() { @is_serving = false }
 
 pub fn start_batch() {
-  if @is_listening { return }
+  if @is_listening_back { return }
   @work.start_batch()
   @recorded = Take(@work)
 }
@@ -186,20 +186,20 @@ pub fn start_listening() {
   release_all()
   Speaker.wake()
   @is_sound_on = true
-  @is_listening = true
+  @is_listening_back = true
   @place = 0
 }
 
 pub fn show(chosen: Int) { @place = chosen }
 
-pub fn stop_listening() { @is_listening = false }
+pub fn stop_listening() { @is_listening_back = false }
 
 // `time` is when the player asked to, on the frame clock.
 pub fn carry_on(time: F64) {
   @work = @recorded.carry_on(@place)
   @clock = time
   @paused_at = none
-  @is_listening = false
+  @is_listening_back = false
   @is_serving = false
 }
 

@@ -14,9 +14,9 @@ pub view Toolbar() {
     <button
       type="button"
       class="second"
-      aria-pressed={session.duet.has_second}
-      disabled={session.is_listening}
-      on.click={session.toggle_second()}
+      aria-pressed={session.duet.has_kofi}
+      disabled={session.is_listening_back}
+      on.click={session.toggle_kofi()}
     >
       <Icon name={icons.users}/>
       <span>"Second pestle"</span>
@@ -37,7 +37,7 @@ view RoleButton(role: Role, label: Str) {
   <button
     type="button"
     aria-pressed={session.role == role}
-    disabled={session.is_listening}
+    disabled={session.is_listening_back}
     on.click={session.take_role(role)}
   >
     {label}

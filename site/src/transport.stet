@@ -13,7 +13,7 @@ pub view ListenButton(...button) {
   <button
     type="button"
     class="listen-back"
-    disabled={session.recorded.is_empty() or session.is_listening}
+    disabled={session.recorded.is_empty() or session.is_listening_back}
     on.click={
       playback.listen_back()
       pads.focus_main_pad()
