@@ -12,7 +12,6 @@
   --you: #f2b23e;
   --ama: #4cc3ae;
   --kofi: #f2775a;
-  --esi: #c39bf0;
   --water: #7cc6f2;
   --radius: 12px;
   --font-heading: "Iowan Old Style", "Palatino Linotype", Palatino, Georgia, serif;

@@ -374,7 +374,7 @@ pub fn Duet.tick(edit self) -> List<Note> {
   if @role == :turner and @is_lingering and @waiting.is_empty() { @mortar.linger(@now) }
 
   var notes = List<Note>()
-  if @mortar.tick(@now, is_second_waiting).first() is some(blow) { notes.push(@hear_blow(blow)) }
+  if @mortar.tick(@now, is_second_waiting) is some(blow) { notes.push(@hear_blow(blow)) }
   if @make_players_move() is some(note) { notes.push(note) }
   if @follow_plan() is some(note) { notes.push(note) }
   @answer_taste(notes)

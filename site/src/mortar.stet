@@ -126,30 +126,27 @@ pub fn Mortar.break_off(edit self, now: Int) {
   @snatch(now)
 }
 
-// Moves on by one tick, which ends at `now`, and returns the blows that landed. A second pestle
-// that's waiting for the first comes no lower.
-pub fn Mortar.tick(edit self, now: Int, is_second_waiting: Bool = false) -> List<Blow> {
+// Moves on by one tick, which ends at `now`, and returns the blow that landed, if any. A second
+// pestle that's waiting for the first comes no lower.
+pub fn Mortar.tick(edit self, now: Int, is_second_waiting: Bool = false) -> Blow? {
   // While a hand is in the mortar, no pestle lands, or even comes any lower.
   claim if @hand is not none {
-    result.is_empty()
-      and @first.height >= old @first.height
-      and @second.height >= old @second.height
+    result is none and @first.height >= old @first.height and @second.height >= old @second.height
   }
 
   // The hand leaves when it's due to, and at no other time.
   claim @hand == (if old @hand is some(reach) and now < reach.until { old @hand } else { none })
 
   // Only a blow changes the dough, and it sounds the portions that were under its pestle.
-  claim if result.is_empty() { identical(@dough, old @dough) }
-  claim result.size <= 1
-  claim every blow in result {
+  claim if result is none { identical(@dough, old @dough) }
+  claim if result is some(blow) {
     blow.aim == @pestle(blow.pestle).aim
       and @pestle(blow.pestle).height == 0
       and blow.feel == portion.feel_of((old @dough.portions).filter(it => it.is_hit(blow.aim)))
   }
 
   // It works on each of those that's unfinished, and leaves the others alone.
-  claim every blow in result {
+  claim if result is some(blow) {
     every i, before in old @dough.portions {
       if not before.is_hit(blow.aim) {
         @dough.portions[i] == before
@@ -162,15 +159,15 @@ pub fn Mortar.tick(edit self, now: Int, is_second_waiting: Bool = false) -> List
   if @hand is some(reach) and now >= reach.until { @hand = none }
   is_clear = @hand is none
   if move_pestle(edit @first, is_clear) {
-    return [Blow { pestle: :first, aim: @first.aim, feel: @dough.strike(@first.aim) }]
+    return Blow { pestle: :first, aim: @first.aim, feel: @dough.strike(@first.aim) }
   }
 
-  if is_clear and is_second_waiting { return [] }
+  if is_clear and is_second_waiting { return none }
   if move_pestle(edit @second, is_clear) {
-    return [Blow { pestle: :second, aim: @second.aim, feel: @dough.strike(@second.aim) }]
+    return Blow { pestle: :second, aim: @second.aim, feel: @dough.strike(@second.aim) }
   }
 
-  []
+  none
 }
 
 // Returns true if it lands. A pestle that may not fall is lifted back, but its swing still stands.

@@ -2,7 +2,7 @@
 fn Mortar.landings(edit self, from: Int, to: Int) -> List<Int> {
   var times = List<Int>()
   for now in from + tick_ms..=to by tick_ms {
-    for _ in @tick(now) { times.push(now) }
+    if @tick(now) is not none { times.push(now) }
   }
 
   times
