@@ -1,16 +1,11 @@
 // Chooses the one sentence that would help the player most just now.
 import ./duet { Duet }
 import ./note { Part }
+import ./requests { Tasting }
 import ./score { Score, remembered_ms }
 
 // A held pestle is remarked on for this many milliseconds, which is long enough to read about it.
 const remark_ms = 1800
-
-// The answer to a taste stays for this long.
-const answer_ms = 3000
-
-// Ama's promise of a taste hides other advice for this long at most.
-const promise_ms = 3000
 
 // After this many beats in a row with no answer, it's plain that the partner has no room.
 const crowded_beats = 4
@@ -18,20 +13,18 @@ const crowded_beats = 4
 pub fn advice(duet: Duet, score: Score) -> Str {
   // Ama's promise is made of a taste that has waited under three seconds, and of no other. It gives
   // way only to an answer.
-  spec is_answered = duet.answer is some(it) and duet.now - it.at < 3000
-  spec is_new = duet.waiting.has(:pinch) and duet.now - duet.taste_asked < 3000
+  spec is_answered = duet.requests.answer is some(it) and duet.now - it.at < 3000
+  spec is_new = duet.requests.waiting.any(it => it.move == :pinch and duet.now - it.at < 3000)
   claim (result == "Ama will taste it.") == (is_new and duet.role != :turner and not is_answered)
 
-  if duet.answer is some(answer) and duet.now - answer.at < answer_ms {
-    return answer.verdict.words
-  }
+  tasting = duet.requests.tasting(duet.now)
+  if tasting is :answered(verdict) { return verdict.words }
 
   was_held = score.last_hold is some(time) and duet.now - time < remark_ms
   is_ready = duet.mortar.dough.readiness() == 100
-  is_promised = duet.waiting.has(:pinch) and duet.now - duet.taste_asked < promise_ms
-  next_fill = duet.waiting.first_where(move => move != :pinch)
+  next_fill = duet.requests.waiting.first_where(it => it.move != :pinch)?.move
   match duet.role {
-    :pounder | :listener if is_promised => "Ama will taste it."
+    :pounder | :listener if tasting == :just_asked => "Ama will taste it."
     :turner if is_kofi_crowded(duet, score) and not is_ready =>
       "There's no room for Kofi. Slow down, or take your hand out sooner."
     :turner if is_crowded(duet, score, :turner) => "There's no room for a blow. Slow down."
@@ -43,12 +36,12 @@ pub fn advice(duet: Duet, score: Score) -> Str {
       "Ama will make a quick turn in the next gap that's long enough."
     _ if is_ready => "The fufu is ready. Serve it, or play on."
     :listener => "Esi pounds and Ama turns. Call for a fill, or take the pestle yourself."
-    :pounder => for_pounder(duet, score)
+    :pounder => for_pounder(duet, score, tasting)
     :turner => for_turner(duet)
   }
 }
 
-fn for_pounder(duet: Duet, score: Score) -> Str {
+fn for_pounder(duet: Duet, score: Score, tasting: Tasting) -> Str {
   if duet.rhythm.current(duet.now) is none {
     return "Pound in a steady beat. After three blows, Ama will turn the dough between them."
   }
@@ -62,7 +55,7 @@ fn for_pounder(duet: Duet, score: Score) -> Str {
     return "That was bare wood. Aim where the dough is."
   }
 
-  if duet.waiting.has(:pinch) { return "Ama needs a longer gap to taste it. Slow down." }
+  if tasting == :overdue { return "Ama needs a longer gap to taste it. Slow down." }
   "Ama has your beat. Try a new tempo, a long-short rhythm or a fill."
 }
 

@@ -317,7 +317,7 @@ test "after three seconds, the advice is that of a batch in which no taste was a
 
     for _ in 0..if beat == :come_early { gap * 3 / 4 } else { gap } {
       _ = (tasting.tick(), plain.tick())
-      if tasting.duet.answer is not none { return }
+      if tasting.duet.requests.answer is not none { return }
       usual = advice(plain.duet, plain.score)
       expected = if tasting.duet.now < asked + 3000 {
         "Ama will taste it."

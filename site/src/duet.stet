@@ -4,9 +4,9 @@ import ./mortar { Blow, Mortar, Move, Which, tick_ms }
 import ./note { Note, Part }
 import ./partner { Cue }
 import ./point { Point }
-import ./rhythm { Rhythm }
-import ./taste { Answer }
 import ./portion
+import ./requests { Requests }
+import ./rhythm { Rhythm }
 
 part promises/duet
 
@@ -29,15 +29,7 @@ pub type Duet {
   pub readonly mortar: Mortar,
   pub readonly rhythm: Rhythm,
   pub readonly plan: List<Cue> = [],
-
-  // The moves that the player has asked for, which her hand or Ama's has yet to get in.
-  pub readonly waiting: List<Move> = [],
-
-  // When the taste that's waiting was first asked for.
-  pub readonly taste_asked: Int = 0,
-
-  // What the latest taste said.
-  pub readonly answer: Answer? = none,
+  pub readonly requests: Requests = Requests(),
 
   // The last move that a player who's turning made.
   last_move: Move = :turn,
@@ -107,23 +99,24 @@ pub type Duet {
 
   // Each answer is true of the dough at the moment when it's given.
   claim every method {
-    if @answer is some(it) and @answer != old @answer {
+    if @requests.answer is some(it) and @requests.answer != old @requests.answer {
       it.at == @now and it.verdict.is_true_of(@mortar.dough)
     }
   }
 
-  // Only one taste waits at a time, and Ama never plans one herself.
-  claim @waiting.count(move => move == :pinch) <= 1
+  // Ama never plans a taste herself.
   claim every cue in @plan { cue.act != :reach(:pinch) }
 
   // Nothing but a press starts a taste's wait again.
-  claim every method except [ask_for] { @taste_asked == old @taste_asked or @waiting.is_empty() }
+  claim every method except [ask_for] {
+    every request in @requests.waiting { (old @requests.waiting).has(request) }
+  }
 
-  // There's no taste or answer that the player hasn't asked for. `answer_taste` trusts the notes
-  // that it's given, so it's covered as a part of `tick`.
-  claim every method except [ask_for, answer_taste] {
-    old @waiting.has(:pinch)
-      or (not @waiting.has(:pinch) and (@answer is none or @answer == old @answer))
+  // There's no taste or answer that the player hasn't asked for.
+  claim every method except [ask_for] {
+    old @requests.has(:pinch)
+      or (not @requests.has(:pinch)
+        and (@requests.answer is none or @requests.answer == old @requests.answer))
   }
 
   // A partner's swing that's under way can't land too soon. A hand can only make it later.
@@ -151,7 +144,7 @@ pub fn Duet.new() -> Duet { Duet { mortar: Mortar(), rhythm: Rhythm() } }
 pub fn Duet.take_role(edit self, role: Role) {
   claim @role == role and identical(@mortar.dough, old @mortar.dough)
   claim every which: Which { @landed(which) == old @landed(which) }
-  claim if role != old @role { @waiting.is_empty() and @answer is none }
+  claim if role != old @role { @requests.is_empty() and @requests.answer is none }
 
   if role != @role { @begin_again(role) }
 }
@@ -162,17 +155,17 @@ pub fn Duet.carry_on(edit self) {
   claim identical(@mortar.dough, old @mortar.dough)
 
   // The beat is forgotten, no swing is under way, and a hand is out within 60 ms.
-  claim @rhythm.last_beat is none and @waiting.is_empty() and not @is_lingering
+  claim @rhythm.last_beat is none and @requests.is_empty() and not @is_lingering
   claim @mortar.first.swing is none and @mortar.second.swing is none
   claim (@mortar.hand?.until else @now) <= @now + 60
-  claim @answer is none
+  claim @requests.answer is none
 
   @begin_again(@role)
 }
 
 // The same people begin again, with fresh chunks.
 pub fn Duet.start_batch(edit self) {
-  claim @waiting.is_empty() and @answer is none
+  claim @requests.is_empty() and @requests.answer is none
 
   @begin_again(@role)
   @mortar.refill()
@@ -229,19 +222,20 @@ pub fn Duet.ask_for(edit self, move: Move) {
 
   // Asking does nothing to the dough, and a taste waits only if it's asked for.
   claim identical(@mortar, old @mortar)
-  claim @waiting.has(:pinch) == (move == :pinch or old @waiting.has(:pinch))
+  claim @requests.has(:pinch) == (move == :pinch or old @requests.has(:pinch))
 
   // A taste's wait counts from the press that began it, and not from any later one.
-  claim if @waiting.has(:pinch) {
-    @taste_asked == if old @waiting.has(:pinch) { old @taste_asked } else { @now }
+  claim every request in @requests.waiting {
+    if request.move == :pinch {
+      if old @requests.has(:pinch) {
+        (old @requests.waiting).has(request)
+      } else {
+        request.at == @now
+      }
+    }
   }
 
-  if move == :pinch and not @waiting.has(:pinch) { @taste_asked = @now }
-
-  // Pressing again adds nothing while that move is waiting, so the hand never falls far behind.
-  // Each turn may have its own fills after it, but only one taste waits at a time.
-  from = if move == :pinch { 0 } else { @waiting.find(:turn) else 0 }
-  if not @waiting[from..].has(move) { @waiting.push(move) }
+  @requests.add(move, @now)
   if @role != :turner { return }
 
   now = @now + tick_ms
@@ -305,7 +299,7 @@ pub fn Duet.tick(edit self) -> List<Note> {
 
   claim if @role == :turner
       and @is_lingering
-      and old @waiting.is_empty()
+      and old @requests.is_empty()
       and old @mortar.hand is not none {
     @mortar.hand is not none
   }
@@ -361,37 +355,29 @@ pub fn Duet.tick(edit self) -> List<Note> {
   // A taste waits until there's a pinch, or Ama is listening for a beat, and is then answered.
   // There's no pinch or answer without one.
   spec is_pinched = result.any(note => note.sound is :hand(:pinch, _))
-  claim if not old @waiting.has(:pinch) {
-    not is_pinched and not @waiting.has(:pinch) and @answer == old @answer
+  claim if not old @requests.has(:pinch) {
+    not is_pinched and not @requests.has(:pinch) and @requests.answer == old @requests.answer
   } else if is_pinched or (@role != :turner and @rhythm.current(@now) is none) {
-    not @waiting.has(:pinch) and @answer?.at == @now
+    not @requests.has(:pinch) and @requests.answer?.at == @now
   } else {
-    @waiting.has(:pinch) and @answer == old @answer
+    @requests.has(:pinch) and @requests.answer == old @requests.answer
   }
 
   is_second_waiting = @give_way()
   @now += tick_ms
-  if @role == :turner and @is_lingering and @waiting.is_empty() { @mortar.linger(@now) }
+  if @role == :turner and @is_lingering and @requests.is_empty() { @mortar.linger(@now) }
 
   var notes = List<Note>()
   if @mortar.tick(@now, is_second_waiting) is some(blow) { notes.push(@hear_blow(blow)) }
   if @make_players_move() is some(note) { notes.push(note) }
   if @follow_plan() is some(note) { notes.push(note) }
-  @answer_taste(notes)
-  notes
-}
 
-// A pinch gives the answer. While Ama is listening for a beat she can't risk her hand, so a taste
-// is answered without one.
-fn Duet.answer_taste(edit self, notes: [Note]) {
-  claim identical(self, Duet { ..old self, waiting: @waiting, answer: @answer })
-  claim if @role == :turner { identical(@waiting, old @waiting) }
-
-  has_no_beat = @role != :turner and @waiting.has(:pinch) and @rhythm.current(@now) is none
-  if has_no_beat { @waiting.retain(move => move != :pinch) }
-  if has_no_beat or notes.any(note => note.sound is :hand(:pinch, _)) {
-    @answer = Answer { at: @now, verdict: taste.verdict_on(@mortar.dough) }
+  // While Ama is listening for a beat she can't risk her hand, so she answers without a pinch.
+  if @role != :turner and @requests.has(:pinch) and @rhythm.current(@now) is none {
+    @requests.meet(:pinch, @mortar.dough, @now)
   }
+
+  notes
 }
 
 // Returns whether Kofi has to wait in the coming tick. He leaves his blow out if the wait wouldn't
@@ -482,9 +468,8 @@ fn Duet.make_players_move(edit self) -> Note? {
   claim @keeps_taste(old self, result)
 
   if @role != :turner { return none }
-  move = try @waiting.first()
-  if not @mortar.reach(move, @now) { return none }
-  _ = @waiting.remove(0)
+  move = try @requests.waiting.first()?.move
+  note = try @reach(move)
 
   // A turn that a fill has kept waiting is hurried, so that the next blow can still be on time.
   if move == :turn and @last_move != :turn and @ear.last_turn is some(asked) {
@@ -492,19 +477,27 @@ fn Duet.make_players_move(edit self) -> Note? {
   }
 
   @last_move = move
-  @hand_note(move)
+  note
 }
 
-// Whether a taste is waiting just as it was before, unless that note is its pinch.
+// Whether a taste is waiting just as it was before, unless that note is its pinch, which answers
+// it.
 spec fn Duet.keeps_taste(self, before: Duet, played: Note?) -> Bool {
   if played?.sound is some(:hand(:pinch, _)) {
-    before.waiting.has(:pinch) and not @waiting.has(:pinch)
+    before.requests.has(:pinch) and not @requests.has(:pinch) and @requests.answer?.at == @now
   } else {
-    @waiting.has(:pinch) == before.waiting.has(:pinch)
+    @requests.has(:pinch) == before.requests.has(:pinch)
+      and @requests.answer == before.requests.answer
   }
 }
 
-fn Duet.hand_note(self, move: Move) -> Note {
+// Puts the turner's hand in, whoever she is. Returns none if the way isn't open.
+fn Duet.reach(edit self, move: Move) -> Note? {
+  proved require @role == :turner
+    or (@rhythm.forecast() is some(it) and @now + move.length + 40 <= it.earliest())
+
+  if not @mortar.reach(move, @now) { return none }
+  @requests.meet(move, @mortar.dough, @now)
   Note { at: @now, part: :turner, sound: :hand(move, @mortar.dough.feel()) }
 }
 
@@ -565,22 +558,21 @@ fn Duet.make_partners_move(edit self, planned: Move) -> Note? {
 
   // Her move is a pinch just if that's the first that's waiting, and there's room for it. With less
   // room, a taste doesn't keep a splash from dry dough.
+  spec is_taste_first = old @requests.waiting.first()?.move == :pinch
   claim if result?.sound is some(:hand(move, _)) and @rhythm.forecast() is some(it) {
-    (move == :pinch) == (old @waiting.first() == :pinch and @now + 240 <= it.earliest())
-      and if old (@waiting == [:pinch] and @mortar.dough.is_dry()) and @now + 190 <= it.earliest() {
-        move is :pinch | :splash
-      }
+    (move == :pinch) == (is_taste_first and @now + 240 <= it.earliest())
+      and if is_taste_first
+          and old (@requests.waiting.size == 1 and @mortar.dough.is_dry())
+          and @now + 190 <= it.earliest() {
+            move is :pinch | :splash
+          }
   }
 
   forecast = try @rhythm.forecast()
   if @mortar.first.swing is not none or @mortar.second.swing is not none { return none }
 
-  // A pinch that won't fit holds nothing up, or it could keep the water from the dough for good.
   room = forecast.earliest() - @now
-  asked = @waiting.first_where(it => it != :pinch or partner.move_that_fits(it, room) == it)
+  asked = @requests.next_for_ama(room)
   wanted = asked else (if @mortar.dough.is_dry() { Move.splash } else { planned })
-  move = try partner.move_that_fits(wanted, room)
-  if not @mortar.reach(move, @now) { return none }
-  @waiting.retain(other => other != move)
-  @hand_note(move)
+  @reach(try partner.move_that_fits(wanted, room))
 }

@@ -1,4 +1,5 @@
 import ./dough
+import ./taste { Answer }
 
 // Which pestle or move made a note.
 type Kind = first | second | turn | quick_turn | splash | pinch | tap
@@ -128,7 +129,7 @@ test "she splashes when she's asked to, in a gap that's long enough" {
   duet.ask_for(:splash)
   expect duet.play([320, 320, 320]).notes == [(645, :first), (805, :quick_turn)]
   _ = duet.run(3000)
-  expect duet.play([800, 800, 800]).notes.last() == (5965, :splash) and duet.waiting.is_empty()
+  expect duet.play([800, 800, 800]).notes.last() == (5965, :splash) and duet.requests.is_empty()
 }
 
 test "the partner pounds between the player's turns, and rests if they stop" {
@@ -335,7 +336,8 @@ test "Ama takes a pinch in place of her next move, after those that were asked f
   for move in [Move.splash, :pinch, :quick_turn, :pinch] { duet.ask_for(move) }
   expect duet.run(700).notes == [(3605, :splash)]
   expect duet.play([800]).notes == [(4005, :first), (4405, :pinch)]
-  expect duet.play([800]).notes == [(4805, :first), (5205, :quick_turn)] and duet.waiting.is_empty()
+  expect duet.play([800]).notes == [(4805, :first), (5205, :quick_turn)]
+    and duet.requests.is_empty()
 }
 
 test "she only takes it in a gap that has room for a full turn" {
@@ -344,7 +346,7 @@ test "she only takes it in a gap that has room for a full turn" {
   var duet = Duet()
   _ = duet.play([gap, gap, 50])
   duet.ask_for(:pinch)
-  expect duet.run(gap - 50).notes == [(at, kind)] and duet.waiting.is_empty() == (gap == 480)
+  expect duet.run(gap - 50).notes == [(at, kind)] and duet.requests.is_empty() == (gap == 480)
 }
 
 test "a pinch that won't fit holds up no splash, whether it's asked for or her own" {
@@ -363,7 +365,7 @@ test "a pinch that won't fit holds up no splash, whether it's asked for or her o
     splashes += gap.times(:splash).size
   }
 
-  expect splashes >= 2 and tasting.waiting == [:pinch]
+  expect splashes >= 2 and tasting.requests.waiting.map(it => it.move) == [:pinch]
 }
 
 test "a turner's answer comes with her pinch, and is of the dough as it is by then" {
@@ -371,24 +373,26 @@ test "a turner's answer comes with her pinch, and is of the dough as it is by th
   duet.ask_for(:splash)
   _ = duet.run(20)
   for move in [Move.splash, :pinch] { duet.ask_for(move) }
-  expect duet.run(280).notes == [(155, :splash)] and duet.answer is none
+  expect duet.run(280).notes == [(155, :splash)] and duet.requests.answer is none
   expect duet.run(5).notes == [(305, :pinch)]
-    and duet.answer == Answer { at: 305, verdict: :too_wet }
+    and duet.requests.answer == Answer { at: 305, verdict: :too_wet }
 }
 
 test "while Ama is listening for a beat, the answer comes at once and her hand stays out" {
   var duet = as_role(each(Role.pounder, Role.listener))
   for move in [Move.splash, :pinch] { duet.ask_for(move) }
-  expect duet.run(5).notes == [] and duet.answer == Answer { at: 5, verdict: :just_enough }
-  expect duet.waiting == [:splash] and duet.mortar.hand is none
+  expect duet.run(5).notes == [] and duet.requests.answer == Answer { at: 5, verdict: :just_enough }
+  expect duet.requests.waiting.map(it => it.move) == [:splash] and duet.mortar.hand is none
 }
 
 test "a taste that's waiting is answered as Ama loses the beat" {
   var duet = Duet()
   _ = duet.play([800, 800, 700])
   duet.ask_for(:pinch)
-  expect duet.run(900).notes == [] and duet.answer is none
-  expect duet.run(5000).notes == [] and duet.answer?.at == 3205 and duet.waiting.is_empty()
+  expect duet.run(900).notes == [] and duet.requests.answer is none
+  expect duet.run(5000).notes == []
+    and duet.requests.answer?.at == 3205
+    and duet.requests.is_empty()
   expect duet.play([800, 800, 800]).notes.last() == (10205, :turn)
 }
 

@@ -8,7 +8,7 @@ fn has_blow(notes: [Note], which: Which) -> Bool {
 
 // Whether the player isn't keeping her hand in, and has no move waiting.
 spec fn Duet.is_player_still(self) -> Bool {
-  @role != :turner or (not @is_lingering and @waiting.is_empty())
+  @role != :turner or (not @is_lingering and @requests.is_empty())
 }
 
 // How long the slowest swing takes from there.
@@ -131,7 +131,7 @@ spec fn Duet.is_about_to_pound(self, beat: Int, due: Int) -> Bool {
 fn Duet.begin_turn(edit self, beat: Int, due: Int) {
   proved require @role == :turner
     and not @is_lingering
-    and @waiting == [:turn]
+    and @requests.waiting == [requests.Request { move: :turn, at: @now }]
     and @mortar.is_at_rest()
   proved require beat == @now + 5 and beat + 320 <= due
   proved require opens_with_blow(@plan, due)
