@@ -8,7 +8,7 @@ import ./portion
 import ./requests { Requests }
 import ./rhythm { Rhythm }
 
-part promises/duet
+part duet/kofi, promises/duet
 
 // While the player listens, Esi pounds for her.
 pub type Role = pounder | turner | listener
@@ -19,13 +19,9 @@ const esis_gap = 720
 // A partner needs this long between two blows of her pestle.
 const recovery_ms = 250
 
-// Kofi keeps this far from the blows of the first pestle, or the two would collide.
-const spacing_ms = 100
-
 pub type Duet {
   pub readonly now: Int = 0,
   pub readonly role: Role = :pounder,
-  pub readonly has_kofi: Bool = false,
   pub readonly mortar: Mortar,
   pub readonly rhythm: Rhythm,
   pub readonly plan: List<Cue> = [],
@@ -41,11 +37,7 @@ pub type Duet {
   is_lingering: Bool = false,
   beat_count: Int = 0,
   first_landed: Int? = none,
-  second_landed: Int? = none,
-  second_joined: Int = 0,
-
-  // When the gap that Kofi last swung for is expected to end, or none if a beat has ended it.
-  second_gap_end: Int? = none,
+  kofi: Kofi = Kofi {},
 }
   // The partner's hand is only ever in the mortar if there's a forecast of the next blow, and the
   // hand is due out a safe margin before the earliest that the forecast allows. Before the first
@@ -136,7 +128,7 @@ pub type Duet {
   }
 
   // Kofi landed on a tick, and left room for the next blow of Ama's or Esi's.
-  claim if @second_landed is some(last) { (@now - last) % tick_ms == 0 and @is_clear_after(last) }
+  claim if @kofi.landed is some(last) { (@now - last) % tick_ms == 0 and @is_clear_after(last) }
 
 pub fn Duet.new() -> Duet { Duet { mortar: Mortar(), rhythm: Rhythm() } }
 
@@ -151,7 +143,7 @@ pub fn Duet.take_role(edit self, role: Role) {
 
 // Everyone stops, as for a change of role, but keeps their place.
 pub fn Duet.carry_on(edit self) {
-  claim @role == old @role and @has_kofi == old @has_kofi and @now == old @now
+  claim @role == old @role and @has_kofi() == old @has_kofi() and @now == old @now
   claim identical(@mortar.dough, old @mortar.dough)
 
   // The beat is forgotten, no swing is under way, and a hand is out within 60 ms.
@@ -177,30 +169,13 @@ fn Duet.begin_again(edit self, role: Role) {
   self = Duet {
     now: @now,
     role,
-    has_kofi: @has_kofi,
     mortar: @mortar,
     rhythm: Rhythm(),
     plan: if role == :listener { [Cue { at: @now + 300, act: :blow(:first) }] } else { [] },
     last_press: @now,
     first_landed: @first_landed,
-    second_landed: @second_landed,
-    second_joined: @second_joined,
+    kofi: @kofi,
   }
-}
-
-// Kofi joins at the next beat, but leaves at once.
-pub fn Duet.set_kofi(edit self, has_kofi: Bool) {
-  if has_kofi and not @has_kofi { @second_joined = @now }
-  @has_kofi = has_kofi
-  if has_kofi { return }
-  @plan.retain(cue => cue.act != :blow(:second))
-  @mortar.rest_second()
-}
-
-// Whether Kofi has been there since that time, and hasn't landed.
-pub fn Duet.is_kofi_silent_since(self, time: Int) -> Bool {
-  has_landed = @second_landed is some(last) and last >= time
-  @has_kofi and @second_joined < time and not has_landed
 }
 
 // If the player's blow comes while the partner's hand is in, it waits for the hand to get out.
@@ -241,14 +216,9 @@ pub fn Duet.ask_for(edit self, move: Move) {
   now = @now + tick_ms
   @rhythm = @ear.hear(move, now) else return
   forecast = @rhythm.forecast()
-  @plan = partner.pounding_plan(forecast?.from else now, move, forecast, @has_kofi)
-  @second_gap_end = none
-
-  // A move that comes well after its beat makes a plan that's already under way. Kofi can't give
-  // way once he has landed, so none of that plan's blows may be due too soon after his.
-  if @second_landed is some(last) {
-    @plan = @plan.map(cue => Cue { ..cue, at: max(cue.at, last + spacing_ms) })
-  }
+  @plan = partner.pounding_plan(forecast?.from else now, move, forecast, @has_kofi())
+  @kofi.keep_clear(edit @plan)
+  @kofi.hear_beat()
 }
 
 // A player who's turning keeps her hand in the mortar for as long as she lingers, though she may
@@ -265,17 +235,9 @@ pub fn Duet.players_part(self) -> Part? {
 
 spec fn Duet.is_partners(self, which: Which) -> Bool { @role != :pounder or which == :second }
 
-// Whether neither Ama nor Esi has a blow to come, under way or planned, within 0.1 s of that time.
-spec fn Duet.is_clear_after(self, time: Int) -> Bool {
-  if @role == :pounder or @now >= time + 100 { return true }
-  if @mortar.first.ms_to_land() is some(left) { return @now + left >= time + 100 }
-  if @first_landed is some(last) and last + 250 >= time + 100 { return true }
-  every cue in @plan { cue.act != :blow(:first) or cue.at > time + 100 - tick_ms }
-}
-
 // When that pestle last landed.
 fn Duet.landed(self, which: Which) -> Int? {
-  if which == :first { @first_landed } else { @second_landed }
+  if which == :first { @first_landed } else { @kofi.landed }
 }
 
 // The rim is outside the mortar, so the player can tap it at any time.
@@ -290,7 +252,7 @@ pub fn Duet.tick(edit self) -> List<Note> {
 
   // Nothing happens to the dough without a note, and nobody comes or goes.
   claim if result.is_empty() { identical(@mortar.dough, old @mortar.dough) }
-  claim @has_kofi == old @has_kofi
+  claim @has_kofi() == old @has_kofi()
 
   // No blow is heard while a hand is in the mortar, and a hand that lingers stays in.
   claim if @mortar.hand is not none {
@@ -363,12 +325,12 @@ pub fn Duet.tick(edit self) -> List<Note> {
     @requests.has(:pinch) and @requests.answer == old @requests.answer
   }
 
-  is_second_waiting = @give_way()
+  is_kofi_waiting = @give_way()
   @now += tick_ms
   if @role == :turner and @is_lingering and @requests.is_empty() { @mortar.linger(@now) }
 
   var notes = List<Note>()
-  if @mortar.tick(@now, is_second_waiting) is some(blow) { notes.push(@hear_blow(blow)) }
+  if @mortar.tick(@now, is_kofi_waiting) is some(blow) { notes.push(@hear_blow(blow)) }
   if @make_players_move() is some(note) { notes.push(note) }
   if @follow_plan() is some(note) { notes.push(note) }
 
@@ -378,57 +340,6 @@ pub fn Duet.tick(edit self) -> List<Note> {
   }
 
   notes
-}
-
-// Returns whether Kofi has to wait in the coming tick. He leaves his blow out if the wait wouldn't
-// leave him time to lift his pestle before his gap ends.
-fn Duet.give_way(edit self) -> Bool {
-  claim result
-    == old (@blow_in_kofis_way() is some(other)
-      and @second_gap_end is some(end)
-      and other + 100 <= end - 100)
-
-  // Nobody waits for him.
-  claim identical(@plan, old @plan)
-    and identical(@mortar.first, old @mortar.first)
-    and identical(@mortar.hand, old @mortar.hand)
-
-  other = @blow_in_kofis_way() else return false
-  has_time = @second_gap_end is some(end) and other + spacing_ms + partner.lift_ms <= end
-  if not has_time { @mortar.rest_second() }
-  has_time
-}
-
-// The time of the first pestle's blow that Kofi's swing would land too close to, if there is one.
-// While a hand is in, nobody can tell when either will land.
-fn Duet.blow_in_kofis_way(self) -> Int? {
-  // It's a blow that has landed or is to come, and it's less than 0.1 s from where his would land.
-  claim if result is some(other) {
-    @mortar.hand is none
-      and @mortar.second.swing is not none
-      and (other == @first_landed or other == @next_first_blow())
-      and (@now + longest_fall(@mortar.second) - other).abs() < 100
-  }
-
-  if @mortar.hand is not none { return none }
-  own = @now + try @mortar.second.ms_to_land()
-
-  // He loses a tick anyway if the first pestle lands during his swing.
-  if @next_first_blow() is some(next) and next - spacing_ms < own < next + spacing_ms - tick_ms {
-    return next
-  }
-
-  last = try @first_landed
-  if own < last + spacing_ms { last } else { none }
-}
-
-// When Ama's or Esi's next blow will land, if no hand holds it up. The player's can't be foreseen.
-fn Duet.next_first_blow(self) -> Int? {
-  if @role == :pounder { return none }
-  if @mortar.first.ms_to_land() is some(left) { return @now + left }
-  cue = try @plan.filter(cue => cue.act == :blow(:first)).min_by(cue => cue.at)
-  due = @now + max((cue.at - @now).ceil_div(tick_ms), 1) * tick_ms
-  if @first_landed is some(last) { max(due, last + recovery_ms) } else { due }
 }
 
 fn Duet.hear_blow(edit self, blow: Blow) -> Note {
@@ -444,18 +355,17 @@ fn Duet.hear_blow(edit self, blow: Blow) -> Note {
   }
 
   if blow.pestle == :second {
-    @second_landed = @now
+    @kofi.land(@now)
     return Note { at: @now, part: :second_pounder, sound: :blow(blow) }
   }
 
   @first_landed = @now
   if @role == :turner {
-    // If Ama will have to leave out her next blow, it goes now, so Kofi doesn't give way to it.
-    @plan.retain(cue => cue.act != :blow(:first) or cue.at > @now + recovery_ms - tick_ms)
+    @drop_hasty_blows()
   } else {
-    @second_gap_end = none
+    @kofi.hear_beat()
     @rhythm.hear(if @role == :pounder { @last_press } else { @now })
-    @plan = @rhythm.forecast().map(it => partner.turning_plan(it, @beat_count, @has_kofi)) else []
+    @plan = @rhythm.forecast().map(it => partner.turning_plan(it, @beat_count, @has_kofi())) else []
     @beat_count += 1
   }
 
@@ -531,7 +441,7 @@ fn Duet.follow_plan(edit self) -> Note? {
       lands_at = @now + @mortar.pestle(which).fall_ms(@swing_of(which))
       if @landed(which) is some(last) and lands_at < last + recovery_ms { return none }
       @mortar.swing(which, partner.aim(@mortar.dough, which), @swing_of(which))
-      if which == :second { @second_gap_end = cue.gap_end }
+      if which == :second { @kofi.begin_swing(cue) }
       none
     }
     // With no time to reach in, she keeps her place in the rhythm on the rim.

@@ -658,5 +658,5 @@ test "each promise's run comes to its end, from a start that's reached by playin
   _ = turner.play([1000], hold: 1000)
   turner.set_lingering(false)
   expect turner.mortar.is_holding(:first) and lands_after_hold(turner, :first)
-  if turner.has_kofi { expect lands_after_hold(turner, :second) }
+  if turner.has_kofi() { expect lands_after_hold(turner, :second) }
 }

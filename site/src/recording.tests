@@ -54,7 +54,7 @@ fn Player.go_back(edit self, tick: Int) {
   // The dough and the tally are those of the last tick before that place.
   if @moments.last() is some(then) {
     expect @work.duet.mortar.dough == then.duet.mortar.dough and @work.batch == then.batch
-    expect @work.duet.role == then.duet.role and @work.duet.has_kofi == then.duet.has_kofi
+    expect @work.duet.role == then.duet.role and @work.duet.has_kofi() == then.duet.has_kofi()
   } else {
     expect @work.duet.mortar.dough == dough.Dough() and @work.batch == batch.Batch {}
   }

@@ -10,7 +10,7 @@ import ./session
 import ./voice
 
 live now = session.duet.now
-live has_kofi = session.duet.has_kofi
+live has_kofi = session.duet.has_kofi()
 live pounders_stance = pose.pounding(session.duet.mortar.first, 1.0)
 live kofis_stance = pose.pounding(session.duet.mortar.second, -1.0)
 

@@ -163,7 +163,7 @@ pub fn take_role(chosen: Role) {
   change(it => it.take_role(chosen))
 }
 
-pub fn toggle_kofi() { change(it => it.duet.set_kofi(not it.duet.has_kofi)) }
+pub fn toggle_kofi() { change(it => it.duet.set_kofi(not it.duet.has_kofi())) }
 
 pub fn toggle_sound() { @is_sound_on = not @is_sound_on }
 

@@ -14,7 +14,7 @@ pub view Toolbar() {
     <button
       type="button"
       class="second"
-      aria-pressed={session.duet.has_kofi}
+      aria-pressed={session.duet.has_kofi()}
       disabled={session.is_listening_back}
       on.click={session.toggle_kofi()}
     >

@@ -18,7 +18,7 @@ pub spec fn Work.is_like(self, other: Work) -> Bool {
   identical(@duet.mortar.dough, other.duet.mortar.dough)
     and identical(@batch, other.batch)
     and @duet.role == other.duet.role
-    and @duet.has_kofi == other.duet.has_kofi
+    and @duet.has_kofi() == other.duet.has_kofi()
     and @aim == other.aim
 }
 

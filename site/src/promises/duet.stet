@@ -151,7 +151,7 @@ fn Duet.tick_toward_blow(edit self, beat: Int, due: Int) -> Bool {
 // Without a second pestle, Ama answers a blow with a move halfway through the gap, if that leaves
 // her a tick to begin it, 110 ms for a quick turn, and 40 ms to spare.
 pub fn answers_blow(start: Duet, aim: Point) -> Bool {
-  proved require start.role == :pounder and not start.has_kofi and start.mortar.is_at_rest()
+  proved require start.role == :pounder and not start.has_kofi() and start.mortar.is_at_rest()
   claim result
 
   var duet = copy start
@@ -198,7 +198,7 @@ spec fn Duet.is_about_to_reach(self, beat: Int, due: Int) -> Bool {
 }
 
 fn Duet.land_blow(edit self) {
-  proved require @role == :pounder and not @has_kofi and @mortar.hand is none
+  proved require @role == :pounder and not @has_kofi() and @mortar.hand is none
   proved require @mortar.first.swing == :instant and @mortar.second.swing is none
   proved require @mortar.second.height >= 80 and @last_press == @now + 5
   claim if @rhythm.forecast() is some(it) and it.gap / 2 + 155 <= it.gap - it.doubt {
