@@ -8,16 +8,10 @@ import ./portion
 import ./requests { Requests }
 import ./rhythm { Rhythm }
 
-part duet/kofi, promises/duet
+part duet/hand, duet/kofi, duet/plan, promises/duet
 
 // While the player listens, Esi pounds for her.
 pub type Role = pounder | turner | listener
-
-// A third of this is just long enough for a full turn.
-const esis_gap = 720
-
-// A partner needs this long between two blows of her pestle.
-const recovery_ms = 250
 
 pub type Duet {
   pub readonly now: Int = 0,
@@ -186,7 +180,7 @@ pub fn Duet.pound(edit self, aim: Point) {
   @mortar.snatch(@now)
 }
 
-// A turner's beat is timed from the tick in which she asks, since a fill may keep her hand waiting.
+// The player asks for a move, of her own hand if she's turning, and otherwise of Ama's.
 pub fn Duet.ask_for(edit self, move: Move) {
   // A turner's partners follow the rhythm that the ear hears, and a fill leaves their plan alone.
   claim if @role == :turner and (old @ear).hearing(move, @now + tick_ms) returns (ear, heard) {
@@ -211,14 +205,7 @@ pub fn Duet.ask_for(edit self, move: Move) {
   }
 
   @requests.add(move, @now)
-  if @role != :turner { return }
-
-  now = @now + tick_ms
-  @rhythm = @ear.hear(move, now) else return
-  forecast = @rhythm.forecast()
-  @plan = partner.pounding_plan(forecast?.from else now, move, forecast, @has_kofi())
-  @kofi.keep_clear(edit @plan)
-  @kofi.hear_beat()
+  if @role == :turner { @follow_turner(move) }
 }
 
 // A player who's turning keeps her hand in the mortar for as long as she lingers, though she may
@@ -333,12 +320,7 @@ pub fn Duet.tick(edit self) -> List<Note> {
   if @mortar.tick(@now, is_kofi_waiting) is some(blow) { notes.push(@hear_blow(blow)) }
   if @make_players_move() is some(note) { notes.push(note) }
   if @follow_plan() is some(note) { notes.push(note) }
-
-  // While Ama is listening for a beat she can't risk her hand, so she answers without a pinch.
-  if @role != :turner and @requests.has(:pinch) and @rhythm.current(@now) is none {
-    @requests.meet(:pinch, @mortar.dough, @now)
-  }
-
+  @answer_without_pinch()
   notes
 }
 
@@ -360,129 +342,6 @@ fn Duet.hear_blow(edit self, blow: Blow) -> Note {
   }
 
   @first_landed = @now
-  if @role == :turner {
-    @drop_hasty_blows()
-  } else {
-    @kofi.hear_beat()
-    @rhythm.hear(if @role == :pounder { @last_press } else { @now })
-    @plan = @rhythm.forecast().map(it => partner.turning_plan(it, @beat_count, @has_kofi())) else []
-    @beat_count += 1
-  }
-
-  if @role == :listener { @plan.push(Cue { at: @now + esis_gap, act: :blow(:first) }) }
-
+  if @role == :turner { @drop_hasty_blows() } else { @follow_pounder() }
   Note { at: @now, part: :pounder, sound: :blow(blow) }
-}
-
-fn Duet.make_players_move(edit self) -> Note? {
-  claim @keeps_taste(old self, result)
-
-  if @role != :turner { return none }
-  move = try @requests.waiting.first()?.move
-  note = try @reach(move)
-
-  // A turn that a fill has kept waiting is hurried, so that the next blow can still be on time.
-  if move == :turn and @last_move != :turn and @ear.last_turn is some(asked) {
-    @mortar.snatch(max(@now, asked + move.length - mortar.withdraw_ms))
-  }
-
-  @last_move = move
-  note
-}
-
-// Whether a taste is waiting just as it was before, unless that note is its pinch, which answers
-// it.
-spec fn Duet.keeps_taste(self, before: Duet, played: Note?) -> Bool {
-  if played?.sound is some(:hand(:pinch, _)) {
-    before.requests.has(:pinch) and not @requests.has(:pinch) and @requests.answer?.at == @now
-  } else {
-    @requests.has(:pinch) == before.requests.has(:pinch)
-      and @requests.answer == before.requests.answer
-  }
-}
-
-// Puts the turner's hand in, whoever she is. Returns none if the way isn't open.
-fn Duet.reach(edit self, move: Move) -> Note? {
-  proved require @role == :turner
-    or (@rhythm.forecast() is some(it) and @now + move.length + 40 <= it.earliest())
-
-  if not @mortar.reach(move, @now) { return none }
-  @requests.meet(move, @mortar.dough, @now)
-  Note { at: @now, part: :turner, sound: :hand(move, @mortar.dough.feel()) }
-}
-
-fn Duet.follow_plan(edit self) -> Note? {
-  // A cue is kept until it's due, and then the first is taken first.
-  claim if old @plan.first() is some(cue) {
-    if old @is_due(cue) { @plan == old @plan[1..] } else { @plan.first() == cue }
-  }
-
-  // A partner leaves out a blow only if her last was under a quarter of a second ago.
-  spec act = old (@plan.first_where(cue => @is_due(cue))?.act)
-  claim if act is some(:blow(which)) {
-    @mortar.pestle(which).swing is not none or (@landed(which) is some(last) and @now - last < 250)
-  }
-
-  // Ama reaches in on her cue if the way is clear, and there's room for a quick turn.
-  claim if act is some(:reach(_))
-      and old @mortar.is_at_rest()
-      and @rhythm.forecast() is some(it)
-      and @now + 150 <= it.from + it.gap - it.doubt {
-    @mortar.hand is some(reach) and result?.sound is some(:hand(move, _)) and move == reach.move
-  }
-
-  claim @keeps_taste(old self, result)
-
-  cue = @plan.remove(try @plan.find_where(cue => @is_due(cue)))
-  tap = Note { at: @now, part: :turner, sound: :tap }
-  match cue.act {
-    :blow(which) => {
-      // She leaves out a blow that would follow her last too soon, as it may if that one was held.
-      lands_at = @now + @mortar.pestle(which).fall_ms(@swing_of(which))
-      if @landed(which) is some(last) and lands_at < last + recovery_ms { return none }
-      @mortar.swing(which, partner.aim(@mortar.dough, which), @swing_of(which))
-      if which == :second { @kofi.begin_swing(cue) }
-      none
-    }
-    // With no time to reach in, she keeps her place in the rhythm on the rim.
-    :reach(move) => @make_partners_move(move) else tap
-    :tap => tap
-  }
-}
-
-// Esi's swing fits in Ama's margin, so a hand that's on time never delays her beat.
-fn Duet.swing_of(self, which: Which) -> mortar.Swing {
-  if @role == :listener and which == :first { :brisk } else { :measured }
-}
-
-fn Duet.is_due(self, cue: Cue) -> Bool {
-  // A swing begins up to 120 ms before its blow is to land.
-  claim if result { cue.at <= @now + 120 } else { cue.at > @now }
-
-  lead = if cue.act is :blow(which) { @mortar.pestle(which).fall_ms(@swing_of(which)) } else { 0 }
-  cue.at <= @now + lead
-}
-
-fn Duet.make_partners_move(edit self, planned: Move) -> Note? {
-  proved require planned != :pinch
-
-  // Her move is a pinch just if that's the first that's waiting, and there's room for it. With less
-  // room, a taste doesn't keep a splash from dry dough.
-  spec is_taste_first = old @requests.waiting.first()?.move == :pinch
-  claim if result?.sound is some(:hand(move, _)) and @rhythm.forecast() is some(it) {
-    (move == :pinch) == (is_taste_first and @now + 240 <= it.earliest())
-      and if is_taste_first
-          and old (@requests.waiting.size == 1 and @mortar.dough.is_dry())
-          and @now + 190 <= it.earliest() {
-            move is :pinch | :splash
-          }
-  }
-
-  forecast = try @rhythm.forecast()
-  if @mortar.first.swing is not none or @mortar.second.swing is not none { return none }
-
-  room = forecast.earliest() - @now
-  asked = @requests.next_for_ama(room)
-  wanted = asked else (if @mortar.dough.is_dry() { Move.splash } else { planned })
-  @reach(try partner.move_that_fits(wanted, room))
 }
