@@ -283,10 +283,6 @@ pub fn Duet.tick(edit self) -> List<Note> {
     if note.sound is :blow(blow) { @landed(blow.pestle) == note.at }
   }
 
-  claim every which: Which {
-    @landed(which) == old @landed(which) or @landed(which) == @now
-  }
-
   // Only a turner's presses change the beat that's followed, however long her moves have to wait.
   claim if @role == :turner {
     identical(@ear, old @ear) and identical(@rhythm, old @rhythm)

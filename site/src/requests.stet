@@ -45,6 +45,17 @@ pub fn Requests.next_for_ama(self, room: Int) -> Move? {
 
 // Crosses off the first request for that move, if there is one. If it's a taste, it's answered.
 pub fn Requests.meet(edit self, move: Move, dough: Dough, now: Int) {
+  // It takes just that request away, and adds none.
+  claim @waiting.size == old @waiting.size - if old @has(move) { 1 } else { 0 }
+  claim every request in @waiting { (old @waiting).has(request) }
+
+  // A taste that's met is answered truly, and any other goes on waiting.
+  claim if move == :pinch and old @has(:pinch) {
+    not @has(:pinch) and @answer is some(it) and it.at == now and it.verdict.is_true_of(dough)
+  } else {
+    @has(:pinch) == old @has(:pinch) and @answer == old @answer
+  }
+
   position = @waiting.find_where(it => it.move == move) else return
   _ = @waiting.remove(position)
   if move == :pinch {

@@ -3,6 +3,9 @@ part of duet
 
 fn Duet.make_players_move(edit self) -> Note? {
   claim @keeps_taste(old self, result)
+  claim if @role != :turner or old @requests.is_empty() {
+    result is none and identical(self, old self)
+  }
 
   if @role != :turner { return none }
   move = try @requests.waiting.first()?.move

@@ -54,6 +54,15 @@ fn Duet.follow_plan(edit self) -> Note? {
 
   claim @keeps_taste(old self, result)
 
+  // No pestle lands on its cue, and no hand goes in while one is on its way.
+  claim @first_landed == old @first_landed and @kofi.landed == old @kofi.landed
+  claim if old (@mortar.first.swing is not none or @mortar.second.swing is not none) {
+    @mortar.hand == old @mortar.hand
+  }
+
+  // A pounder's pestle is left to her.
+  claim if @role == :pounder { identical(@mortar.first, old @mortar.first) }
+
   cue = @plan.remove(try @plan.find_where(cue => @is_due(cue)))
   tap = Note { at: @now, part: :turner, sound: :tap }
   match cue.act {
