@@ -26,7 +26,7 @@ pub view Bowl() {
         type="button"
         class="ghost"
         disabled={session.is_listening_back}
-        on.click={session.start_batch()}
+        on.click={session.change(:start_batch)}
       >
         "Start over"
       </button>
@@ -50,7 +50,7 @@ view TopView() {
     aria-label="The mortar from above"
     on.pointerdown={
       if @can_aim and event.button == 0 {
-        session.aim_at(place_of(event))
+        session.change(:aim_at(place_of(event)))
         session.press_briefly(:main, event.time_stamp)
       }
     }

@@ -1,6 +1,7 @@
 // The pads that the player drums on, and their keys.
 import ./clicks
 import ./duet { Role }
+import ./point
 import ./session { Pad }
 
 // While the player listens back, Pause takes the main pad's place, and its id.
@@ -106,7 +107,7 @@ pub fn key_down(event: KeyEvent) {
     if not event.repeat { session.press(pad, :key, event.time_stamp) }
   } else if session.role == :pounder and shift_for(event.key) is some((right, down)) {
     event.prevent_default()
-    session.shift_aim(right, down)
+    session.change(:aim_at(point.inside(F64(session.aim.x + right), F64(session.aim.y + down))))
   }
 }
 

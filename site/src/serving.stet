@@ -72,7 +72,7 @@ pub view Serving() {
 
   fn make_another() {
     close()
-    session.start_batch()
+    session.change(:start_batch)
   }
 
   <dialog.Dialog class="serving dark" aria-label="Your fufu is ready" on.close={dismiss()}>

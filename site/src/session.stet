@@ -1,12 +1,10 @@
 // The page's state, the clock that moves it on, and what the controls do to it.
 import tab
-import ./duet { Role }
 import ./mortar { Blow, Move, tick_ms }
 import ./note { Note }
-import ./point { Point }
 import ./recording { Take }
 import ./speaker { Speaker }
-import ./work { Work }
+import ./work { Control, Work }
 
 var work = Work {}
 pub var recorded = Take(Work {})
@@ -77,11 +75,13 @@ fn play(note: Note, delay_ms: F64) {
   if @is_sound_on { Speaker.play(note.sound, delay_ms) }
 }
 
-// A control changes the work through this, so that the take can show what it did.
-fn change(make_change: fn(edit Work)) {
+// Every control goes through this, so that the take can show what it did, and so that none does
+// anything while the player listens back.
+pub fn change(control: Control) {
   if @is_listening_back { return }
-  make_change(edit @work)
-  @recorded.record(@work, [])
+  notes = @work.apply(control)
+  if control == :start_batch { @recorded = Take(@work) } else { @recorded.record(@work, notes) }
+  for note in notes { play(note, 0.0) }
 }
 
 // The main pad pounds or turns, as the player's role has it.
@@ -106,22 +106,11 @@ pub fn press(pad: Pad, holder: Holder, time: F64) {
   Speaker.wake()
   catch_up(time)
   @grips.push(Grip { pad, holder })
-  match pad {
-    :main if @role == :turner => change(it => {
-      it.duet.ask_for(:turn)
-      it.duet.set_lingering(true)
-    })
-    :main => {
-      take_role(:pounder)
-      change(it => it.duet.pound(it.aim))
-    }
-    :fill(move) => change(it => it.duet.ask_for(move))
-    :rim => {
-      note = @work.tap()
-      @recorded.record(@work, [note])
-      play(note, 0.0)
-    }
-  }
+  change(match pad {
+    :main => if @role == :turner { :turn } else { :pound }
+    :fill(move) => :fill(move)
+    :rim => :tap_rim
+  })
 
   // Her note shouldn't have to wait for a frame.
   tick(time)
@@ -129,7 +118,7 @@ pub fn press(pad: Pad, holder: Holder, time: F64) {
 
 pub fn release(pad: Pad, holder: Holder) {
   @grips.retain(grip => grip != Grip { pad, holder })
-  if not @pads_down.has(:main) { change(it => it.duet.set_lingering(false)) }
+  if not @pads_down.has(:main) { change(:let_go) }
 }
 
 pub fn is_held_by(pad: Pad, holder: Holder) -> Bool { @grips.has(Grip { pad, holder }) }
@@ -151,20 +140,6 @@ task release_on_blur {
   }
 }
 
-pub fn aim_at(target: Point) { change(it => it.aim = target) }
-
-// Moves the aim by that many millimeters, as far as the wall allows.
-pub fn shift_aim(right: Int, down: Int) {
-  aim_at(point.inside(F64(@aim.x + right), F64(@aim.y + down)))
-}
-
-pub fn take_role(chosen: Role) {
-  Speaker.wake()
-  change(it => it.take_role(chosen))
-}
-
-pub fn toggle_kofi() { change(it => it.duet.set_kofi(not it.duet.has_kofi())) }
-
 pub fn toggle_sound() { @is_sound_on = not @is_sound_on }
 
 // The work waits while the fufu is on the table.
@@ -174,12 +149,6 @@ pub fn serve() {
 }
 
 pub fn play_on() { @is_serving = false }
-
-pub fn start_batch() {
-  if @is_listening_back { return }
-  @work.start_batch()
-  @recorded = Take(@work)
-}
 
 // The work waits while she listens back, too.
 pub fn start_listening() {

@@ -3,6 +3,7 @@ import icons { Icon }
 import ./duet { Role }
 import ./pads
 import ./session
+import ./speaker { Speaker }
 
 pub view Toolbar() {
   <pads.Controls class="toolbar">
@@ -16,7 +17,7 @@ pub view Toolbar() {
       class="second"
       aria-pressed={session.duet.has_kofi()}
       disabled={session.is_listening_back}
-      on.click={session.toggle_kofi()}
+      on.click={session.change(:toggle_kofi)}
     >
       <Icon name={icons.users}/>
       <span>"Second pestle"</span>
@@ -38,7 +39,10 @@ view RoleButton(role: Role, label: Str) {
     type="button"
     aria-pressed={session.role == role}
     disabled={session.is_listening_back}
-    on.click={session.take_role(role)}
+    on.click={
+      Speaker.wake()
+      session.change(:take_role(role))
+    }
   >
     {label}
   </button>

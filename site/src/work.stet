@@ -1,7 +1,7 @@
 // All that there is to a batch at one moment, and so all that the pictures show.
 import ./batch { Batch }
 import ./duet { Duet, Role }
-import ./mortar { tick_ms }
+import ./mortar { Move, tick_ms }
 import ./note { Note }
 import ./point { Point }
 import ./score { Score }
@@ -45,6 +45,42 @@ pub fn Work.after_silence(self, ms: Int) -> Work {
   }
 
   work
+}
+
+// What the player can do to the work. After `turn`, her hand stays in until `let_go`.
+pub type Control =
+  | pound
+  | turn
+  | let_go
+  | fill(Move)
+  | tap_rim
+  | aim_at(Point)
+  | take_role(Role)
+  | toggle_kofi
+  | start_batch
+
+// Returns the notes that are played at once. A blow or a move has to wait for a tick.
+pub fn Work.apply(edit self, control: Control) -> List<Note> {
+  match control {
+    // A listener who pounds takes the pestle.
+    :pound => {
+      @take_role(:pounder)
+      @duet.pound(@aim)
+    }
+    :turn => {
+      @duet.ask_for(:turn)
+      @duet.set_lingering(true)
+    }
+    :let_go => @duet.set_lingering(false)
+    :fill(move) => @duet.ask_for(move)
+    :tap_rim => return [@tap()]
+    :aim_at(target) => @aim = target
+    :take_role(role) => @take_role(role)
+    :toggle_kofi => @duet.set_kofi(not @duet.has_kofi())
+    :start_batch => @start_batch()
+  }
+
+  []
 }
 
 pub fn Work.tap(edit self) -> Note {
