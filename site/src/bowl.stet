@@ -1,5 +1,6 @@
 // The mortar from above, where the player aims, and what the last blow met there.
 import ./dough_picture { DoughPicture }
+import ./grips
 import ./mortar { Blow }
 import ./pads
 import ./point { Point }
@@ -51,7 +52,7 @@ view TopView() {
     on.pointerdown={
       if @can_aim and event.button == 0 {
         session.change(:aim_at(place_of(event)))
-        session.press_briefly(:main, event.time_stamp)
+        grips.press_briefly(:main, event.time_stamp)
       }
     }
   >

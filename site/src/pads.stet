@@ -1,8 +1,9 @@
 // The pads that the player drums on, and their keys.
 import ./clicks
 import ./duet { Role }
+import ./grips { Pad }
 import ./point
-import ./session { Pad }
+import ./session
 
 // While the player listens back, Pause takes the main pad's place, and its id.
 pub const main_pad_id = "main-pad"
@@ -35,7 +36,7 @@ view PadButton(pad: Pad, label: Str, key_name: Str, ...button) {
   <button
     type="button"
     class="pad plain"
-    class.down={session.pads_down.has(pad)}
+    class.down={grips.pads_down.has(pad)}
     aria-label={label}
     aria-keyshortcuts={key_name}
     on.pointerdown={pointer_down(pad, event)}
@@ -43,7 +44,7 @@ view PadButton(pad: Pad, label: Str, key_name: Str, ...button) {
     on.pointercancel={pointer_up(pad, event)}
     on.pointerleave={pointer_up(pad, event)}
     on.contextmenu={event.prevent_default()}
-    on.click={if event.click_count == 0 { session.press_briefly(pad, event.time_stamp) }}
+    on.click={if event.click_count == 0 { grips.press_briefly(pad, event.time_stamp) }}
     ...
   >
     <strong>{label}</strong>
@@ -52,10 +53,10 @@ view PadButton(pad: Pad, label: Str, key_name: Str, ...button) {
 }
 
 pub fn pointer_down(pad: Pad, event: PointerEvent) {
-  if event.button == 0 { session.press(pad, :pointer(event.id), event.time_stamp) }
+  if event.button == 0 { grips.press(pad, :pointer(event.id), event.time_stamp) }
 }
 
-pub fn pointer_up(pad: Pad, event: PointerEvent) { session.release(pad, :pointer(event.id)) }
+pub fn pointer_up(pad: Pad, event: PointerEvent) { grips.release(pad, :pointer(event.id)) }
 
 // Holds buttons that aren't pads. Someone who clicks one expects Space to go on playing, but
 // someone who came to it by the keyboard keeps their place, and presses it with Space. While
@@ -104,7 +105,7 @@ pub fn key_down(event: KeyEvent) {
   if event.ctrl or event.meta or event.alt { return }
   if pad_for(event.key) is some(pad) {
     event.prevent_default()
-    if not event.repeat { session.press(pad, :key, event.time_stamp) }
+    if not event.repeat { grips.press(pad, :key, event.time_stamp) }
   } else if session.role == :pounder and shift_for(event.key) is some((right, down)) {
     event.prevent_default()
     session.change(:aim_at(point.inside(F64(session.aim.x + right), F64(session.aim.y + down))))
@@ -115,6 +116,6 @@ pub fn key_up(event: KeyEvent) {
   pad = pad_for(event.key) else return
 
   // Some browsers click the focused button as Space comes up, which would play it a second time.
-  if session.is_held_by(pad, :key) { event.prevent_default() }
-  session.release(pad, :key)
+  if grips.is_held_by(pad, :key) { event.prevent_default() }
+  grips.release(pad, :key)
 }

@@ -3,6 +3,7 @@ import tab
 import widgets/toasts
 import ./mixdown
 import ./session
+import ./sound_switch
 import ./speaker { Speaker }
 
 pub var is_playing = false
@@ -35,7 +36,7 @@ action run() {
 
 fn cue() {
   until = session.place + ahead_ms
-  if session.is_sound_on {
+  if sound_switch.is_on {
     for note in session.recorded.notes_in(@cued_until, until) {
       Speaker.cue(note.sound, note.place, note.place - session.place)
     }
@@ -65,7 +66,7 @@ fn go_on() {
 }
 
 task follow_page {
-  restart on tab.visible, session.is_sound_on
+  restart on tab.visible, sound_switch.is_on
 
   halt()
   go_on()

@@ -3,6 +3,8 @@ import icons { Icon }
 import widgets/dialog
 import ./pads
 import ./session
+import ./sound_switch
+import ./speaker { Speaker }
 import ./transport
 import ./voice
 import ./waveform { Waveform }
@@ -44,7 +46,8 @@ pub view Serving() {
 
     for i in first..end {
       @playing = i
-      session.replay(session.batch.keepsakes[i])
+      sound_switch.turn_on()
+      Speaker.play(:blow(session.batch.keepsakes[i]), 0.0)
       await sleep(600ms)
     }
 

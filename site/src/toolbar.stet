@@ -3,6 +3,7 @@ import icons { Icon }
 import ./duet { Role }
 import ./pads
 import ./session
+import ./sound_switch
 import ./speaker { Speaker }
 
 pub view Toolbar() {
@@ -26,10 +27,10 @@ pub view Toolbar() {
       type="button"
       class="icon"
       aria-label="Sound"
-      aria-pressed={session.is_sound_on}
-      on.click={session.toggle_sound()}
+      aria-pressed={sound_switch.is_on}
+      on.click={sound_switch.toggle()}
     >
-      <Icon name={if session.is_sound_on { icons.volume_2 } else { icons.volume_x }}/>
+      <Icon name={if sound_switch.is_on { icons.volume_2 } else { icons.volume_x }}/>
     </button>
   </pads.Controls>
 }
