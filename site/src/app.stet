@@ -5,6 +5,7 @@ import ./clicks
 import ./coach
 import ./lane
 import ./pads
+import ./playback
 import ./scene
 import ./serving
 import ./session
@@ -15,7 +16,7 @@ import ./transport
 with Speaker = WebSpeaker {}
 
 live advice = Text(
-  if session.is_listening_back {
+  if playback.is_listening_back {
     "Listening back."
   } else {
     coach.advice(session.duet, session.score)
@@ -29,7 +30,7 @@ view Page() {
     class.no-ring={clicks.is_ring_hidden}
     on.mount={clicks.watch()}
     on.keydown={
-      if session.is_listening_back { transport.key_down(event) } else { pads.key_down(event) }
+      if playback.is_listening_back { transport.key_down(event) } else { pads.key_down(event) }
     }
     on.keyup={pads.key_up(event)}
     on.pointerup={Speaker.wake()}
@@ -48,9 +49,9 @@ view Page() {
       <p class="advice" role="status">{@advice}</p>
     </div>
     <lane.Lane/>
-    if session.is_listening_back { <transport.Transport/> } else { <pads.Pads/> }
+    if playback.is_listening_back { <transport.Transport/> } else { <pads.Pads/> }
     <bowl.Bowl/>
-    if session.is_serving and not session.is_listening_back { <serving.Serving/> }
+    if session.is_serving and not playback.is_listening_back { <serving.Serving/> }
     <toasts.ToastList/>
   </main>
 }

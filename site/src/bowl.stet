@@ -3,6 +3,7 @@ import ./dough_picture { DoughPicture }
 import ./grips
 import ./mortar { Blow }
 import ./pads
+import ./playback
 import ./point { Point }
 import ./portion { Percent }
 import ./session
@@ -12,7 +13,7 @@ import ./waveform { Waveform }
 // The picture reaches this many millimeters from the middle.
 const half_width = 190.0
 
-live can_aim = session.role == :pounder and not session.is_listening_back
+live can_aim = session.role == :pounder and not playback.is_listening_back
 
 pub view Bowl() {
   <section class="bowl" aria-label="In the mortar">
@@ -26,7 +27,7 @@ pub view Bowl() {
       <button
         type="button"
         class="ghost"
-        disabled={session.is_listening_back}
+        disabled={playback.is_listening_back}
         on.click={session.change(:start_batch)}
       >
         "Start over"

@@ -2,6 +2,7 @@
 // milliseconds, on the clock of its frames and events.
 import tab
 import ./mortar { tick_ms }
+import ./playback
 import ./session
 
 // The time that the work has reached.
@@ -17,7 +18,7 @@ const longest_frame_ms = 250.0
 const partner_delay_ms = 20.0
 
 task keep_time {
-  run while tab.visible and not session.is_serving and not session.is_listening_back
+  run while tab.visible and not session.is_serving and not playback.is_listening_back
 
   // No time passes for the work, or in the take, while it's paused.
   if @paused_at is some(time) {

@@ -1,6 +1,7 @@
 // Pressing a pad and letting it go, and what's holding each one down meanwhile.
 import ./clock
 import ./mortar { Move }
+import ./playback
 import ./session
 import ./speaker { Speaker }
 import ./work { Work }
@@ -19,14 +20,14 @@ pub live pads_down = @grips.map(grip => grip.pad)
 // `time` is when the player pressed it, on the frame clock.
 pub fn press(pad: Pad, holder: Holder, time: F64) {
   // While the player listens back, a pad plays nothing and leaves the work alone.
-  claim if old session.is_listening_back {
+  claim if old playback.is_listening_back {
     Speaker.play never called
       and clock.tick never called
       and session.change never called
       and Work.tap never called
   }
 
-  if session.is_listening_back { return }
+  if playback.is_listening_back { return }
   Speaker.wake()
   clock.catch_up(time)
   @grips.push(Grip { pad, holder })

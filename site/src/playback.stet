@@ -1,11 +1,16 @@
-// Plays the take back, by moving the session's place through it.
+// Listening back: going into it and out of it, and moving through the take meanwhile.
 import tab
 import widgets/toasts
+import ./clock
+import ./grips
 import ./mixdown
 import ./session
 import ./sound_switch
 import ./speaker { Speaker }
 
+// While the player listens back, she's at a place in the take, which is playing or paused.
+pub var is_listening_back = false
+pub var place = 0
 pub var is_playing = false
 var is_slider_held = false
 
@@ -23,7 +28,7 @@ var moved_at = Clock.monotonic()
 action run() {
   restart if running
 
-  @cued_until = session.place
+  @cued_until = @place
   @moved_at = Clock.monotonic()
   while @is_playing {
     cue()
@@ -31,14 +36,14 @@ action run() {
     move_on()
   }
 
-  Speaker.call_off(session.place)
+  Speaker.call_off(@place)
 }
 
 fn cue() {
-  until = session.place + ahead_ms
+  until = @place + ahead_ms
   if sound_switch.is_on {
     for note in session.recorded.notes_in(@cued_until, until) {
-      Speaker.cue(note.sound, note.place, note.place - session.place)
+      Speaker.cue(note.sound, note.place, note.place - @place)
     }
   }
 
@@ -49,8 +54,8 @@ fn cue() {
 fn move_on() {
   passed_ms = (Clock.monotonic() - @moved_at).ms()
   @moved_at += passed_ms * 1ms
-  session.show(min(session.place + passed_ms, min(@cued_until, @length)))
-  if session.place == @length { @is_playing = false }
+  @place = min(@place + passed_ms, min(@cued_until, @length))
+  if @place == @length { @is_playing = false }
 }
 
 // Takes back the notes that are still to come, so that something can be changed.
@@ -58,7 +63,7 @@ fn halt() {
   if not run.running { return }
   run.stop()
   move_on()
-  Speaker.call_off(session.place)
+  Speaker.call_off(@place)
 }
 
 fn go_on() {
@@ -72,15 +77,34 @@ task follow_page {
   go_on()
 }
 
+// The work waits until she goes back to it or carries on.
 pub fn listen_back() {
-  session.start_listening()
+  grips.release_all()
+  sound_switch.turn_on()
+  @is_listening_back = true
+  @place = 0
   play()
+}
+
+// She finds the work just as she left it.
+pub fn go_back() {
+  pause()
+  @is_listening_back = false
+}
+
+// She plays on from the place where she has paused. `time` is when she asked, on the frame clock.
+pub fn carry_on(time: F64) {
+  session.carry_on_from(@place)
+  clock.restart_at(time)
+  @is_listening_back = false
 }
 
 pub fn play() {
   Speaker.wake()
-  if session.place == @length { session.show(0) }
+  if @place == @length { @place = 0 }
   @is_playing = true
+
+  // If she left by Escape while holding the slider, it was gone before it could hear her let go.
   @is_slider_held = false
   go_on()
 }
@@ -90,15 +114,15 @@ pub fn pause() {
   @is_playing = false
 }
 
-pub fn seek(place: Int) {
+pub fn seek(target: Int) {
   halt()
-  session.show(place.clamp(0, @length))
+  @place = target.clamp(0, @length)
   go_on()
 }
 
 pub fn skip(ms: Int) {
   halt()
-  seek(session.place + ms)
+  seek(@place + ms)
 }
 
 // The playback waits for a drag to end, or it would sound the notes that the drag passes.
@@ -107,11 +131,6 @@ pub fn hold_slider(is_held: Bool) {
   halt()
   @is_slider_held = is_held
   go_on()
-}
-
-pub fn go_back() {
-  pause()
-  session.stop_listening()
 }
 
 // It goes on whatever the player does next, and so has its own copy of the notes.

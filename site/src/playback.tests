@@ -246,6 +246,18 @@ test "a click on Carry on from here does nothing if Space starts the playback du
   expect tab.is_visible("Pause") and time_on(tab) == "0:03 / 0:12"
 }
 
+test "a slider that was held as the playback was left doesn't hold up the next one" {
+  set_time_limit(120s)
+  tab = paused()
+  tab.hover(slider)
+  tab.pointer_down()
+  tab.press("escape")
+  tab.pointer_up()
+  hear_again(tab)
+  wait(1500ms)
+  expect time_on(tab) == "0:01 / 0:12"
+}
+
 test "the notes that the slider passes while it plays stay silent" {
   tab = four_blows()
   expect plays([("krak", 0), ("pa", 750), ("krak", 1100)], 625ms, () => {

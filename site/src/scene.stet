@@ -5,6 +5,7 @@ import ./dough_picture { DoughPicture }
 import ./note { Note, Part }
 import ./pads
 import ./people { NameTag, PestleInHand, Pounder, Turner }
+import ./playback
 import ./pose { floor }
 import ./session
 import ./voice
@@ -36,7 +37,7 @@ fn who(part: Part) -> Person { cast.person(session.role, part) }
 // The picture is one more main pad. Its empty on.pointermove makes it follow a pointer that slides
 // off it, and it has no menu to take the pointer away, so it always hears that pointer lift.
 pub view Scene() {
-  live is_playable = session.role != :listener and not session.is_listening_back
+  live is_playable = session.role != :listener and not playback.is_listening_back
 
   <svg
     class="scene"

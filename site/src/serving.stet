@@ -1,14 +1,15 @@
 // The finished fufu, with the story of how its sound changed.
 import icons { Icon }
 import widgets/dialog
+import ./batch
 import ./pads
+import ./playback
 import ./session
 import ./sound_switch
 import ./speaker { Speaker }
 import ./transport
 import ./voice
 import ./waveform { Waveform }
-import ./batch
 
 const serve_id = "serve"
 
@@ -23,7 +24,7 @@ pub view ServeButton() {
         type="button"
         id={serve_id}
         class="primary"
-        disabled={session.is_listening_back}
+        disabled={playback.is_listening_back}
         on.click={
           @was_served_by_pointer = event.click_count > 0
           session.serve()

@@ -1,6 +1,6 @@
 // The batch that's being made, and its take.
-import ./clock
 import ./grips
+import ./playback
 import ./recording { Take }
 import ./sound_switch
 import ./work { Control, Work }
@@ -9,12 +9,8 @@ var work = Work {}
 pub var recorded = Take(Work {})
 pub var is_serving = false
 
-// Where the player is in the take, while she listens back.
-pub var is_listening_back = false
-pub var place = 0
-
-// The views draw the work as it is, or as it was at that place.
-live shown = if @is_listening_back { @recorded.work_at(@place) } else { @work }
+// The views draw the work as it is, or as it was at the playback's place.
+live shown = if playback.is_listening_back { @recorded.work_at(playback.place) } else { @work }
 pub live duet = @shown.duet
 pub live score = @shown.score
 pub live batch = @shown.batch
@@ -37,7 +33,7 @@ pub fn tick(partner_delay_ms: F64) {
 // Every control goes through this, so that the take can show what it did, and so that none does
 // anything while the player listens back.
 pub fn change(control: Control) {
-  if @is_listening_back { return }
+  if playback.is_listening_back { return }
   notes = @work.apply(control)
   if control == :start_batch { @recorded = Take(@work) } else { @recorded.record(@work, notes) }
   for note in notes { sound_switch.play(note, 0.0) }
@@ -51,22 +47,8 @@ pub fn serve() {
 
 pub fn play_on() { @is_serving = false }
 
-// The work waits while she listens back, too.
-pub fn start_listening() {
-  grips.release_all()
-  sound_switch.turn_on()
-  @is_listening_back = true
-  @place = 0
-}
-
-pub fn show(chosen: Int) { @place = chosen }
-
-pub fn stop_listening() { @is_listening_back = false }
-
-// `time` is when the player asked to, on the frame clock.
-pub fn carry_on(time: F64) {
-  @work = @recorded.carry_on(@place)
-  clock.restart_at(time)
-  @is_listening_back = false
+// Goes back to the work as it was at that place in the take, and drops the rest.
+pub fn carry_on_from(place: Int) {
+  @work = @recorded.carry_on(place)
   @is_serving = false
 }

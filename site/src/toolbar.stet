@@ -2,6 +2,7 @@
 import icons { Icon }
 import ./duet { Role }
 import ./pads
+import ./playback
 import ./session
 import ./sound_switch
 import ./speaker { Speaker }
@@ -17,7 +18,7 @@ pub view Toolbar() {
       type="button"
       class="second"
       aria-pressed={session.duet.has_kofi()}
-      disabled={session.is_listening_back}
+      disabled={playback.is_listening_back}
       on.click={session.change(:toggle_kofi)}
     >
       <Icon name={icons.users}/>
@@ -39,7 +40,7 @@ view RoleButton(role: Role, label: Str) {
   <button
     type="button"
     aria-pressed={session.role == role}
-    disabled={session.is_listening_back}
+    disabled={playback.is_listening_back}
     on.click={
       Speaker.wake()
       session.change(:take_role(role))

@@ -13,7 +13,7 @@ pub view ListenButton(...button) {
   <button
     type="button"
     class="listen-back"
-    disabled={session.recorded.is_empty() or session.is_listening_back}
+    disabled={session.recorded.is_empty() or playback.is_listening_back}
     on.click={
       playback.listen_back()
       pads.focus_main_pad()
@@ -45,7 +45,7 @@ pub view Transport() {
       aria-valuetext={@time}
       min="0"
       max={playback.length}
-      value={session.place}
+      value={playback.place}
       on.input={playback.seek(value)}
       on.pointerdown={playback.hold_slider(event.button == 0)}
       on.pointerup={playback.hold_slider(false)}
@@ -74,7 +74,7 @@ pub view Transport() {
   </div>
 }
 
-live time = "{clock_time(session.place)} / {clock_time(playback.length)}"
+live time = "{clock_time(playback.place)} / {clock_time(playback.length)}"
 
 fn clock_time(ms: Int) -> Text { "{ms / 60_000}:{(ms / 1000 % 60).zero_pad(2)}" }
 
@@ -90,7 +90,7 @@ fn go_back() {
 }
 
 fn carry_on(pressed_at: F64) {
-  session.carry_on(pressed_at)
+  playback.carry_on(pressed_at)
   pads.focus_main_pad()
 }
 
