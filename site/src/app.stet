@@ -3,6 +3,7 @@ import widgets/toasts
 import ./bowl
 import ./clicks
 import ./coach
+import ./focus
 import ./lane
 import ./pads
 import ./playback
@@ -27,12 +28,15 @@ view Page() {
   // A finger is only allowed to start the sound as it lifts.
   <main
     class="page dark"
-    class.no-ring={clicks.is_ring_hidden}
+    class.no-ring={focus.is_ring_hidden}
     on.mount={clicks.watch()}
     on.keydown={
       if playback.is_listening_back { transport.key_down(event) } else { pads.key_down(event) }
     }
-    on.keyup={pads.key_up(event)}
+    on.keyup={
+      focus.key_up(event)
+      pads.key_up(event)
+    }
     on.pointerup={Speaker.wake()}
   >
     <header>
@@ -40,7 +44,7 @@ view Page() {
         <h1>"Mortar " <em>"and"</em> " Turning Hand"</h1>
         <p>"Make fufu by ear, from knock to thump."</p>
       </hgroup>
-      <pads.Controls class="listen"><transport.ListenButton/></pads.Controls>
+      <focus.Buttons class="listen"><transport.ListenButton/></focus.Buttons>
       <toolbar.Toolbar/>
     </header>
     <div class="stage">

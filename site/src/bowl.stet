@@ -1,8 +1,8 @@
 // The mortar from above, where the player aims, and what the last blow met there.
 import ./dough_picture { DoughPicture }
+import ./focus
 import ./grips
 import ./mortar { Blow }
-import ./pads
 import ./playback
 import ./point { Point }
 import ./portion { Percent }
@@ -20,7 +20,7 @@ pub view Bowl() {
     <TopView/>
     <Readiness percent={session.dough.readiness()}/>
     <LastBlow blow={session.score.last_blow}/>
-    <pads.Controls class="finish">
+    <focus.Buttons class="finish">
       if @can_aim {
         <small>"Aim by pressing the dough, or with the arrow keys."</small>
       }
@@ -32,7 +32,7 @@ pub view Bowl() {
       >
         "Start over"
       </button>
-    </pads.Controls>
+    </focus.Buttons>
   </section>
 }
 

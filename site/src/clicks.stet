@@ -1,6 +1,7 @@
 // The rules for clicking or tapping any button but a pad. A click does nothing until it's finished,
 // and the rest of a double click doesn't go to whatever has taken the button's place.
 import browser
+import ./focus
 
 // A press that's this close to a click, in time and in place, repeats it.
 const repeat_time = 500ms
@@ -18,9 +19,8 @@ var latest_press = Press.elsewhere
 var holder: Int? = none
 pub live is_button_down = @holder is not none
 
-// Whether a button has been clicked since the last key. The browser doesn't know that a pointer
-// moved the focus then, and would draw the keyboard's ring round it.
-pub var is_ring_hidden = false
+// Whether a pointer made the latest click, wherever it was, and not a key or a screen reader.
+pub var is_by_pointer = false
 
 // These listeners hear each event before any of the page's handlers do.
 pub fn watch() {
@@ -60,7 +60,7 @@ fn forget_clicks() {
 
 fn press_key() {
   forget_clicks()
-  @is_ring_hidden = false
+  focus.show_ring()
 }
 
 fn press(event: browser.PointerEvent) {
@@ -76,8 +76,7 @@ fn press(event: browser.PointerEvent) {
     return
   }
 
-  // A browser would move the focus now, and leave it there even if the click were never finished.
-  event.prevent_default()
+  focus.stay_put(event)
 }
 
 fn lift(event: browser.PointerEvent) {
@@ -85,11 +84,10 @@ fn lift(event: browser.PointerEvent) {
 }
 
 fn finish(event: browser.PointerEvent) {
-  // A key or a screen reader made it.
-  if event.detail == 0 { return }
+  @is_by_pointer = event.detail > 0
+  if not @is_by_pointer { return }
   if @latest_press != :ignored and button_of(event) is some(button) {
-    button.focus(prevent_scroll: true)
-    @is_ring_hidden = true
+    focus.follow_finished_click(button)
     @recent_clicks.push(Click { button, event, at: Clock.monotonic(), scroll_y: window.scroll_y })
   } else if @latest_press != :elsewhere {
     // Even after a slide off a button there's a click, on whatever is round it.

@@ -1,17 +1,15 @@
 // The pads that the player drums on, and their keys.
 import ./clicks
 import ./duet { Role }
+import ./focus
 import ./grips { Pad }
 import ./point
 import ./session
 
-// While the player listens back, Pause takes the main pad's place, and its id.
-pub const main_pad_id = "main-pad"
-
 pub view Pads() {
   <div class="pads" role="group" aria-label="Pads">
     <PadButton
-      id={main_pad_id}
+      id={focus.main_pad_id}
       class="main"
       pad={:main}
       label={main_label(session.role)}
@@ -44,7 +42,7 @@ view PadButton(pad: Pad, label: Str, key_name: Str, ...button) {
     on.pointercancel={pointer_up(pad, event)}
     on.pointerleave={pointer_up(pad, event)}
     on.contextmenu={event.prevent_default()}
-    on.click={if event.click_count == 0 { grips.press_briefly(pad, event.time_stamp) }}
+    on.click={if not clicks.is_by_pointer { grips.press_briefly(pad, event.time_stamp) }}
     ...
   >
     <strong>{label}</strong>
@@ -57,27 +55,6 @@ pub fn pointer_down(pad: Pad, event: PointerEvent) {
 }
 
 pub fn pointer_up(pad: Pad, event: PointerEvent) { grips.release(pad, :pointer(event.id)) }
-
-// Holds buttons that aren't pads. Someone who clicks one expects Space to go on playing, but
-// someone who came to it by the keyboard keeps their place, and presses it with Space. While
-// the mouse is down on any button, Space plays all the same, and goes on doing so as it repeats.
-pub view Controls(children: view(), ...div) {
-  <div
-    role="presentation"
-    on.keydown={
-      if event.key == " " and not event.repeat and not clicks.is_button_down {
-        event.stop_propagation()
-      }
-    }
-    on.keyup={if event.key == " " and clicks.is_button_down { event.prevent_default() }}
-    on.click={if event.click_count > 0 { focus_main_pad() }}
-    ...
-  >
-    children()
-  </div>
-}
-
-pub fn focus_main_pad() { Window.focus(main_pad_id) }
 
 fn pad_for(key: Str) -> Pad? {
   match key {
@@ -113,9 +90,5 @@ pub fn key_down(event: KeyEvent) {
 }
 
 pub fn key_up(event: KeyEvent) {
-  pad = pad_for(event.key) else return
-
-  // Some browsers click the focused button as Space comes up, which would play it a second time.
-  if grips.is_held_by(pad, :key) { event.prevent_default() }
-  grips.release(pad, :key)
+  if pad_for(event.key) is some(pad) { grips.release(pad, :key) }
 }

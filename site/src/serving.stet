@@ -2,7 +2,7 @@
 import icons { Icon }
 import widgets/dialog
 import ./batch
-import ./pads
+import ./focus
 import ./playback
 import ./session
 import ./sound_switch
@@ -11,29 +11,24 @@ import ./transport
 import ./voice
 import ./waveform { Waveform }
 
-const serve_id = "serve"
-
-// Whether "Serve it" was last clicked or tapped, and not pressed by a key or a screen reader.
-var was_served_by_pointer = false
-
 // It's over the picture, where it can be seen on a phone without scrolling.
 pub view ServeButton() {
   if session.dough.readiness() == 100 {
-    <pads.Controls class="serve">
+    <focus.Buttons class="serve">
       <button
         type="button"
-        id={serve_id}
+        id={focus.serve_button_id}
         class="primary"
         disabled={playback.is_listening_back}
         on.click={
-          @was_served_by_pointer = event.click_count > 0
+          focus.enter_dialog()
           session.serve()
         }
       >
         <Icon name={icons.soup}/>
         "Serve it"
       </button>
-    </pads.Controls>
+    </focus.Buttons>
   }
 }
 
@@ -61,17 +56,15 @@ pub view Serving() {
     session.play_on()
   }
 
-  // A dialog that closes gives the focus back to "Serve it", where Space would open it again.
   fn play_on() {
     close()
-    pads.focus_main_pad()
+    focus.go_home()
   }
 
-  // Someone who came by the keyboard and dismisses it keeps their place, even after listening back.
+  // This is for Escape, or a click outside the dialog.
   fn dismiss() {
-    if @was_served_by_pointer { return play_on() }
     close()
-    Window.focus(serve_id)
+    focus.return_from_dismissed_dialog()
   }
 
   fn make_another() {
@@ -109,7 +102,7 @@ pub view Serving() {
         <Icon name={icons.play}/>
         "Hear it come together"
       </button>
-      <transport.ListenButton id={transport.dialog_button_id} on.click={replay.stop()}/>
+      <transport.ListenButton id={focus.dialogs_listen_button_id} on.click={replay.stop()}/>
       <button type="button" on.click={make_another()}>"Make another"</button>
       <button type="button" on.click={play_on()}>"Play on"</button>
     </footer>

@@ -1,14 +1,14 @@
 // The choice of role, and the two switches.
 import icons { Icon }
 import ./duet { Role }
-import ./pads
+import ./focus
 import ./playback
 import ./session
 import ./sound_switch
 import ./speaker { Speaker }
 
 pub view Toolbar() {
-  <pads.Controls class="toolbar">
+  <focus.Buttons class="toolbar">
     <div class="segmented" role="group" aria-label="Your role">
       <RoleButton role={:pounder} label="I pound"/>
       <RoleButton role={:turner} label="I turn"/>
@@ -33,7 +33,7 @@ pub view Toolbar() {
     >
       <Icon name={if sound_switch.is_on { icons.volume_2 } else { icons.volume_x }}/>
     </button>
-  </pads.Controls>
+  </focus.Buttons>
 }
 
 view RoleButton(role: Role, label: Str) {

@@ -1,10 +1,8 @@
 // The controls for listening back, which take the place of the pads, and their keys.
 import icons { Icon }
-import ./pads
+import ./focus
 import ./playback
 import ./session
-
-pub const dialog_button_id = "listen-back"
 
 // An arrow key moves the slider this far.
 const skip_ms = 1000
@@ -16,7 +14,7 @@ pub view ListenButton(...button) {
     disabled={session.recorded.is_empty() or playback.is_listening_back}
     on.click={
       playback.listen_back()
-      pads.focus_main_pad()
+      focus.go_home()
     }
     ...
   >
@@ -27,18 +25,10 @@ pub view ListenButton(...button) {
 
 pub view Transport() {
   <div class="transport" role="group" aria-label="Playback">
-    // Space is heard by the page as it goes down, so it mustn't click this as it comes up.
-    <button
-      type="button"
-      id={pads.main_pad_id}
-      class="primary play"
-      aria-keyshortcuts="Space"
-      on.click={play_or_pause()}
-      on.keyup.space={event.prevent_default()}
-    >
+    <focus.PlayButton class="primary play" aria-keyshortcuts="Space" on.click={play_or_pause()}>
       <Icon name={if playback.is_playing { icons.pause } else { icons.play }}/>
       if playback.is_playing { "Pause" } else { "Play" }
-    </button>
+    </focus.PlayButton>
     <input
       type="range"
       aria-label="Place in the take"
@@ -55,7 +45,7 @@ pub view Transport() {
     />
     <p class="time">{@time}</p>
     if session.recorded.is_cut { <p class="cut">"Only the first five minutes were kept."</p> }
-    <pads.Controls class="choices">
+    <focus.Buttons class="choices">
       <button type="button" aria-keyshortcuts="Escape" on.click={go_back()}>
         "Back to the mortar"
       </button>
@@ -70,7 +60,7 @@ pub view Transport() {
       >
         if playback.save.running { "Saving…" } else { "Save sound" }
       </button>
-    </pads.Controls>
+    </focus.Buttons>
   </div>
 }
 
@@ -86,12 +76,12 @@ fn play_or_pause() {
 
 fn go_back() {
   playback.go_back()
-  if session.is_serving { Window.focus(dialog_button_id) } else { pads.focus_main_pad() }
+  focus.return_from_playback()
 }
 
 fn carry_on(pressed_at: F64) {
   playback.carry_on(pressed_at)
-  pads.focus_main_pad()
+  focus.go_home()
 }
 
 pub fn key_down(event: KeyEvent) {
