@@ -1,4 +1,5 @@
-// The player and her partners at work round the mortar. Times are in milliseconds.
+// The player and her partners at work round the mortar. This file has the roles, what the player
+// does, and the tick that brings in each of its parts. Times are in milliseconds.
 import ./ear { Ear }
 import ./mortar { Blow, Mortar, Move, Which, tick_ms }
 import ./note { Note, Part }
@@ -29,7 +30,11 @@ pub type Duet {
 
   ear: Ear = Ear(),
   is_lingering: Bool = false,
+
+  // The pounder's beats so far, by which Ama places her fills.
   beat_count: Int = 0,
+
+  // When the first pestle last landed.
   first_landed: Int? = none,
   kofi: Kofi = Kofi {},
 }

@@ -64,10 +64,10 @@ pub fn Requests.meet(edit self, move: Move, dough: Dough, now: Int) {
 }
 
 // How far the player's taste has got. An answer that still stands comes before a newer taste.
-pub type Tasting = unasked | just_asked | overdue | answered(Verdict)
+pub type Tasting = idle | just_asked | overdue | answered(Verdict)
 
 pub fn Requests.tasting(self, now: Int) -> Tasting {
   if @answer is some(answer) and now - answer.at < answer_ms { return :answered(answer.verdict) }
-  request = @waiting.first_where(it => it.move == :pinch) else return :unasked
+  request = @waiting.first_where(it => it.move == :pinch) else return :idle
   if now - request.at < patience_ms { :just_asked } else { :overdue }
 }

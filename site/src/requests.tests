@@ -22,7 +22,7 @@ test "Ama passes over a pinch that won't fit" {
 
 test "a taste is overdue three seconds after its first press, and its answer stands for three" {
   var requests = Requests()
-  expect requests.tasting(0) == :unasked
+  expect requests.tasting(0) == :idle
   for now in [100, 2000] { requests.add(:pinch, now) }
   expect requests.tasting(3099) == :just_asked and requests.tasting(3100) == :overdue
   requests.meet(:pinch, Dough(), 4000)
