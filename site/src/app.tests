@@ -1,5 +1,5 @@
-import test_tabs { css, open_blank_tab, open_tab, wait }
-import ./helpers { FakeSpeaker, keep_beat }
+import test_tabs { becomes_true, css, open_blank_tab, open_tab, wait }
+import ./helpers { FakeSpeaker, advice_on, keep_beat }
 import ./speaker { Speaker }
 import ./dough { Dough }
 import ./mortar { Blow }
@@ -7,6 +7,30 @@ import ./note { Sound }
 import ./point { Point }
 
 with test_tabs, Speaker = FakeSpeaker {}
+
+test "the first batch in README.md goes as it's told there" {
+  set_time_limit(180s)
+  tab = open_tab("/")
+  tab.set_frame_rate(5)
+  keep_beat(tab, 1, 600ms)
+  expect tab.texts(css(".last-blow p")) == ["krak! The last blow hit 6 of 24 portions."]
+  keep_beat(tab, 2, 600ms)
+  expect Speaker.heard.last() == "pa" and advice_on(tab).starts_with("That was bare wood.")
+  keep_beat(tab, 1, 600ms)
+  expect advice_on(tab).starts_with("Ama has your beat.")
+  keep_beat(tab, 76, 600ms)
+  expect advice_on(tab) == "The fufu is ready. Serve it, or play on."
+
+  tab.click("Serve it")
+  played = Speaker.heard.size
+  tab.click("Hear it come together")
+  wait(4s)
+  expect Speaker.heard[played..] is ["krak", _, _, _, _, "dumm"]
+  for label in ["Listen back", "Save sound"] { tab.click(label) }
+  expect becomes_true(10s, () => tab.downloads().map(it => it.name) == ["fufu.wav"])
+  for label in ["Back to the mortar", "Make another"] { tab.click(label) }
+  expect tab.texts(css(".readiness span")) == ["0%"]
+}
 
 test "a blow sounds at once, and the partner turns after the third" {
   tab = open_tab("/")
